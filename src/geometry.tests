@@ -1,0 +1,76 @@
+import random
+
+fn segment(x1: F64, y1: F64, x2: F64, y2: F64) -> Segment {
+  Segment { from: vec(x1, y1), to: vec(x2, y2) }
+}
+
+fn polygon(corners: [(F64, F64)]) -> Shape { :polygon(corners.map(((x, y)) => vec(x, y))) }
+
+fn box(x1: F64, y1: F64, x2: F64, y2: F64) -> Shape {
+  polygon([(x1, y1), (x2, y1), (x2, y2), (x1, y2)])
+}
+
+test "a frame turns counterclockwise" {
+  frame = Frame { origin: vec(10, 20), heading: 90 }
+  expect (frame.place(vec(3, 1)) - vec(9, 23)).length() < 1e-12
+}
+
+test "a segment's gap to a disc" {
+  disc = Shape.disc(vec(0, 0), 10)
+  expect disc.gap_to(segment(-50, 25, 50, 25)) == 15.0
+  expect disc.gap_to(segment(30, 40, 60, 80)) == 40.0
+  expect disc.gap_to(segment(-50, 5, 50, 5)) == 0.0
+}
+
+test "a segment touches a box that it crosses, grazes or lies in" {
+  expect box(0, 0, 0.01, 100).gap_to(segment(-50, 50, 50, 50)) == 0.0
+  expect box(0, 0, 100, 100).gap_to(segment(-10, 10, 10, -10)) == 0.0
+  expect box(0, 0, 100, 100).gap_to(segment(40, 40, 60, 60)) == 0.0
+}
+
+test "a segment can enter a notch" {
+  fork = polygon([(0, 0), (90, 0), (90, 90), (60, 90), (60, 30), (30, 30), (30, 90), (0, 90)])
+  expect fork.gap_to(segment(45, 200, 45, 50)) == 15.0
+}
+
+test "the middle of a star that's drawn in one stroke is solid" {
+  star = Shape.polygon(List.filled_by(5, i => direction(F64(i) * 144.0) * 100.0))
+  expect star.gap_to_point(vec(0, 0)) == 0.0
+}
+
+test "two parts of one slanted line don't cross" {
+  for degrees in 0..360 {
+    along = direction(F64(degrees))
+    near = Segment { from: along * 13.0, to: along * 101.0 }
+    expect near.gap_to(Segment { from: along * 171.0, to: along * 333.0 }).is_near(70.0, 1e-9)
+  }
+}
+
+test "shapes touch when they cross, meet or nest" {
+  square = box(0, 0, 100, 100)
+  touching = [
+    box(40, -50, 60, 150),
+    box(100, 0, 200, 100),
+    box(40, 40, 60, 60),
+    :disc(vec(50, 50), 1),
+  ]
+  for other in touching { expect square.touches(other) and other.touches(square) }
+
+  for other in [box(100.01, 0, 200, 100), :disc(vec(130, 140), 49.99)] {
+    expect not square.touches(other) and not other.touches(square)
+  }
+}
+
+test "the gap to a box is what a walk along the segment finds" (seed: u32) {
+  var rng = random.new(seed)
+  ends = List.filled_by(4, _ => F64(rng.between(-10, 20) * 10))
+  line = segment(ends[0], ends[1], ends[2], ends[3])
+  var nearest = F64.infinity()
+  for step in 0..=1000 {
+    point = line.from.mix(line.to, F64(step) / 1000.0)
+    nearest = min(nearest, (point - vec(point.x.clamp(0, 100), point.y.clamp(0, 60))).length())
+  }
+
+  // The walk's steps are under 0.5 mm, so it stops within 0.25 mm of the nearest point.
+  expect nearest - 0.25 <= box(0, 0, 100, 60).gap_to(line) <= nearest + 1e-9
+}
