@@ -1,0 +1,152 @@
+// The arm: where its joints must be to put the tool on a point, and whether it may stand that way.
+import json { Json }
+import ./geometry { Frame, Segment, Shape, Vec, bearing, direction, is_touching, vec }
+import ./units { Degrees, Length, Width }
+
+// A link is a bar with round ends, which are centered on its two joints.
+pub data Link { length: Length, width: Width }
+
+// A joint may have more than one turn of travel.
+type Limit = Degrees where -36_000 <= it <= 36_000
+pub data Limits { min: Limit, max: Limit } where min <= max, "has its min above its max"
+
+pub data Arm { upper_arm: Link, forearm: Link, shoulder: Limits, elbow: Limits }
+pub Arm is Json
+
+// The side that the elbow is on, looking from the shoulder to the tool.
+pub table Bend | sign: F64 {
+  right        | 1.0
+  left         | -1.0
+}
+
+// Both angles are counterclockwise: the shoulder's from the base's heading, and the elbow's from
+// straight.
+pub data Pose { bend: Bend, shoulder: Degrees, elbow: Degrees }
+
+pub type Attempt =
+  | reached(Pose)
+  | too_far
+  | too_near
+  | past_shoulder_limit(needed: Degrees)
+  | past_elbow_limit(needed: Degrees)
+  | blocked(obstacle: Int)
+
+// How far the angle is from the nearer limit. It's negative outside the limits.
+pub fn Limits.margin(self, angle: Degrees) -> Degrees {
+  claim (result >= 0) == (@min <= angle <= @max)
+  claim angle - result >= @min and angle + result <= @max
+  claim angle - result == @min or angle + result == @max
+
+  min(angle - @min, @max - angle)
+}
+
+const full_turn: Degrees = 360
+
+// Of all the angles that point the same way as this one, returns the one with the widest margin.
+fn Limits.best_turn(self, angle: Degrees) -> Degrees {
+  claim (result - angle) % full_turn == 0
+  claim every other: Limit {
+    if (other - angle) % full_turn == 0 { @margin(other) <= @margin(result) }
+  }
+
+  twice_to_middle = @min + @max - angle * 2
+  angle + full_turn * (twice_to_middle + full_turn).units.floor_div(2 * full_turn.units)
+}
+
+pub fn Arm.margin(self, pose: Pose) -> Degrees {
+  min(@shoulder.margin(pose.shoulder), @elbow.margin(pose.elbow))
+}
+
+pub fn Arm.full_reach(self) -> F64 { F64(@upper_arm.length + @forearm.length) }
+
+// Where the joints are on the table.
+pub data Joints { shoulder: Vec, elbow: Vec, tool: Vec }
+
+pub fn Arm.joints(self, frame: Frame, pose: Pose) -> Joints {
+  upper_heading = frame.heading + F64(pose.shoulder)
+  elbow = frame.origin + direction(upper_heading) * F64(@upper_arm.length)
+  tool = elbow + direction(upper_heading + F64(pose.elbow)) * F64(@forearm.length)
+  Joints { shoulder: frame.origin, elbow, tool }
+}
+
+// The distance from the nearer link's edge to the obstacle.
+pub fn Arm.gap(self, joints: Joints, obstacle: Shape) -> F64 {
+  upper_gap = obstacle.gap_to(Segment { from: joints.shoulder, to: joints.elbow })
+  forearm_gap = obstacle.gap_to(Segment { from: joints.elbow, to: joints.tool })
+  min(upper_gap - F64(@upper_arm.width) / 2.0, forearm_gap - F64(@forearm.width) / 2.0)
+}
+
+fn rounded(degrees: F64) -> Degrees {
+  Degrees.units((degrees * 1e6).round().to_int() else panic("an angle is finite"))
+}
+
+// Rounding mustn't lose a target that's exactly at full stretch, or at full fold.
+const rounding_slack = 1e-7
+
+// The pose that puts the tool on the target, whatever the limits and obstacles say.
+fn Arm.solve(self, frame: Frame, target: Vec, bend: Bend) -> Pose? {
+  offset = target - frame.origin
+  distance = offset.length()
+  farthest = @full_reach()
+  nearest = F64(@upper_arm.length - @forearm.length).abs()
+  if distance > farthest + rounding_slack or distance < nearest - rounding_slack { return none }
+
+  // The half-angle form of the law of cosines stays accurate when the links are nearly in line.
+  short_of_straight = (max(farthest - distance, 0.0) * (farthest + distance)).sqrt()
+  short_of_folded = (max(distance - nearest, 0.0) * (distance + nearest)).sqrt()
+  elbow = bend.sign * 2.0 * bearing(vec(short_of_folded, short_of_straight))
+  tool_at_zero = vec(F64(@upper_arm.length), 0) + direction(elbow) * F64(@forearm.length)
+  shoulder = bearing(offset) - bearing(tool_at_zero) - frame.heading
+  Pose {
+    bend,
+    shoulder: @shoulder.best_turn(rounded(shoulder)),
+    elbow: @elbow.best_turn(rounded(elbow)),
+  }
+}
+
+// The spec's rule: the pose is within the joint limits, and touches no obstacle.
+pub spec fn Arm.allows(self, frame: Frame, obstacles: [Shape], pose: Pose) -> Bool {
+  @shoulder.min <= pose.shoulder <= @shoulder.max
+    and @elbow.min <= pose.elbow <= @elbow.max
+    and every obstacle in obstacles { not is_touching(@gap(@joints(frame, pose), obstacle)) }
+}
+
+// Tries to reach the target with the elbow on one side.
+pub fn Arm.attempt(self, frame: Frame, obstacles: [Shape], target: Vec, bend: Bend) -> Attempt {
+  claim (result is :reached(_))
+    == (@solve(frame, target, bend) is some(pose) and @allows(frame, obstacles, pose))
+  claim if result is :reached(pose) { @solve(frame, target, bend) == pose }
+
+  pose = @solve(frame, target, bend) else {
+    return if (target - frame.origin).length() > @full_reach() { :too_far } else { :too_near }
+  }
+
+  if @elbow.margin(pose.elbow) < 0 { return :past_elbow_limit(pose.elbow) }
+  if @shoulder.margin(pose.shoulder) < 0 { return :past_shoulder_limit(pose.shoulder) }
+  joints = @joints(frame, pose)
+  if obstacles.find_where(obstacle => is_touching(@gap(joints, obstacle))) is some(at) {
+    return :blocked(at)
+  }
+
+  :reached(pose)
+}
+
+// The allowed pose with the wider margin, or none if the target is unreachable.
+pub fn Arm.best_pose(self, frame: Frame, obstacles: [Shape], target: Vec) -> Pose? {
+  claim if result is some(best) { @allows(frame, obstacles, best) }
+  claim if result is some(best) {
+    @solve(frame, target, :right) == best or @solve(frame, target, :left) == best
+  }
+
+  claim every bend: Bend {
+    if @solve(frame, target, bend) is some(pose) and @allows(frame, obstacles, pose) {
+      result is some(best) and @margin(best) >= @margin(pose)
+    }
+  }
+
+  match (@attempt(frame, obstacles, target, :right), @attempt(frame, obstacles, target, :left)) {
+    (:reached(right), :reached(left)) => if @margin(left) > @margin(right) { left } else { right }
+    (:reached(pose), _) | (_, :reached(pose)) => pose
+    else => none
+  }
+}

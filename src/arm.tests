@@ -1,0 +1,77 @@
+import random
+import ./units { Mm }
+
+const sample = Arm {
+  upper_arm: Link { length: 400, width: 60 },
+  forearm: Link { length: 300, width: 40 },
+  shoulder: Limits { min: -130, max: 130 },
+  elbow: Limits { min: -150, max: 150 },
+}
+
+const at_origin = Frame { origin: vec(0, 0), heading: 0 }
+const square_pose = Pose { bend: :right, shoulder: 0, elbow: 90 }
+const mirror_pose = Pose { bend: :left, shoulder: 73.739795, elbow: -90 }
+
+test "a 3-4-5 triangle is reached with the elbow on either side" {
+  expect sample.attempt(at_origin, [], vec(400, 300), :right) == :reached(square_pose)
+  expect sample.attempt(at_origin, [], vec(400, 300), :left) == :reached(mirror_pose)
+}
+
+test "the elbow with the wider margin is used" {
+  expect sample.best_pose(at_origin, [], vec(400, 300)) == square_pose
+  expect sample.best_pose(at_origin, [], vec(400, -300))?.bend == :left
+  expect sample.margin(square_pose) == 60
+}
+
+test "full stretch is reachable, and a micrometre more isn't" {
+  frame = Frame { origin: vec(0.1, 0.7), heading: 0 }
+  expect sample.attempt(frame, [], vec(420.1, 560.7), :right) is :reached(_)
+  expect sample.attempt(at_origin, [], vec(700.001, 0), :right) == :too_far
+}
+
+test "each refusal has its reason" {
+  expect sample.attempt(at_origin, [], vec(99.999, 0), :right) == :too_near
+  expect sample.attempt(at_origin, [], vec(110, 0), :right) is :past_elbow_limit(_)
+  expect sample.attempt(at_origin, [], vec(-700, 0), :right) == :past_shoulder_limit(180)
+}
+
+test "a joint may stand exactly at its limit" {
+  tight = Arm { ..sample, shoulder: Limits { min: 0, max: 10 }, elbow: Limits { min: 0, max: 90 } }
+  expect tight.best_pose(at_origin, [], vec(400, 300)) == square_pose
+  expect tight.best_pose(at_origin, [], vec(399.999, 300)) is none
+}
+
+test "limits may run past half a turn" {
+  wide = Arm { ..sample, shoulder: Limits { min: 100, max: 300 } }
+  expect wide.best_pose(at_origin, [], vec(0, -700))?.shoulder == 270
+}
+
+test "the elbow swings to the other side of an obstacle" {
+  expect sample.best_pose(at_origin, [:disc(vec(400, 0), 10)], vec(400, 300)) == mirror_pose
+}
+
+test "grazing the edge of either link is touching" {
+  center = each(vec(200, -40), vec(430, 150), vec(400, 330))
+  expect sample.attempt(at_origin, [:disc(center, 10)], vec(400, 300), :right) == :blocked(0)
+  expect sample.attempt(at_origin, [:disc(center, 9.99)], vec(400, 300), :right) is :reached(_)
+}
+
+test "wherever a pose within the limits puts the tool, one as good is found" (seed: u32) {
+  var rng = random.new(seed)
+  longest = [1_000_000, 100_000_000][rng.below(2)]
+  links = List.filled_by(2, _ => Link { length: Mm.units(rng.between(10_000, longest)), width: 0 })
+  angles = List.filled_by(2, _ => Degrees(rng.between(-400, 400)))
+  limits = angles.map(angle => Limits {
+    min: angle - Degrees(rng.between(1, 300)),
+    max: angle + Degrees(rng.between(1, 300)),
+  })
+
+  arm = Arm { upper_arm: links[0], forearm: links[1], shoulder: limits[0], elbow: limits[1] }
+  frame = Frame { origin: vec(rng.float(), rng.float()) * 1000.0, heading: rng.float() * 360.0 }
+  known = Pose { bend: :right, shoulder: angles[0], elbow: angles[1] }
+  target = arm.joints(frame, known).tool
+
+  found = arm.best_pose(frame, [], target) else panic("no pose was found")
+  expect (arm.joints(frame, found).tool - target).length() < 0.01
+  expect arm.margin(found) >= arm.margin(known) - 0.001
+}
