@@ -1,4 +1,6 @@
 // The arm's base, and every way to bolt it to the table.
+part proofs/mounting
+
 import json { Json }
 import ./geometry { Frame, Shape, bearing, direction, vec }
 import ./tables { Table }
@@ -27,21 +29,71 @@ pub fn Base.footprint(self, frame: Frame) -> Shape {
   :polygon(@plate.corners().map(corner => frame.place(corner)))
 }
 
+// Whether `image` lies beside `to` just as `span` lies beside `from`: as far along it, and as far
+// to its left.
+spec fn is_turned(span: Span, from: Span, to: Span, image: Span) -> Bool {
+  to.dot(image) == from.dot(span) and to.cross(image) == from.cross(span)
+}
+
+// The spec's rule: each bolt is on a hole, and the pattern isn't stretched or mirrored.
+pub spec fn Base.fits(self, table: Table, mount: Mount) -> Bool {
+  holes = mount.holes
+  holes.size == @bolts.size and every at in 0..holes.size {
+    table.has_hole(holes[at])
+      and is_turned(
+        @bolts[0].span_to(@bolts[at]),
+        @bolts[0].span_to(@bolts[1]),
+        holes[0].span_to(holes[1]),
+        holes[0].span_to(holes[at]),
+      )
+  }
+}
+
+fn exact_quotient(dividend: i128, divisor: i128) -> Micrometres? {
+  require divisor > 0
+
+  claim if result is some(quotient) { dividend == quotient * divisor }
+  claim every quotient: Micrometres {
+    if dividend == quotient * divisor { result == quotient }
+  }
+
+  if dividend % divisor == 0 { Micrometres.of(dividend / divisor) } else { none }
+}
+
 // Turns `span` by the angle between `from` and `to`, which are equally long. Returns none unless
 // that comes to whole micrometres, since no two holes could be that far apart.
 fn turned(span: Span, from: Span, to: Span) -> Span? {
+  require to.length_squared() == from.length_squared(), from.length_squared() > 0
+
+  claim if result is some(image) { is_turned(span, from, to, image) }
+  claim every image: Span {
+    if is_turned(span, from, to, image) { result == image }
+  }
+
   along = i128(from.dot(span))
   aside = i128(from.cross(span))
-  scale = i128(from.dot(from))
+  scale = i128(from.length_squared())
   x = along * to.x - aside * to.y
   y = along * to.y + aside * to.x
-  if x % scale != 0 or y % scale != 0 { return none }
-  Span { x: try Micrometres.of(x / scale), y: try Micrometres.of(y / scale) }
+  prove every image: Span {
+    is_turned(span, from, to, image) == (x == image.x * scale and y == image.y * scale)
+  } by {
+    has_one_solution(to.x, to.y, image.x, image.y, from.dot(span), from.cross(span))
+  }
+
+  Span { x: try exact_quotient(x, scale), y: try exact_quotient(y, scale) }
 }
 
 // Puts the first bolt in the hole `first`, and the second one `lead` away from it. Returns none if
 // any bolt then misses a hole.
 fn Base.mount_at(self, table: Table, first: Point, lead: Span) -> Mount? {
+  claim if result is some(mount) { @fits(table, mount) }
+  claim every mount: Mount {
+    if @fits(table, mount) and mount.holes[0] == first and first.span_to(mount.holes[1]) == lead {
+      result == mount
+    }
+  }
+
   var holes = List<Point>()
   for bolt in @bolts {
     span = try turned(@bolts[0].span_to(bolt), @bolts[0].span_to(@bolts[1]), lead)
@@ -53,7 +105,18 @@ fn Base.mount_at(self, table: Table, first: Point, lead: Span) -> Mount? {
 
 // Every position and heading at which all of the bolts meet holes.
 pub fn Base.mounts(self, table: Table) -> List<Mount> {
+  claim every mount in result { @fits(table, mount) }
+  claim every mount: Mount {
+    if @fits(table, mount) { result.has(mount) }
+  }
+
   holes = table.holes()
-  table.spans_as_long_as(@bolts[0].span_to(@bolts[1]))
-    .flat_map(lead => holes.filter_map(first => @mount_at(table, first, lead)))
+  leads = table.spans_as_long_as(@bolts[0].span_to(@bolts[1]))
+  prove every mount: Mount {
+    if @fits(table, mount) {
+      holes.has(mount.holes[0]) and leads.has(mount.holes[0].span_to(mount.holes[1]))
+    }
+  }
+
+  leads.flat_map(lead => holes.filter_map(first => @mount_at(table, first, lead)))
 }

@@ -70,15 +70,35 @@ pub fn Table.hole_past(self, start: Point, span: Span) -> Point? {
   }
 }
 
+spec fn Table.are_holes_apart(self, from: Point, to: Point, like: Span) -> Bool {
+  @has_hole(from) and @has_hole(to) and from.span_to(to).length_squared() == like.length_squared()
+}
+
 // Every way from one hole to another that's exactly as long as `like`.
 pub fn Table.spans_as_long_as(self, like: Span) -> List<Span> {
-  claim every span in result { span.dot(span) == like.dot(like) }
+  claim every span in result { span.length_squared() == like.length_squared() }
+  claim every from: Point, to: Point {
+    if @are_holes_apart(from, to, like) { result.has(from.span_to(to)) }
+  }
 
   var spans = List<Span>()
   for across in reverse (1 - @columns)..@columns {
+    invariant every from: Point, to: Point {
+      if @are_holes_apart(from, to, like) and @column_of(to) - @column_of(from) >= across {
+        spans.has(from.span_to(to))
+      }
+    }
+
     for back in reverse (1 - @rows)..@rows {
+      invariant every from: Point, to: Point {
+        steps = (@column_of(to) - @column_of(from), @row_of(to) - @row_of(from))
+        if @are_holes_apart(from, to, like) and steps >= (across, back) {
+          spans.has(from.span_to(to))
+        }
+      }
+
       span = Span { x: @pitch.x.units * across, y: @pitch.y.units * back }
-      if span.dot(span) == like.dot(like) { spans.push(span) }
+      if span.length_squared() == like.length_squared() { spans.push(span) }
     }
   }
 

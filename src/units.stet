@@ -40,3 +40,4 @@ pub fn Point.span_to(self, other: Point) -> Span {
 
 pub fn Span.dot(self, other: Span) -> Int { @x * other.x + @y * other.y }
 pub fn Span.cross(self, other: Span) -> Int { @x * other.y - @y * other.x }
+pub fn Span.length_squared(self) -> Int { @dot(self) }

@@ -1,0 +1,81 @@
+part of mounting
+
+// No bolt has to be forced: any two are exactly as far apart as their holes.
+pub proof fn bolts_are_as_far_apart_as_their_holes(
+  base: Base,
+  table: Table,
+  mount: Mount,
+  a: Int,
+  b: Int,
+) {
+  require base.fits(table, mount), 0 <= a < base.bolts.size, 0 <= b < base.bolts.size
+
+  claim mount.holes[a].span_to(mount.holes[b]).length_squared()
+    == base.bolts[a].span_to(base.bolts[b]).length_squared()
+
+  lead = base.bolts[0].span_to(base.bolts[1])
+  turned_lead = mount.holes[0].span_to(mount.holes[1])
+  span = base.bolts[a].span_to(base.bolts[b])
+  image = mount.holes[a].span_to(mount.holes[b])
+  prove turned_lead.length_squared() == lead.length_squared()
+  prove lead.length_squared() > 0
+  prove is_turned(
+    base.bolts[0].span_to(base.bolts[a]),
+    lead,
+    turned_lead,
+    mount.holes[0].span_to(mount.holes[a]),
+  )
+  prove is_turned(
+    base.bolts[0].span_to(base.bolts[b]),
+    lead,
+    turned_lead,
+    mount.holes[0].span_to(mount.holes[b]),
+  )
+  prove is_turned(span, lead, turned_lead, image)
+  turning_keeps_length(span, lead, turned_lead, image)
+}
+
+proof fn turning_keeps_length(span: Span, from: Span, to: Span, image: Span) {
+  require is_turned(span, from, to, image),
+    to.length_squared() == from.length_squared(),
+    from.length_squared() > 0
+
+  claim image.length_squared() == span.length_squared()
+
+  prove span.length_squared() * from.length_squared()
+    == from.dot(span) * from.dot(span) + from.cross(span) * from.cross(span)
+  prove image.length_squared() * to.length_squared()
+    == to.dot(image) * to.dot(image) + to.cross(image) * to.cross(image)
+
+  prove to.dot(image) * to.dot(image) == from.dot(span) * from.dot(span)
+  prove to.cross(image) * to.cross(image) == from.cross(span) * from.cross(span)
+
+  equal_factors_cancel(
+    image.length_squared(),
+    span.length_squared(),
+    to.length_squared(),
+    from.length_squared(),
+  )
+}
+
+proof fn equal_factors_cancel(a: Int, b: Int, factor: Int, same: Int) {
+  require factor == same, factor > 0, a * factor == b * same
+
+  claim a == b
+}
+
+// Given its dot and cross products with (p, q), there's just one vector (x, y), and this is it.
+proof fn has_one_solution(p: Int, q: Int, x: Int, y: Int, dot: Int, cross: Int) {
+  require p * p + q * q > 0
+
+  claim (p * x + q * y == dot and p * y - q * x == cross)
+    == (dot * p - cross * q == x * (p * p + q * q) and dot * q + cross * p == y * (p * p + q * q))
+
+  scale = p * p + q * q
+  if dot * p - cross * q == x * scale and dot * q + cross * p == y * scale {
+    prove (p * x + q * y) * scale == dot * scale
+    prove (p * y - q * x) * scale == cross * scale
+    scaling_keeps_order(p * x + q * y, dot, scale)
+    scaling_keeps_order(p * y - q * x, cross, scale)
+  }
+}
