@@ -1,0 +1,44 @@
+import ./samples { gearbox_json }
+
+// What's said of the example once `before` is changed to `after`.
+fn complaint(before: Str, after: Str) -> Text {
+  _ = read(gearbox_json.replace(before, after)) catch e { return e.message }
+  "accepted"
+}
+
+test "the example is read, with each kind of obstacle" {
+  cell = read(gearbox_json)
+  expect cell.obstacles.map(obstacle => obstacle.name()) == ["Camera post", "Press", "Guard"]
+  expect cell.shapes()[0] == :disc(Point { x: 560, y: 790 }.vec(), 30)
+  expect cell.stations[3] == Station { name: "Outfeed", at: Point { x: 1110, y: 240 } }
+}
+
+test "a byte-order mark and Japanese names are read, and Shift JIS is refused" {
+  expect read("\u{feff}" + gearbox_json.replace("Feeder", "供給")).stations[0].name == "供給"
+  expect read([0x8b, 0x9f]) fails Invalid { message: "the file has to be saved as UTF-8" }
+}
+
+test "a misspelling or a syntax error is refused with its place" {
+  expect complaint("obstacles", "obstacle")
+    == "line 24: obstacle isn't allowed here. Did you mean obstacles?"
+  expect complaint("circle", "oval") == `"obstacles[0].shape": must be circle, box or polygon`
+  expect complaint("19,", "19") == "must be JSON, but has a syntax error at line 22, column 5"
+}
+
+test "a length is refused, and not rounded or cut down" {
+  expect complaint("325", each("0", "-5", "1e9"))
+    == `"arm.upper_arm.length": must be more than 0 and at most 100000`
+  expect complaint("325", "325.0001")
+    == `"arm.upper_arm.length": must have at most 3 digits after the point`
+}
+
+test "a cell that can't exist is refused" {
+  expect complaint("-132", "133") == `"arm.shoulder": has its min above its max`
+  expect complaint("27,", "29,") == `"table": has more columns than fit its width`
+  expect complaint("19,", "21,") == `"table": has more rows than fit its depth`
+  expect complaint(`diameter": 10`, `diameter": 50`)
+    == `"table": has holes that run into each other`
+  expect complaint("-125", "1") == `"base": has a plate that doesn't cover the shoulder's axis`
+  expect complaint(`-100, "y": 50`, `50, "y": 50`) == `"base": has two bolts in one place`
+  expect complaint("Feeder", " ") == `"stations[0].name": can't be blank`
+}
