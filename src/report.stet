@@ -1,0 +1,153 @@
+// Puts a plan into words and tables, which are both printed and lettered on the drawing.
+import unicode { Align }
+import ./arm { Bend, Pose }
+import ./cells { Cell, Station }
+import ./geometry { Frame, Shape }
+import ./mounting { Mount }
+import ./planning { Plan }
+import ./units { Degrees, Mm }
+
+pub fn length_text(length: Mm) -> Text { length.text().without_trailing_zeros() }
+
+pub fn nearest_mm(length: F64) -> Mm {
+  Mm.from_float(length, :half_even) else panic("a length in the cell is finite")
+}
+
+fn angle_text(angle: Degrees, rounding: Round = :half_even) -> Text {
+  shown = Thousandths.from_decimal(angle, rounding) else panic("an angle fits in fewer places")
+  "{shown}°"
+}
+
+type Thousandths = Decimal(3)
+
+// A margin is rounded down, so that it's never overstated.
+fn margin_text(margin: Degrees) -> Text { angle_text(margin, :down) }
+
+fn position_text(frame: Frame) -> Text {
+  heading = Degrees.from_float(frame.heading, :half_even) else panic("a heading is finite")
+  x = length_text(nearest_mm(frame.origin.x))
+  y = length_text(nearest_mm(frame.origin.y))
+  "x {x}, y {y} mm, heading {angle_text(heading)}"
+}
+
+// The verdict, and then what stands behind it.
+pub fn summary(cell: Cell, plan: Plan) -> List<Text> {
+  counts = "Mounts on the grid: {plan.fitting_count.with_commas()}. "
+    + "With room for the base: {plan.with_room_count.with_commas()}. "
+    + "Reaching every station: {plan.workable.size.with_commas()}."
+  refusal = "No mount reaches every station."
+  match plan.outcome {
+    :chosen(mount, margin) => [
+      "Mount the shoulder at {position_text(cell.base.frame(mount))}.",
+      "At every station, both joints are at least {margin_text(margin)} from their limits.",
+      counts,
+    ]
+    :falls_short(mount) => [
+      refusal,
+      "None reaches more than the one at {position_text(cell.base.frame(mount))}.",
+      counts,
+    ]
+    :no_room => [
+      refusal,
+      "Wherever the bolts fit, the base is on an obstacle or a station.",
+      counts,
+    ]
+    :no_fit => [refusal, "The base's bolts don't match the table's holes at any heading."]
+  }
+}
+
+// A heading, and then a row for each bolt.
+pub fn bolt_rows(cell: Cell, mount: Mount) -> List<List<Text>> {
+  var rows: List<List<Text>> = [["Bolt", "Column", "Row", "x (mm)", "y (mm)"]]
+  for at, hole in mount.holes {
+    column = cell.table.column_of(hole) + 1
+    row = cell.table.row_of(hole) + 1
+    rows.push(["B{at + 1}", "{column}", "{row}", length_text(hole.x), length_text(hole.y)])
+  }
+
+  rows
+}
+
+fn clearance_text(cell: Cell, shapes: [Shape], frame: Frame, pose: Pose) -> Text {
+  joints = cell.arm.joints(frame, pose)
+  gap = shapes.map(shape => cell.arm.gap(joints, shape)).min() else return "-"
+  tenths = nearest_mm(gap).units / 100
+  if tenths == 0 { "<0.1 mm" } else { "{tenths / 10}.{tenths % 10} mm" }
+}
+
+// A heading, and then a row for each station.
+pub fn station_rows(cell: Cell, frame: Frame) -> List<List<Text>> {
+  shapes = cell.shapes()
+  var rows: List<List<Text>> = [
+    ["", "Station", "Elbow side", "Shoulder", "Elbow", "Margin", "Clearance"],
+  ]
+  for at, station in cell.stations {
+    var row: List<Text> = ["{at + 1}", station.name]
+    match cell.arm.best_pose(frame, shapes, station.at.vec()) {
+      some(pose) => row.append([
+        pose.bend.name,
+        angle_text(pose.shoulder),
+        angle_text(pose.elbow),
+        margin_text(cell.arm.margin(pose)),
+        clearance_text(cell, shapes, frame, pose),
+      ])
+      none => row.push("unreachable")
+    }
+
+    rows.push(row)
+  }
+
+  rows
+}
+
+fn refusal_text(cell: Cell, shapes: [Shape], frame: Frame, station: Station, bend: Bend) -> Text? {
+  match cell.arm.attempt(frame, shapes, station.at.vec(), bend) {
+    :reached(_) => none
+    :too_far => "it's too far from the shoulder"
+    :too_near => "it's too near the shoulder"
+    :past_shoulder_limit(needed) => "the shoulder would need {angle_text(needed)}"
+    :past_elbow_limit(needed) => "the elbow would need {angle_text(needed)}"
+    :blocked(at) => "the arm would touch {cell.obstacles[at].name()}"
+  }
+}
+
+// Why each unreachable station is so.
+pub fn refusals(cell: Cell, frame: Frame) -> List<Text> {
+  shapes = cell.shapes()
+  var lines = List<Text>()
+  for at, station in cell.stations {
+    right = refusal_text(cell, shapes, frame, station, :right) else continue
+    left = refusal_text(cell, shapes, frame, station, :left) else continue
+    name = "{at + 1} {station.name}"
+    if right == left {
+      lines.push("{name}: {right}.")
+    } else {
+      lines.append(["{name}, elbow right: {right}.", "{name}, elbow left: {left}."])
+    }
+  }
+
+  lines
+}
+
+// The whole report, for a terminal.
+pub fn text(cell: Cell, plan: Plan) -> Text {
+  var parts: List<Text> = [paragraph([cell.title] + summary(cell, plan))]
+  match plan.outcome {
+    :chosen(mount, _) => {
+      parts.push(unicode.format_table(bolt_rows(cell, mount), bolt_alignments))
+      parts.push(
+        unicode.format_table(station_rows(cell, cell.base.frame(mount)), station_alignments)
+      )
+    }
+    :falls_short(mount) => parts.push(paragraph(refusals(cell, cell.base.frame(mount))))
+    :no_room | :no_fit => {}
+  }
+
+  parts.join("\n")
+}
+
+pub const bolt_alignments: List<Align> = [:left, :right, :right, :right, :right]
+pub const station_alignments: List<Align> = [:right, :left, :left, :right, :right, :right, :right]
+
+// This goes through `format_table`, which keeps control characters in names off the terminal.
+fn paragraph(lines: [Text]) -> Text { unicode.format_table(lines.map(line => [line]), []) }
