@@ -1,0 +1,67 @@
+// SVG elements, in millimetres of paper. Each `class` names a rule in style.html.
+import markup
+import unicode
+import ../geometry { Vec }
+
+fn number(value: F64) -> Text { value.to_fixed(3).without_trailing_zeros() }
+
+fn pair(point: Vec) -> Text { "{number(point.x)} {number(point.y)}" }
+
+fn steps(points: [Vec]) -> Text { "M" + points.map(pair).join("L") }
+
+pub fn line(class: Str, points: [Vec]) -> Html { "<path class='{class}' d='{steps(points)}'/>\n" }
+
+// A shape with one or more closed outlines, where the inner ones are holes.
+pub fn region(class: Str, outlines: [List<Vec>]) -> Html {
+  "<path class='{class}' d='{outlines.map(outline => steps(outline) + "Z").join("")}'/>\n"
+}
+
+pub fn polygon(class: Str, corners: [Vec]) -> Html { region(class, [copy corners]) }
+
+pub fn circle(class: Str, center: Vec, radius: F64) -> Html {
+  "<circle class='{class}' cx='{number(center.x)}' cy='{number(center.y)}' r='{number(radius)}'/>\n"
+}
+
+// A bar with round ends, which are centered on `from` and `to`.
+pub fn capsule(class: Str, from: Vec, to: Vec, radius: F64) -> Html {
+  side = (to - from).normalize_or_zero().perpendicular() * radius
+  path = steps([from - side, to - side])
+    + arc_to(to + side, radius)
+    + "L{pair(from + side)}"
+    + arc_to(from - side, radius)
+  "<path class='{class}' d='{path}Z'/>\n"
+}
+
+fn arc_to(end: Vec, radius: F64) -> Text { "A{number(radius)} {number(radius)} 0 0 1 {pair(end)}" }
+
+// The height of ordinary lettering.
+pub const font_size = 3.0
+
+// About how wide ordinary lettering is. A Japanese character counts as two columns.
+pub fn text_width(words: Str) -> F64 { F64(unicode.display_width(words)) * font_size * 0.56 }
+
+// `at` is halfway up the letters.
+pub fn text(class: Str, at: Vec, words: Str) -> Html {
+  "<text class='{class}' x='{number(at.x)}' y='{number(at.y)}' dy='.35em'>{words}</text>\n"
+}
+
+// Text that reads from bottom to top.
+pub fn upward_text(class: Str, at: Vec, words: Str) -> Html {
+  "<g transform='rotate(-90 {pair(at)})'>{text(class, at, words)}</g>\n"
+}
+
+const style: Html = embed "style.html"
+
+// One unit of the drawing is one millimetre when it's printed at full size.
+pub fn document(title: Str, size: Vec, body: [Html]) -> Text {
+  (width, height) = (number(size.x), number(size.y))
+  page: Html = """
+    <svg xmlns="http://www.w3.org/2000/svg" width="{width}mm" height="{height}mm"
+      viewBox="0 0 {width} {height}" font-size="{number(font_size)}">
+    <title>{title}</title>
+    {style}<rect width="100%" height="100%" fill="white"/>
+    {body}</svg>
+
+    """
+  page.xml()
+}
