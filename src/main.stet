@@ -1,4 +1,4 @@
-// reachplan CELL
+// reachplan CELL --out SVG [--detail N]
 //
 // Exits with 0 if a mount was chosen, 1 if none reaches every station, 2 for a bad command line or
 // cell, and 3 if output was lost.
@@ -6,15 +6,19 @@ import cli
 import io
 import system
 import ./cells
+import ./drawing/sheet
 import ./planning
+import ./reach
 import ./report
 
 // Chooses where to bolt down a two-jointed arm, so that it reaches every station.
 data Options {
   cell: cli.File,  // a JSON file with the arm, its base, the table, obstacles and stations
+  out: cli.File,  // where to save the drawing
+  detail: reach.Detail = 300,  // sample the working area at N points along the arm's reach
 }
 
-Options is cli.Cli { cell as "CELL" }
+Options is cli.Cli { cell as "CELL", out as "-o --out SVG" }
 
 type Failure = bad_input(Text) | lost_output(Text)
 
@@ -22,7 +26,20 @@ type Failure = bad_input(Text) | lost_output(Text)
 fn run(options: Options) -> Bool {
   source = io.read(options.cell.path()) catch e { fail Failure.bad_input("{e}") }
   cell = cells.read(source) catch e { fail Failure.bad_input(e.message) }
+  is_same = io.is_same_file(options.cell.path(), options.out.path()) catch e {
+    fail Failure.bad_input("{e}")
+  }
+
+  if is_same {
+    fail Failure.bad_input("the drawing would overwrite the cell")
+  }
+
+  // The drawing is saved even if there's no mount, so that an earlier one isn't taken for this one.
   plan = planning.plan(cell)
+  io.save(options.out.path(), sheet.draw(cell, plan, options.detail)) catch e {
+    fail Failure.lost_output("the drawing wasn't saved: {e}")
+  }
+
   io.write_stdout(report.text(cell, plan)) catch e {
     fail Failure.lost_output("the report is incomplete: {e}")
   }

@@ -1,15 +1,19 @@
 // These tests run the real main on a simulated machine.
-import server/scenarios { CommandResult, run_command, write_file }
+import server/scenarios { CommandResult, read_file, run_command, write_file }
 import ./samples { gearbox_json }
 
 fn with_tool(scene: fn()) {
   scenarios.run(main, autostart: false, files: [("cell.json", gearbox_json)], scene)
 }
 
+fn run_on(cell: Str) -> CommandResult { run_command("{cell} -o plan.svg --detail 10") }
+
+fn drawing() -> Text { read_file("plan.svg") else panic("no drawing was saved") }
+
 // Runs the example with `before` changed to `after`.
 fn run_changed(before: Str, after: Str) -> CommandResult {
   write_file("changed.json", gearbox_json.replace(before, after))
-  run_command("changed.json")
+  run_on("changed.json")
 }
 
 test "the example's report" with scenarios {
@@ -32,7 +36,7 @@ test "the example's report" with scenarios {
     4  Outfeed     left        -72.759°  -86.006°  58.993°   154.6 mm
 
     """
-  with_tool(() => { expect run_command("cell.json") == CommandResult { stdout } })
+  with_tool(() => { expect run_on("cell.json") == CommandResult { stdout } })
 }
 
 test "with no mount, it says why, names no bolts and exits with 1" with scenarios {
@@ -58,7 +62,7 @@ test "Japanese names line up, and control characters aren't printed" with scenar
 
 test "bad input exits with 2" with scenarios {
   with_tool(() => {
-    expect run_command("x")
+    expect run_on("x")
       == CommandResult { exit_code: 2, stderr: "reachplan: \"x\": no such file or folder\n" }
     expect run_changed("-132", "133") == CommandResult {
       exit_code: 2,
@@ -66,5 +70,46 @@ test "bad input exits with 2" with scenarios {
     }
 
     expect run_command("").exit_code == 2
+  })
+}
+
+test "the drawing has the boundary, a pose for each station and the bolts" with scenarios {
+  with_tool(() => {
+    expect run_on("cell.json").exit_code == 0
+    expect drawing().contains("Scale 1:6 ")
+    for (class, count) in [
+      ("boundary", 1),
+      ("pose", 4),
+      ("obstacle", 3),
+      ("bolt", 4),
+      ("missed", 0),
+    ] {
+      expect drawing().count("class='{class}'") == count
+    }
+  })
+}
+
+test "with no mount, an earlier drawing is replaced by one with no bolts" with scenarios {
+  with_tool(() => {
+    for (before, after, missed) in [(`"x": 290`, `"x": -2900`, 1), ("-100", "-101", 0)] {
+      expect run_on("cell.json").exit_code == 0
+      expect run_changed(before, after).exit_code == 1
+      expect drawing().contains("No mount reaches") and not drawing().contains("class='bolt'")
+      expect drawing().count("class='missed'") == missed
+    }
+  })
+}
+
+test "the drawing never overwrites the cell" with scenarios {
+  with_tool(() => {
+    expect run_command("cell.json -o ./cell.json")
+      == CommandResult { exit_code: 2, stderr: "reachplan: the drawing would overwrite the cell\n" }
+    expect read_file("cell.json") == gearbox_json
+  })
+}
+
+test "a drawing that can't be saved exits with 3" with scenarios {
+  with_tool(() => {
+    expect run_command("cell.json -o nowhere/plan.svg --detail 10").exit_code == 3
   })
 }

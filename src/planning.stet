@@ -85,6 +85,13 @@ pub type Outcome =
   | no_room
   | no_fit
 
+pub fn Outcome.shown_mount(self) -> Mount? {
+  match self {
+    :chosen(mount, _) | :falls_short(mount) => mount
+    :no_room | :no_fit => none
+  }
+}
+
 pub data Plan {
   outcome: Outcome,
   fitting_count: Size,

@@ -19,14 +19,15 @@ expect_text() {
 }
 
 cp "$(dirname "$0")/../examples/gearbox.json" cell.json
-expect_exit 0 "$PROGRAM" cell.json
+expect_exit 0 "$PROGRAM" cell.json -o plan.svg
+expect_text plan.svg 'Scale 1:6'
 expect_text out 'Mount the shoulder at x 700, y 400 mm'
 
 sed 's/325/50/' cell.json > short.json
-expect_exit 1 "$PROGRAM" short.json
+expect_exit 1 "$PROGRAM" short.json -o plan.svg
 expect_text out 'No mount reaches every station'
 
-expect_exit 2 "$PROGRAM" missing
+expect_exit 2 "$PROGRAM" missing -o plan.svg
 expect_text err 'no such file or folder'
 
 expect_exit 0 "$PROGRAM" --help

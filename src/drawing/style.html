@@ -4,4 +4,23 @@ text { fill: #1c2530; font-family: Arial, "Noto Sans JP", "Yu Gothic", Meiryo, s
 .middle { text-anchor: middle }
 .end { text-anchor: end }
 .bold { font-weight: bold }
+.title { font-size: 6px; font-weight: bold }
+.verdict { font-size: 3.6px; font-weight: bold }
+.note { fill: #566270 }
+.warning { fill: #b3261e }
+.border { stroke: #1c2530; stroke-width: .5 }
+.table { fill: #f3f4f6; stroke: #1c2530; stroke-width: .35 }
+.hole { stroke: #8793a1; stroke-width: .13 }
+.area { fill-rule: evenodd; stroke-width: .13 }
+.right { fill: #f5c211; fill-opacity: .3; stroke: #b8900a }
+.left { fill: #1fa0e0; fill-opacity: .22; stroke: #2a86b5 }
+.boundary { stroke: #12664f; stroke-width: .6 }
+.obstacle { fill: #d9a39b; stroke: #8c2f24; stroke-width: .35 }
+.plate { fill: #b9c2cd; fill-opacity: .75; stroke: #1c2530; stroke-width: .35 }
+.bolt { fill: #1c2530 }
+.link { fill: white; fill-opacity: .55; stroke: #34465e; stroke-width: .25 }
+.pose { stroke: #34465e; stroke-width: .5 }
+.joint { fill: white; stroke: #1c2530; stroke-width: .35 }
+.station { fill: #e8590c; stroke: white; stroke-width: .35 }
+.missed { stroke: #b3261e; stroke-width: .7 }
 </style>

@@ -1,0 +1,117 @@
+// The cell from above: the table, obstacles and stations, and the arm with its working area.
+import markup
+import ../arm { Bend }
+import ../cells { Cell }
+import ../geometry { Frame, Shape, Vec, vec }
+import ../mounting { Mount }
+import ../reach
+import ./svg
+import ./view { Bounds, View }
+
+fn table_top(cell: Cell) -> Bounds {
+  Bounds { low: vec(0, 0), high: vec(F64(cell.table.width), F64(cell.table.depth)) }
+}
+
+fn bounds_of(shape: Shape) -> Bounds {
+  match shape {
+    :disc(center, radius) => Bounds.centered(center, vec(radius, radius) * 2)
+    :polygon(corners) => Bounds.around(corners)
+  }
+}
+
+// A view of the table, the obstacles, the stations and all that the arm could sweep.
+pub fn fitting_view(cell: Cell, mount: Mount?, paper: Bounds) -> View {
+  var points = table_top(cell).corners() + cell.stations.map(station => station.at.vec())
+  for shape in cell.shapes() { points.append(bounds_of(shape).corners()) }
+  if mount is some(found) {
+    overhang = F64(max(cell.arm.upper_arm.width, cell.arm.forearm.width)) / 2.0
+    sweep = Shape.disc(cell.base.frame(found).origin, cell.arm.full_reach() + overhang)
+    points.append(bounds_of(sweep).corners())
+  }
+
+  View.fitting(Bounds.around(points), paper)
+}
+
+pub fn draw_shape(class: Str, view: View, shape: Shape) -> Html {
+  match shape {
+    :disc(center, radius) => svg.circle(class, view.point(center), view.length(radius))
+    :polygon(corners) => svg.polygon(class, view.points(corners))
+  }
+}
+
+// Holes that are closer than this on paper would print as a smudge, so they're left out.
+const least_hole_spacing = 1.0
+
+// Draws the holes that are in view.
+pub fn draw_holes(edit out: List<Html>, view: View, cell: Cell) {
+  table = cell.table
+  if view.length(F64(min(table.pitch.x, table.pitch.y))) < least_hole_spacing { return }
+  radius = view.length(F64(table.hole_diameter) / 2.0)
+  for hole in table.holes() {
+    center = view.point(hole.vec())
+    if view.paper.has(center) { out.push(svg.circle("hole", center, radius)) }
+  }
+}
+
+fn draw_working_area(
+  edit out: List<Html>,
+  view: View,
+  cell: Cell,
+  frame: Frame,
+  detail: reach.Detail,
+) {
+  layers: List<(Str, List<Bend>)> = [
+    ("area right", [:right]),
+    ("area left", [:left]),
+    ("boundary", [:right, :left]),
+  ]
+  for (class, bends) in layers {
+    loops = reach.working_area(cell.arm, frame, cell.shapes(), bends, detail)
+    out.push(svg.region(class, loops.map(line => view.points(line))))
+  }
+}
+
+pub fn draw_bolts(edit out: List<Html>, view: View, cell: Cell, mount: Mount) {
+  radius = view.length(F64(cell.table.hole_diameter) / 2.0)
+  for hole in mount.holes { out.push(svg.circle("bolt", view.point(hole.vec()), radius)) }
+}
+
+fn draw_poses(edit out: List<Html>, view: View, cell: Cell, frame: Frame) {
+  shapes = cell.shapes()
+  for station in cell.stations {
+    pose = cell.arm.best_pose(frame, shapes, station.at.vec()) else {
+      out.push(svg.circle("missed", view.point(station.at.vec()), 2.6))
+      continue
+    }
+
+    joints = cell.arm.joints(frame, pose)
+    (shoulder, elbow, tool) =
+      (view.point(joints.shoulder), view.point(joints.elbow), view.point(joints.tool))
+    out.append([
+      svg.capsule("link", shoulder, elbow, view.length(F64(cell.arm.upper_arm.width) / 2.0)),
+      svg.capsule("link", elbow, tool, view.length(F64(cell.arm.forearm.width) / 2.0)),
+      svg.line("pose", [shoulder, elbow, tool]),
+      svg.circle("joint", elbow, 0.9),
+    ])
+  }
+
+  out.push(svg.circle("joint", view.point(frame.origin), 1.3))
+}
+
+pub fn draw(edit out: List<Html>, view: View, cell: Cell, mount: Mount?, detail: reach.Detail) {
+  out.push(svg.polygon("table", view.points(table_top(cell).corners())))
+  if mount is some(found) {
+    draw_working_area(edit out, view, cell, cell.base.frame(found), detail)
+  }
+
+  draw_holes(edit out, view, cell)
+  for shape in cell.shapes() { out.push(draw_shape("obstacle", view, shape)) }
+  if mount is some(found) {
+    out.push(draw_shape("plate", view, cell.base.footprint(cell.base.frame(found))))
+    draw_poses(edit out, view, cell, cell.base.frame(found))
+  }
+
+  for station in cell.stations {
+    out.push(svg.circle("station", view.point(station.at.vec()), 1.3))
+  }
+}

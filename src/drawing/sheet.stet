@@ -1,0 +1,67 @@
+// Lays the drawing out on an A3 sheet.
+import markup
+import unicode
+import ../cells { Cell }
+import ../geometry { Vec, vec }
+import ../planning { Plan }
+import ../reach
+import ../report
+import ./plan_view
+import ./svg
+import ./view { Bounds, View }
+
+const a3 = vec(420, 297)
+const border = 10.0
+const left = 15.0
+const plan_paper = Bounds { low: vec(26, 40), high: vec(281, 266) }
+
+fn draw_heading(edit out: List<Html>, cell: Cell, plan: Plan) {
+  out.push(svg.text("title", vec(left, 17.5), unicode.truncate(cell.title, 70)))
+  summary = report.summary(cell, plan)
+  class = if plan.outcome is :chosen(_, _) { "verdict" } else { "verdict warning" }
+  out.push(svg.text(class, vec(left, 25), summary[..2].join(" ")))
+  out.push(svg.text("note", vec(left, 30.5), summary[2..].join(" ")))
+}
+
+fn draw_legend(edit out: List<Html>, view: View) {
+  swatches: List<(Str, List<Str>)> = [
+    ("Reach, elbow right", ["area right"]),
+    ("Reach, elbow left", ["area left"]),
+    ("Reach, either way", ["area right", "area left"]),
+    ("Reach boundary", ["boundary"]),
+    ("Obstacle", ["obstacle"]),
+    ("Base", ["plate"]),
+  ]
+  var at = vec(left + 3.0, 277)
+  for (meaning, classes) in swatches {
+    for class in classes {
+      out.push(svg.polygon("{class} key", Bounds.centered(at, vec(6, 3.5)).corners()))
+    }
+
+    out.push(svg.text("", at + vec(4.5, 0), meaning))
+    at.x += svg.text_width(meaning) + 11.0
+  }
+
+  out.append([svg.circle("station key", at, 1.3), svg.text("", at + vec(3, 0), "Station")])
+  note = "Scale {view.scale.label()} when printed at 100%. Lengths are in mm, from the table's "
+    + "front left corner. The moves between stations aren't checked."
+  out.push(svg.text("note", vec(left, 283), note))
+}
+
+// The SVG file's text.
+pub fn draw(cell: Cell, plan: Plan, detail: reach.Detail) -> Text {
+  var out = List<Html>()
+  mount = plan.outcome.shown_mount()
+  view = plan_view.fitting_view(cell, mount, plan_paper)
+  draw_heading(edit out, cell, plan)
+  plan_view.draw(edit out, view, cell, mount, detail)
+  if plan.outcome is :chosen(chosen, _) { plan_view.draw_bolts(edit out, view, cell, chosen) }
+  draw_legend(edit out, view)
+  out.push(
+    svg.polygon(
+      "border",
+      Bounds { low: vec(border, border), high: a3 - vec(border, border) }.corners(),
+    )
+  )
+  svg.document(cell.title, a3, out)
+}
