@@ -81,7 +81,7 @@ test "the drawing has the boundary, a pose for each station and the bolts" with 
       ("boundary", 1),
       ("pose", 4),
       ("obstacle", 3),
-      ("bolt", 4),
+      ("bolt", 2 * 4),
       ("missed", 0),
     ] {
       expect drawing().count("class='{class}'") == count

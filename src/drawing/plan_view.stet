@@ -5,6 +5,8 @@ import ../cells { Cell }
 import ../geometry { Frame, Shape, Vec, vec }
 import ../mounting { Mount }
 import ../reach
+import ../report { length_text, nearest_mm }
+import ./dimensions { Axis }
 import ./svg
 import ./view { Bounds, View }
 
@@ -42,14 +44,12 @@ pub fn draw_shape(class: Str, view: View, shape: Shape) -> Html {
 // Holes that are closer than this on paper would print as a smudge, so they're left out.
 const least_hole_spacing = 1.0
 
-// Draws the holes that are in view.
-pub fn draw_holes(edit out: List<Html>, view: View, cell: Cell) {
+pub fn draw_holes(edit out: List<Html>, view: View, cell: Cell, within: Bounds) {
   table = cell.table
   if view.length(F64(min(table.pitch.x, table.pitch.y))) < least_hole_spacing { return }
   radius = view.length(F64(table.hole_diameter) / 2.0)
   for hole in table.holes() {
-    center = view.point(hole.vec())
-    if view.paper.has(center) { out.push(svg.circle("hole", center, radius)) }
+    if within.has(hole.vec()) { out.push(svg.circle("hole", view.point(hole.vec()), radius)) }
   }
 }
 
@@ -104,7 +104,7 @@ pub fn draw(edit out: List<Html>, view: View, cell: Cell, mount: Mount?, detail:
     draw_working_area(edit out, view, cell, cell.base.frame(found), detail)
   }
 
-  draw_holes(edit out, view, cell)
+  draw_holes(edit out, view, cell, table_top(cell))
   for shape in cell.shapes() { out.push(draw_shape("obstacle", view, shape)) }
   if mount is some(found) {
     out.push(draw_shape("plate", view, cell.base.footprint(cell.base.frame(found))))
@@ -113,5 +113,20 @@ pub fn draw(edit out: List<Html>, view: View, cell: Cell, mount: Mount?, detail:
 
   for station in cell.stations {
     out.push(svg.circle("station", view.point(station.at.vec()), 1.3))
+  }
+}
+
+// Dimensions the shoulder's axis from the table's corner.
+pub fn draw_position(edit out: List<Html>, view: View, frame: Frame) {
+  corner = view.point(vec(0, 0))
+  for axis in Axis.all {
+    figure = length_text(nearest_mm(axis.along(frame.origin)))
+    dimensions.draw_linear(
+      edit out,
+      axis,
+      [corner, view.point(frame.origin)],
+      axis.outward(corner) + 8.0,
+      figure,
+    )
   }
 }

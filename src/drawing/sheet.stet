@@ -6,6 +6,7 @@ import ../geometry { Vec, vec }
 import ../planning { Plan }
 import ../reach
 import ../report
+import ./bolt_view
 import ./plan_view
 import ./svg
 import ./view { Bounds, View }
@@ -14,6 +15,8 @@ const a3 = vec(420, 297)
 const border = 10.0
 const left = 15.0
 const plan_paper = Bounds { low: vec(26, 40), high: vec(281, 266) }
+const side_column = vec(290, 40)
+const bolt_paper = Bounds { low: vec(310, 54), high: vec(396, 148) }
 
 fn draw_heading(edit out: List<Html>, cell: Cell, plan: Plan) {
   out.push(svg.text("title", vec(left, 17.5), unicode.truncate(cell.title, 70)))
@@ -55,7 +58,12 @@ pub fn draw(cell: Cell, plan: Plan, detail: reach.Detail) -> Text {
   view = plan_view.fitting_view(cell, mount, plan_paper)
   draw_heading(edit out, cell, plan)
   plan_view.draw(edit out, view, cell, mount, detail)
-  if plan.outcome is :chosen(chosen, _) { plan_view.draw_bolts(edit out, view, cell, chosen) }
+  if plan.outcome is :chosen(chosen, _) {
+    plan_view.draw_bolts(edit out, view, cell, chosen)
+    plan_view.draw_position(edit out, view, cell.base.frame(chosen))
+    bolt_view.draw(edit out, cell, chosen, side_column, bolt_paper)
+  }
+
   draw_legend(edit out, view)
   out.push(
     svg.polygon(

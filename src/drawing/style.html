@@ -23,4 +23,7 @@ text { fill: #1c2530; font-family: Arial, "Noto Sans JP", "Yu Gothic", Meiryo, s
 .joint { fill: white; stroke: #1c2530; stroke-width: .35 }
 .station { fill: #e8590c; stroke: white; stroke-width: .35 }
 .missed { stroke: #b3261e; stroke-width: .7 }
+.heading { stroke: #1c2530; stroke-width: .35 }
+.dimension, .extension { stroke: #1c2530; stroke-width: .15 }
+.arrow { fill: #1c2530 }
 </style>

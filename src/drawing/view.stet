@@ -61,7 +61,7 @@ fn round_scale(shrinking: F64) -> Scale {
   }
 }
 
-pub type View { pub readonly scale: Scale, pub readonly paper: Bounds, real_center: Vec }
+pub type View { pub readonly scale: Scale, paper: Bounds, real_center: Vec }
 
 pub fn View.fitting(real: Bounds, paper: Bounds) -> View {
   shrinking = (real.extent() / paper.extent()).max_abs_component()
