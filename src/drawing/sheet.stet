@@ -1,4 +1,4 @@
-// Lays the drawing out on an A3 sheet.
+// Lays the drawing out on an A3 sheet, which grows longer if its tables need the room.
 import markup
 import unicode
 import ../cells { Cell }
@@ -8,6 +8,7 @@ import ../reach
 import ../report
 import ./bolt_view
 import ./plan_view
+import ./schedule
 import ./svg
 import ./view { Bounds, View }
 
@@ -51,6 +52,31 @@ fn draw_legend(edit out: List<Html>, view: View) {
   out.push(svg.text("note", vec(left, 283), note))
 }
 
+// Returns where the column ends.
+fn draw_side_column(edit out: List<Html>, cell: Cell, plan: Plan) -> F64 {
+  var at = side_column
+  if plan.outcome is :chosen(mount, _) {
+    bolt_view.draw(edit out, cell, mount, at, bolt_paper)
+    at.y = bolt_paper.high.y + 24.0
+    bolts = report.bolt_rows(cell, mount)
+    schedule.draw_table(edit out, edit at, bolts, report.bolt_alignments, [0, 35, 55, 85, 115])
+    stations = report.station_rows(cell, cell.base.frame(mount))
+    schedule.draw_table(edit out, edit at, stations, report.station_alignments, [
+      3, 5, 33, 64, 81, 97, 115,
+    ])
+  } else {
+    out.push(svg.text("verdict warning", at, "Don't mount the arm from this drawing."))
+    at.y += 8.0
+    if plan.outcome is :falls_short(mount) {
+      for refusal in report.refusals(cell, cell.base.frame(mount)) {
+        schedule.draw_paragraph(edit out, edit at, refusal)
+      }
+    }
+  }
+
+  at.y
+}
+
 // The SVG file's text.
 pub fn draw(cell: Cell, plan: Plan, detail: reach.Detail) -> Text {
   var out = List<Html>()
@@ -61,15 +87,12 @@ pub fn draw(cell: Cell, plan: Plan, detail: reach.Detail) -> Text {
   if plan.outcome is :chosen(chosen, _) {
     plan_view.draw_bolts(edit out, view, cell, chosen)
     plan_view.draw_position(edit out, view, cell.base.frame(chosen))
-    bolt_view.draw(edit out, cell, chosen, side_column, bolt_paper)
   }
 
   draw_legend(edit out, view)
+  size = vec(a3.x, max(a3.y, draw_side_column(edit out, cell, plan) + border))
   out.push(
-    svg.polygon(
-      "border",
-      Bounds { low: vec(border, border), high: a3 - vec(border, border) }.corners(),
-    )
+    svg.polygon("border", Bounds.centered(size / 2, size - vec(border, border) * 2).corners())
   )
-  svg.document(cell.title, a3, out)
+  svg.document(cell.title, size, out)
 }

@@ -26,4 +26,5 @@ text { fill: #1c2530; font-family: Arial, "Noto Sans JP", "Yu Gothic", Meiryo, s
 .heading { stroke: #1c2530; stroke-width: .35 }
 .dimension, .extension { stroke: #1c2530; stroke-width: .15 }
 .arrow { fill: #1c2530 }
+.rule { stroke: #c9d0d8; stroke-width: .15 }
 </style>
