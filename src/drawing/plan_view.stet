@@ -2,11 +2,12 @@
 import markup
 import ../arm { Bend }
 import ../cells { Cell }
-import ../geometry { Frame, Shape, Vec, vec }
+import ../geometry { Frame, Shape, Vec, bearing, vec }
 import ../mounting { Mount }
 import ../reach
 import ../report { length_text, nearest_mm }
 import ./dimensions { Axis }
+import ./labels { Labels }
 import ./svg
 import ./view { Bounds, View }
 
@@ -35,9 +36,9 @@ pub fn fitting_view(cell: Cell, mount: Mount?, paper: Bounds) -> View {
 }
 
 pub fn draw_shape(class: Str, view: View, shape: Shape) -> Html {
-  match shape {
-    :disc(center, radius) => svg.circle(class, view.point(center), view.length(radius))
-    :polygon(corners) => svg.polygon(class, view.points(corners))
+  match view.shape(shape) {
+    :disc(center, radius) => svg.circle(class, center, radius)
+    :polygon(corners) => svg.polygon(class, corners)
   }
 }
 
@@ -127,6 +128,55 @@ pub fn draw_position(edit out: List<Html>, view: View, frame: Frame) {
       [corner, view.point(frame.origin)],
       axis.outward(corner) + 8.0,
       figure,
+    )
+  }
+}
+
+fn covers(shape: Shape, box: Bounds) -> Bool {
+  (box.corners() + [box.center()]).all(point => shape.gap_to_point(point) == 0.0)
+}
+
+// A point of a shape on the paper, near its middle, and with room for a short name if there's any.
+fn label_anchor(shape: Shape) -> Vec {
+  bounds = bounds_of(shape)
+  :polygon(corners) = shape else return bounds.center()
+  spots = List
+    .filled_by(81, at => bounds.low + bounds.extent() * vec(F64(at % 9 + 1), F64(at / 9 + 1)) / 10)
+    .sorted_by(spot => (spot - bounds.center()).length())
+  for room in [vec(14, 6), vec(0, 0)] {
+    if spots.first_where(spot => covers(shape, Bounds.centered(spot, room))) is some(found) {
+      return found
+    }
+  }
+
+  corners[0]
+}
+
+// Names the stations and obstacles. Names go on the side away from `hub`, to keep off the arm.
+pub fn draw_names(edit out: List<Html>, view: View, cell: Cell, hub: Vec, area: Bounds) {
+  spots = cell.stations.map(station => view.point(station.at.vec()))
+  var labels = Labels { area, taken: spots.map(spot => Bounds.centered(spot, vec(5, 5))) }
+  for at, station in cell.stations {
+    labels.draw(
+      edit out,
+      "bold",
+      "{at + 1} {station.name}",
+      spots[at],
+      bearing(spots[at] - hub),
+      _ => false,
+    )
+  }
+
+  for obstacle in cell.obstacles {
+    shape = view.shape(obstacle.shape())
+    anchor = label_anchor(shape)
+    labels.draw(
+      edit out,
+      "fixture",
+      obstacle.name(),
+      anchor,
+      bearing(anchor - hub),
+      box => covers(shape, box),
     )
   }
 }

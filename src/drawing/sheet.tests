@@ -11,6 +11,11 @@ test "the sheet lists each pose, and is A3 unless the list is too long" {
   expect sheet_of(cell).contains(`height="327.6mm"`)
 }
 
+test "stations and obstacles are named" {
+  sheet = sheet_of(gearbox())
+  expect ["1 Feeder", "4 Outfeed", "Camera post", "Guard"].all(name => sheet.contains(">{name}<"))
+}
+
 test "with no mount, the sheet says why in place of a bolt pattern" {
   var cell = gearbox()
   cell.stations[0].at.x = -2000

@@ -27,4 +27,7 @@ text { fill: #1c2530; font-family: Arial, "Noto Sans JP", "Yu Gothic", Meiryo, s
 .dimension, .extension { stroke: #1c2530; stroke-width: .15 }
 .arrow { fill: #1c2530 }
 .rule { stroke: #c9d0d8; stroke-width: .15 }
+.leader { stroke: #1c2530; stroke-width: .2 }
+.tag { fill: white; fill-opacity: .9; stroke: #8793a1; stroke-width: .13 }
+.fixture { fill: #6b1d14 }
 </style>

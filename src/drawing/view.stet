@@ -1,6 +1,6 @@
 // Fits a part of the cell on a part of the paper, at a round scale. Paper is measured in
 // millimetres from its top left corner, so y points down there.
-import ../geometry { Vec, vec }
+import ../geometry { Shape, Vec, vec }
 
 pub data Bounds { low: Vec, high: Vec }
 
@@ -75,3 +75,10 @@ pub fn View.point(self, real: Vec) -> Vec {
 }
 
 pub fn View.points(self, real: [Vec]) -> List<Vec> { real.map(point => @point(point)) }
+
+pub fn View.shape(self, real: Shape) -> Shape {
+  match real {
+    :disc(center, radius) => :disc(@point(center), @length(radius))
+    :polygon(corners) => :polygon(@points(corners))
+  }
+}

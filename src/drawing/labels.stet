@@ -1,0 +1,66 @@
+// Finds a place for each name, where it covers no other. All points here are on the paper.
+import markup
+import unicode
+import ../geometry { Vec, direction, vec }
+import ./svg
+import ./view { Bounds }
+
+pub data Labels { area: Bounds, taken: List<Bounds> }
+
+fn Labels.is_free(self, box: Bounds) -> Bool {
+  @area.has(box.low) and @area.has(box.high) and not @taken.any(other => other.overlaps(box))
+}
+
+fn box_beside(anchor: Vec, toward: Vec, distance: F64, size: Vec) -> Bounds {
+  Bounds.centered(anchor + toward * distance + toward / toward.max_abs_component() * size / 2, size)
+}
+
+// The nearest free place, trying the `preferred` bearing first. In a crowd with no place free, a
+// label goes on top of others rather than be left out.
+fn Labels.place(self, anchor: Vec, preferred: F64, size: Vec) -> Bounds {
+  for distance in 6..=42 by 6 {
+    for turn in [0.0, 45.0, -45.0, 90.0, -90.0, 135.0, -135.0, 180.0] {
+      box = box_beside(anchor, direction(preferred + turn), F64(distance), size)
+      if @is_free(box) { return box }
+    }
+  }
+
+  box_beside(anchor, direction(preferred), 6, size)
+}
+
+// Letters the name on its anchor if `fits` accepts that, and otherwise beside it, with a leader.
+pub fn Labels.draw(
+  edit self,
+  edit out: List<Html>,
+  class: Str,
+  name: Str,
+  anchor: Vec,
+  preferred: F64,
+  fits: fn(Bounds) -> Bool,
+) {
+  words = unicode.truncate(name, 28)
+  size = vec(svg.text_width(words) + 1.5, svg.font_size + 1.5)
+  var box = Bounds.centered(anchor, size)
+  if not (fits(box) and @is_free(box)) {
+    box = @place(anchor, preferred, size)
+    out.append([
+      svg.line("leader", [anchor, box.nearest_to(anchor)]),
+      svg.polygon("tag", box.corners()),
+    ])
+  }
+
+  @taken.push(box)
+  out.push(svg.text("{class} middle", box.center(), words))
+}
+
+test "names at one point by the edge stay apart, and on the paper" {
+  var labels = Labels { area: Bounds { low: vec(0, 0), high: vec(200, 200) }, taken: [] }
+  var out = List<Html>()
+  for _ in 0..8 {
+    labels.draw(edit out, "", "Inspection", vec(195, 100), 0, _ => false)
+  }
+
+  for box in labels.taken {
+    expect box.high.x <= 200.0 and labels.taken.count(other => other.overlaps(box)) == 1
+  }
+}
