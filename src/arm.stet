@@ -54,6 +54,13 @@ fn Limits.best_turn(self, angle: Degrees) -> Degrees {
 }
 
 pub fn Arm.margin(self, pose: Pose) -> Degrees {
+  // It's the most that both joints could turn, either way, and stay within their limits.
+  claim every turn: Degrees {
+    (turn <= result)
+      == (@shoulder.min + turn <= pose.shoulder <= @shoulder.max - turn
+        and @elbow.min + turn <= pose.elbow <= @elbow.max - turn)
+  }
+
   min(@shoulder.margin(pose.shoulder), @elbow.margin(pose.elbow))
 }
 

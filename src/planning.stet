@@ -96,7 +96,7 @@ pub data Plan {
   outcome: Outcome,
   fitting_count: Size,
   with_room_count: Size,
-  workable: List<Frame>,  // These are the mounts that reach every station.
+  workable_count: Size,  // These are the mounts that reach every station.
 }
 
 pub fn plan(cell: Cell) -> Plan {
@@ -130,8 +130,6 @@ pub fn plan(cell: Cell) -> Plan {
     outcome,
     fitting_count: mounts.size,
     with_room_count: trials.size,
-    workable: trials
-      .filter(trial => trial.score.missed == 0)
-      .map(trial => cell.base.frame(trial.mount)),
+    workable_count: trials.count(trial => trial.score.missed == 0),
   }
 }

@@ -11,7 +11,7 @@ test "a station that's out of reach leaves only a closest mount" {
   var cell = gearbox()
   cell.stations.push(station(5000, 0))
   expect plan(cell).outcome is :falls_short(_)
-  expect plan(cell).workable.is_empty()
+  expect plan(cell).workable_count == 0
 }
 
 test "a covered table has no room" {
@@ -130,7 +130,7 @@ test "the choice matches a model's" (seed: u32) {
   (cell, posts) = random_cell(seed)
   margins = model_margins(cell, posts)
   found = plan(cell)
-  expect found.workable.size == margins.size
+  expect found.workable_count == margins.size
   match margins.max() {
     some(widest) => expect found.outcome is :chosen(_, margin) and F64(margin).is_near(widest, 1e-5)
     none => expect found.outcome is :falls_short(_) | :no_room

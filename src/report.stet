@@ -34,7 +34,7 @@ fn position_text(frame: Frame) -> Text {
 pub fn summary(cell: Cell, plan: Plan) -> List<Text> {
   counts = "Mounts on the grid: {plan.fitting_count.with_commas()}. "
     + "With room for the base: {plan.with_room_count.with_commas()}. "
-    + "Reaching every station: {plan.workable.size.with_commas()}."
+    + "Reaching every station: {plan.workable_count.with_commas()}."
   refusal = "No mount reaches every station."
   match plan.outcome {
     :chosen(mount, margin) => [

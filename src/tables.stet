@@ -34,10 +34,20 @@ pub fn Table.column_of(self, point: Point) -> Int {
 
 pub fn Table.row_of(self, point: Point) -> Int { (point.y - @first_hole.y).units / @pitch.y.units }
 
+spec fn Table.is_at(self, point: Point, column: Int, row: Int) -> Bool {
+  point.x == @first_hole.x + @pitch.x * column and point.y == @first_hole.y + @pitch.y * row
+}
+
 pub fn Table.has_hole(self, point: Point) -> Bool {
+  claim result == any across in 0..@columns {
+    any back in 0..@rows { @is_at(point, across, back) }
+  }
+
   column = @column_of(point)
   row = @row_of(point)
-  0 <= column < @columns and 0 <= row < @rows and @hole(column, row) == point
+  is_hole = 0 <= column < @columns and 0 <= row < @rows and @hole(column, row) == point
+  prove if is_hole { @is_at(point, column, row) }
+  is_hole
 }
 
 // Every hole, a row at a time from the front.

@@ -15,9 +15,8 @@ fn box_beside(anchor: Vec, toward: Vec, distance: F64, size: Vec) -> Bounds {
   Bounds.centered(anchor + toward * distance + toward / toward.max_abs_component() * size / 2, size)
 }
 
-// The nearest free place, trying the `preferred` bearing first. In a crowd with no place free, a
-// label goes on top of others rather than be left out.
-fn Labels.place(self, anchor: Vec, preferred: F64, size: Vec) -> Bounds {
+// The nearest free place, trying the `preferred` bearing first.
+fn Labels.place(self, anchor: Vec, preferred: F64, size: Vec) -> Bounds? {
   for distance in 6..=42 by 6 {
     for turn in [0.0, 45.0, -45.0, 90.0, -90.0, 135.0, -135.0, 180.0] {
       box = box_beside(anchor, direction(preferred + turn), F64(distance), size)
@@ -25,10 +24,11 @@ fn Labels.place(self, anchor: Vec, preferred: F64, size: Vec) -> Bounds {
     }
   }
 
-  box_beside(anchor, direction(preferred), 6, size)
+  none
 }
 
 // Letters the name on its anchor if `fits` accepts that, and otherwise beside it, with a leader.
+// In a crowd with no place free, the name is left out, since it would hide others.
 pub fn Labels.draw(
   edit self,
   edit out: List<Html>,
@@ -42,7 +42,7 @@ pub fn Labels.draw(
   size = vec(svg.text_width(words) + 1.5, svg.font_size + 1.5)
   var box = Bounds.centered(anchor, size)
   if not (fits(box) and @is_free(box)) {
-    box = @place(anchor, preferred, size)
+    box = @place(anchor, preferred, size) else return
     out.append([
       svg.line("leader", [anchor, box.nearest_to(anchor)]),
       svg.polygon("tag", box.corners()),
@@ -60,6 +60,7 @@ test "names at one point by the edge stay apart, and on the paper" {
     labels.draw(edit out, "", "Inspection", vec(195, 100), 0, _ => false)
   }
 
+  expect labels.taken.size == 8
   for box in labels.taken {
     expect box.high.x <= 200.0 and labels.taken.count(other => other.overlaps(box)) == 1
   }

@@ -126,7 +126,7 @@ pub fn draw_position(edit out: List<Html>, view: View, frame: Frame) {
       edit out,
       axis,
       [corner, view.point(frame.origin)],
-      axis.outward(corner) + 8.0,
+      axis.outward(view.front_left()) + 8.0,
       figure,
     )
   }
@@ -152,19 +152,28 @@ fn label_anchor(shape: Shape) -> Vec {
   corners[0]
 }
 
-// Names the stations and obstacles. Names go on the side away from `hub`, to keep off the arm.
-pub fn draw_names(edit out: List<Html>, view: View, cell: Cell, hub: Vec, area: Bounds) {
+// With more stations than this, each gets only its number, which the sheet's table explains.
+const most_named_stations = 8
+
+// Names the stations and obstacles. Names go on the side away from the base, to keep off the arm.
+pub fn draw_names(edit out: List<Html>, view: View, cell: Cell, mount: Mount?, area: Bounds) {
   spots = cell.stations.map(station => view.point(station.at.vec()))
   var labels = Labels { area, taken: spots.map(spot => Bounds.centered(spot, vec(5, 5))) }
+
+  // A name could hide a small obstacle altogether.
+  outlines = cell.shapes().map(shape => bounds_of(view.shape(shape)))
+  labels.taken.append(outlines.filter(outline => outline.extent().max_abs_component() < 12.0))
+
+  var hub = area.center()
+  if mount is some(found) {
+    plate = bounds_of(view.shape(cell.base.footprint(cell.base.frame(found))))
+    labels.taken.push(plate)
+    hub = plate.center()
+  }
+
   for at, station in cell.stations {
-    labels.draw(
-      edit out,
-      "bold",
-      "{at + 1} {station.name}",
-      spots[at],
-      bearing(spots[at] - hub),
-      _ => false,
-    )
+    words = if spots.size > most_named_stations { "{at + 1}" } else { "{at + 1} {station.name}" }
+    labels.draw(edit out, "bold", words, spots[at], bearing(spots[at] - hub), _ => false)
   }
 
   for obstacle in cell.obstacles {

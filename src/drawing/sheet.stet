@@ -16,7 +16,6 @@ const a3 = vec(420, 297)
 const border = 10.0
 const left = 15.0
 const plan_paper = Bounds { low: vec(26, 40), high: vec(281, 266) }
-const name_area = Bounds { low: vec(12, 34), high: vec(287, 273) }
 const side_column = vec(290, 40)
 const bolt_paper = Bounds { low: vec(310, 54), high: vec(396, 148) }
 
@@ -90,13 +89,9 @@ pub fn draw(cell: Cell, plan: Plan, detail: reach.Detail) -> Text {
     plan_view.draw_position(edit out, view, cell.base.frame(chosen))
   }
 
-  hub = if mount is some(shown) {
-    view.point(cell.base.frame(shown).origin)
-  } else {
-    plan_paper.center()
-  }
-
-  plan_view.draw_names(edit out, view, cell, hub, name_area)
+  // Names keep clear of the heading, the side column and the position's dimensions.
+  name_area = Bounds.around([view.front_left() + vec(-7, 4), side_column - vec(3, 6)])
+  plan_view.draw_names(edit out, view, cell, mount, name_area)
   draw_legend(edit out, view)
   size = vec(a3.x, max(a3.y, draw_side_column(edit out, cell, plan) + border))
   out.push(

@@ -16,6 +16,12 @@ test "stations and obstacles are named" {
   expect ["1 Feeder", "4 Outfeed", "Camera post", "Guard"].all(name => sheet.contains(">{name}<"))
 }
 
+test "a crowd of stations is numbered and not named" {
+  var cell = gearbox()
+  cell.stations = List.filled(9, cell.stations[0])
+  expect not sheet_of(cell).contains(">1 Feeder<")
+}
+
 test "with no mount, the sheet says why in place of a bolt pattern" {
   var cell = gearbox()
   cell.stations[0].at.x = -2000

@@ -61,18 +61,21 @@ fn round_scale(shrinking: F64) -> Scale {
   }
 }
 
-pub type View { pub readonly scale: Scale, paper: Bounds, real_center: Vec }
+pub type View { pub readonly scale: Scale, paper: Bounds, real: Bounds }
 
 pub fn View.fitting(real: Bounds, paper: Bounds) -> View {
   shrinking = (real.extent() / paper.extent()).max_abs_component()
-  View { scale: round_scale(shrinking), paper, real_center: real.center() }
+  View { scale: round_scale(shrinking), paper, real }
 }
 
 pub fn View.length(self, real: F64) -> F64 { real * @scale.paper / @scale.real }
 
 pub fn View.point(self, real: Vec) -> Vec {
-  @paper.center() + vec(@length(real.x - @real_center.x), @length(@real_center.y - real.y))
+  @paper.center() + vec(@length(real.x - @real.center().x), @length(@real.center().y - real.y))
 }
+
+// The lower left corner of what's shown, on the paper.
+pub fn View.front_left(self) -> Vec { @point(@real.low) }
 
 pub fn View.points(self, real: [Vec]) -> List<Vec> { real.map(point => @point(point)) }
 
