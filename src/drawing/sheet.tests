@@ -1,4 +1,7 @@
+import ../arm { Arm }
+import ../cells { Obstacle, Station }
 import ../samples { gearbox }
+import ../units { Point, Rect }
 
 fn sheet_of(cell: Cell) -> Text { draw(cell, planning.plan(cell), 10) }
 
@@ -27,4 +30,24 @@ test "with no mount, the sheet says why in place of a bolt pattern" {
   cell.stations[0].at.x = -2000
   sheet = sheet_of(cell)
   expect sheet.contains("too far from the shoulder") and not sheet.contains("Bolt pattern")
+}
+
+test "any arm, plate and surroundings get a report and a sheet" (
+  arm: Arm,
+  corner: Point,
+  obstacle: Obstacle?,
+  stations: [Station; 2],
+) {
+  var cell = Cell { ..gearbox(), arm, obstacles: [], stations: copy stations[..] }
+  if obstacle is some(found) { cell.obstacles.push(found) }
+  cell.base.plate = Rect { from: Point { x: 0, y: 0 }, to: corner }
+  cell.table.columns = 4
+  cell.table.rows = 4
+  plan = planning.plan(cell)
+  verdict = report.summary(cell, plan)[0]
+  sheet = draw(cell, plan, 10)
+  expect report.text(cell, plan).contains(verdict) and sheet.contains(verdict)
+
+  // A name may be "NaN", but no number in a tag may.
+  expect not sheet.split('<').any(part => part.cut('>').0.contains("NaN"))
 }
