@@ -103,6 +103,19 @@ fn Base.mount_at(self, table: Table, first: Point, lead: Span) -> Mount? {
   Mount { holes }
 }
 
+// The mounts at one heading, with the first bolt in any of `holes`.
+fn Base.mounts_along(self, table: Table, holes: [Point], lead: Span) -> List<Mount> {
+  claim every mount in result { @fits(table, mount) }
+  claim every mount: Mount {
+    first = mount.holes[0]
+    if @fits(table, mount) and holes.has(first) and first.span_to(mount.holes[1]) == lead {
+      result.has(mount)
+    }
+  }
+
+  holes.filter_map(first => @mount_at(table, first, lead))
+}
+
 // Every position and heading at which all of the bolts meet holes.
 pub fn Base.mounts(self, table: Table) -> List<Mount> {
   claim every mount in result { @fits(table, mount) }
@@ -118,5 +131,5 @@ pub fn Base.mounts(self, table: Table) -> List<Mount> {
     }
   }
 
-  leads.flat_map(lead => holes.filter_map(first => @mount_at(table, first, lead)))
+  leads.flat_map(lead => @mounts_along(table, holes, lead))
 }

@@ -47,8 +47,6 @@ fn score(cell: Cell, shapes: [Shape], frame: Frame) -> Score {
 
   var missed = 0, least: Degrees? = none, total: Degrees = 0
   for at, station in cell.stations {
-    invariant 0 <= missed <= at and (least is none) == (missed == at)
-    invariant if least is some(found) { found >= 0 }
     invariant every margin: Degrees {
       (missed == 0 and (least else margin) >= margin) == every done in cell.stations[..at] {
         cell.arm.best_pose(frame, shapes, done.at.vec()) is some(pose)

@@ -93,12 +93,6 @@ pub fn Table.spans_as_long_as(self, like: Span) -> List<Span> {
 
   var spans = List<Span>()
   for across in reverse (1 - @columns)..@columns {
-    invariant every from: Point, to: Point {
-      if @are_holes_apart(from, to, like) and @column_of(to) - @column_of(from) >= across {
-        spans.has(from.span_to(to))
-      }
-    }
-
     for back in reverse (1 - @rows)..@rows {
       invariant every from: Point, to: Point {
         steps = (@column_of(to) - @column_of(from), @row_of(to) - @row_of(from))

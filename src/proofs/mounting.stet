@@ -17,21 +17,6 @@ pub proof fn bolts_are_as_far_apart_as_their_holes(
   turned_lead = mount.holes[0].span_to(mount.holes[1])
   span = base.bolts[a].span_to(base.bolts[b])
   image = mount.holes[a].span_to(mount.holes[b])
-  prove turned_lead.length_squared() == lead.length_squared()
-  prove lead.length_squared() > 0
-  prove is_turned(
-    base.bolts[0].span_to(base.bolts[a]),
-    lead,
-    turned_lead,
-    mount.holes[0].span_to(mount.holes[a]),
-  )
-  prove is_turned(
-    base.bolts[0].span_to(base.bolts[b]),
-    lead,
-    turned_lead,
-    mount.holes[0].span_to(mount.holes[b]),
-  )
-  prove is_turned(span, lead, turned_lead, image)
   turning_keeps_length(span, lead, turned_lead, image)
 }
 
@@ -42,13 +27,9 @@ proof fn turning_keeps_length(span: Span, from: Span, to: Span, image: Span) {
 
   claim image.length_squared() == span.length_squared()
 
+  // By Lagrange's identity, the dot and cross products fix the product of the lengths.
   prove span.length_squared() * from.length_squared()
     == from.dot(span) * from.dot(span) + from.cross(span) * from.cross(span)
-  prove image.length_squared() * to.length_squared()
-    == to.dot(image) * to.dot(image) + to.cross(image) * to.cross(image)
-
-  prove to.dot(image) * to.dot(image) == from.dot(span) * from.dot(span)
-  prove to.cross(image) * to.cross(image) == from.cross(span) * from.cross(span)
 
   equal_factors_cancel(
     image.length_squared(),
@@ -73,9 +54,7 @@ proof fn has_one_solution(p: Int, q: Int, x: Int, y: Int, dot: Int, cross: Int) 
 
   scale = p * p + q * q
   if dot * p - cross * q == x * scale and dot * q + cross * p == y * scale {
-    prove (p * x + q * y) * scale == dot * scale
-    prove (p * y - q * x) * scale == cross * scale
-    scaling_keeps_order(p * x + q * y, dot, scale)
-    scaling_keeps_order(p * y - q * x, cross, scale)
+    // Each product is right once it's multiplied by `scale`, which then cancels.
+    prove (p * x + q * y) * scale == dot * scale and (p * y - q * x) * scale == cross * scale
   }
 }
