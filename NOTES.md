@@ -18,3 +18,25 @@
 5. Every bolt lands exactly on a hole that my table has.
 6. The drawing is true: it's at the scale it states, its dimensions are the bolts' own, and the
    area it shades is the area that the tool can reach.
+
+## Other rules
+- A joint exactly at its limit is within it. A gap of under 0.001 mm is a touch.
+- The base can't cover a station. It may overhang the table's edge, and the arm may swing past it.
+  Stations and obstacles may be off the table.
+- The links pass over the base and over each other, so only the joint limits keep them apart.
+- The base may stand at a slant, such as 36.87°, if its bolts meet holes exactly that way.
+- Between mounts with equal margins, the one with the larger sum of both joints' margins over all
+  stations wins. Between elbows with equal margins, the right one does.
+- "Elbow right" is as seen from the shoulder toward the tool, which is a counterclockwise bend.
+- A joint with more than a turn of travel uses the turn that's farthest from its limits. Limits may
+  be up to 100 turns from 0.
+- Angles are decided to a millionth of a degree and printed to a thousandth. Margins are rounded
+  down.
+- Columns and rows are counted from 1, starting at `first_hole`.
+- A field that the program doesn't know is refused, and so is a drawing that would overwrite the
+  cell.
+- A cell with no mount still gets a drawing, which replaces the earlier one. A cell that's refused
+  leaves the earlier one alone.
+- The sheet grows longer than A3 if its tables need the room.
+- On the drawing, long names are shortened, more than eight stations are only numbered, and a label
+  with no free place is left out. Grid holes under 1 mm apart on paper aren't drawn.
