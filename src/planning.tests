@@ -1,8 +1,8 @@
 import random
 import ./arm { Limits }
 import ./cells { Block, Circle }
-import ./geometry { Vec, vec }
-import ./samples { gearbox }
+import ./model
+import ./samples { gearbox, random_cell }
 import ./units { Mm, Point, Rect }
 
 fn station(x: Mm, y: Mm) -> Station { Station { name: "station", at: Point { x, y } } }
@@ -37,10 +37,8 @@ test "bolts that don't match the pitch don't fit" {
   expect plan(cell).outcome == :no_fit
 }
 
-// What follows is a model of the spec for a square base among round posts. It shares no code with
-// the planner, and finds the elbow where two circles cross.
-
-fn random_cell(seed: u32) -> (Cell, List<Circle>) {
+// Turning a square base about its center changes no elbow's margin, so these cells have many ties.
+fn square_base_among_posts(seed: u32) -> Cell {
   var rng = random.new(seed), cell = gearbox()
   cell.table.columns = 9
   cell.table.rows = 7
@@ -63,76 +61,52 @@ fn random_cell(seed: u32) -> (Cell, List<Circle>) {
   cell.stations = points[..rng.between(1, 3)].map(point => station(point.x, point.y))
   posts = points[rng.between(3, 6)..].map(center => Circle { name: "post", center, diameter: 70 })
   cell.obstacles = posts.map(post => :circle(post))
-  (cell, posts)
+  cell
 }
 
-fn turn_margin(from: Vec, to: Vec, limits: Limits) -> F64 {
-  angle = from.cross(to).atan2(from.dot(to)).to_degrees()
-  min(angle - F64(limits.min), F64(limits.max) - angle)
-}
-
-fn hits(from: Vec, to: Vec, width: Mm, post: Circle) -> Bool {
-  part = (post.center.vec() - from).dot(to - from) / (to - from).length_squared()
-  (from.mix(to, part.clamp(0, 1)) - post.center.vec()).length()
-    < F64(width + post.diameter) / 2.0 + 0.001
-}
-
-// This is negative if the target is unreachable.
-fn model_margin(cell: Cell, posts: [Circle], axis: Vec, facing: Vec, target: Vec) -> F64 {
-  (upper, fore) = (cell.arm.upper_arm, cell.arm.forearm)
-  distance = (target - axis).length()
-  along =
-    (F64(upper.length).powi(2) - F64(fore.length).powi(2) + distance.powi(2)) / (2.0 * distance)
-  var best = -1.0
-  if along.abs() > F64(upper.length) { return best }
-  for side in [1.0, -1.0] {
-    unit = (target - axis) / distance
-    elbow = axis
-      + unit * along
-      + unit.perpendicular() * side * (F64(upper.length).powi(2) - along * along).sqrt()
-    if posts.any(
-      post => hits(axis, elbow, upper.width, post) or hits(elbow, target, fore.width, post)
-    ) {
-      continue
-    }
-
-    shoulder_margin = turn_margin(facing, elbow - axis, cell.arm.shoulder)
-    best =
-      max(best, min(shoulder_margin, turn_margin(elbow - axis, target - elbow, cell.arm.elbow)))
-  }
-
-  best
-}
-
-fn gap_to_plate(axis: Vec, point: Point) -> F64 {
-  ((point.vec() - axis).abs() - 60).max(vec(0, 0)).length()
-}
-
-// The margin of each mount that reaches every station.
-fn model_margins(cell: Cell, posts: [Circle]) -> List<F64> {
-  var margins = List<F64>()
-  for x in 100..=400 by 50 {
-    for y in 100..=300 by 50 {
-      axis = vec(F64(x), F64(y))
-      if posts.any(post => gap_to_plate(axis, post.center) < 35.001) { continue }
-      if cell.stations.any(each => gap_to_plate(axis, each.at) < 0.001) { continue }
-      for facing in [vec(1, 0), vec(0, 1), vec(-1, 0), vec(0, -1)] {
-        found = cell.stations.map(each => model_margin(cell, posts, axis, facing, each.at.vec()))
-        if found.min() is some(least) and least >= 0.0 { margins.push(least) }
-      }
-    }
-  }
-
-  margins
-}
-
-test "the choice matches a model's" (seed: u32) {
-  (cell, posts) = random_cell(seed)
-  margins = model_margins(cell, posts)
+fn expect_the_models_choice(cell: Cell) {
+  fitting = model.fitting_stands(cell)
+  merits =
+    fitting.filter(stand => model.has_room(cell, stand)).map(stand => model.merit(cell, stand))
   found = plan(cell)
-  expect found.workable_count == margins.size
-  match margins.max() {
-    some(widest) => expect found.outcome is :chosen(_, margin) and F64(margin).is_near(widest, 1e-5)
-    none => expect found.outcome is :falls_short(_) | :no_room
+  expect found.fitting_count == fitting.size
+  expect found.with_room_count == merits.size
+  expect found.workable_count == merits.count(merit => merit.0 == cell.stations.size)
+
+  best = merits.max() else {
+    expect found.outcome == if fitting.is_empty() { :no_fit } else { :no_room }
+    return
   }
+
+  mount = found.outcome.shown_mount() else panic("no mount is shown")
+  expect found.outcome
+    == if best.0 == cell.stations.size { :chosen(mount, best.1) } else { :falls_short(mount) }
+  stand = model.stand_on(cell, model.spot(mount.holes[0]), model.spot(mount.holes[1]))
+  expect fitting.has(stand) and model.has_room(cell, stand)
+  expect model.merit(cell, stand) == best
+}
+
+test "the choice matches the model's, for a square base among posts" (seed: u32) {
+  expect_the_models_choice(square_base_among_posts(seed))
+}
+
+test "the choice matches the model's, for any base, grid and obstacles" (seed: u32) {
+  expect_the_models_choice(random_cell(seed))
+}
+
+test "the model is tried on every kind of outcome" {
+  var kinds = Set<Text>()
+  for seed in 0..200 {
+    cell = random_cell(u32(seed))
+    expect_the_models_choice(cell)
+    kinds.add(match plan(cell).outcome {
+      :chosen(mount, _) if cell.base.frame(mount).heading.round() % 90.0 != 0.0 => "slanted"
+      :chosen(_, _) => "square"
+      :falls_short(_) => "falls short"
+      :no_room => "no room"
+      :no_fit => "no fit"
+    })
+  }
+
+  expect kinds.keys().sorted() == ["falls short", "no fit", "no room", "slanted", "square"]
 }

@@ -1,6 +1,94 @@
 // Cells for the other tests.
-import ./cells { Cell }
+import random { Rng }
+import ./arm { Arm, Limits, Link }
+import ./cells { Block, Cell, Circle, Obstacle, Polygon, Station }
+import ./mounting { Base }
+import ./tables { Pitch, Table }
+import ./units { Degrees, Mm, Point, Rect }
 
 pub const gearbox_json: Str = embed "../examples/gearbox.json"
 
 pub fn gearbox() -> Cell { cells.read(gearbox_json) }
+
+fn random_mm(edit rng: Rng, low: Int, high: Int) -> Mm {
+  Mm.units(rng.between(low * 1000, high * 1000))
+}
+
+fn random_point(edit rng: Rng, center: Point, spread: Int) -> Point {
+  Point {
+    x: center.x + random_mm(edit rng, -spread, spread),
+    y: center.y + random_mm(edit rng, -spread, spread),
+  }
+}
+
+// Limits may be lopsided, leave out 0, or allow more than a turn.
+fn random_limits(edit rng: Rng) -> Limits {
+  middle = if rng.chance(0.6) { 0 } else { rng.between(-200, 200) }
+  half_travel = rng.between(60, 220)
+  Limits { min: Degrees(middle - half_travel), max: Degrees(middle + half_travel) }
+}
+
+fn random_arm(edit rng: Rng) -> Arm {
+  links = List.filled_by(2, _ => Link {
+    length: random_mm(edit rng, 150, 400),
+    width: if rng.chance(0.1) { 0 } else { random_mm(edit rng, 10, 80) },
+  })
+
+  shoulder = random_limits(edit rng)
+  Arm { upper_arm: links[0], forearm: links[1], shoulder, elbow: random_limits(edit rng) }
+}
+
+// The plate and the bolts are off center, and a bolt may be outside the plate.
+fn random_base(edit rng: Rng) -> Base {
+  first = random_point(edit rng, Point { x: -50, y: -50 }, 30)
+  square =
+    List.filled_by(4, at => Point { x: first.x + Mm(at % 2 * 100), y: first.y + Mm(at / 2 * 100) })
+
+  from = random_point(edit rng, Point { x: -70, y: 70 }, 60)
+  to = random_point(edit rng, Point { x: 70, y: -70 }, 60)
+  Base { plate: Rect { from, to }, bolts: rng.sample(square, rng.between(2, 4)) }
+}
+
+// Bolts 100 mm apart meet some of these grids squarely, some at a slant, and some both ways.
+fn random_table(edit rng: Rng) -> Table {
+  pitches: List<(Mm, Mm)> = [(20, 20), (20, 20), (20, 40), (30, 40), (50, 50), (100, 50)]
+  (x, y) = pitches[rng.below(pitches.size)]
+  Table {
+    width: 900,
+    depth: 500,
+    first_hole: random_point(edit rng, Point { x: 50, y: 50 }, 40),
+    pitch: Pitch { x, y },
+    columns: rng.between(5, 8),
+    rows: rng.between(5, 8),
+    hole_diameter: 12,
+  }
+}
+
+// A polygon may be concave, or cross itself.
+fn random_obstacle(edit rng: Rng, name: Str, center: Point) -> Obstacle {
+  corners = List.filled_by(rng.between(3, 6), _ => random_point(edit rng, center, 120))
+  match rng.below(3) {
+    0 => :circle(Circle { name, center, diameter: random_mm(edit rng, 5, 150) })
+    1 => :box(Block { name, from: corners[0], to: corners[1] })
+    else => :polygon(Polygon { name, corners })
+  }
+}
+
+// A small cell with any kind of arm, base, grid and obstacles.
+pub fn random_cell(seed: u32) -> Cell {
+  var rng = random.new(seed)
+  middle = Point { x: 150, y: 150 }
+  Cell {
+    arm: random_arm(edit rng),
+    base: random_base(edit rng),
+    table: random_table(edit rng),
+    obstacles: List.filled_by(rng.between(0, 4), at => {
+      center = random_point(edit rng, middle, 400)
+      random_obstacle(edit rng, "fixture {at + 1}", center)
+    }),
+    stations: List.filled_by(rng.between(1, 4), _ => Station {
+      name: "station",
+      at: random_point(edit rng, middle, 400),
+    }),
+  }
+}

@@ -1,0 +1,164 @@
+// A slow, plain model of the spec, which other tests compare the program with. It reads a cell's
+// fields and calls none of the program's functions, so that a slip in one of them isn't made twice.
+import ./arm { Bend, Limits }
+import ./cells { Cell, Obstacle }
+import ./geometry { Vec }
+import ./units { Degrees, Mm, Point }
+
+fn xy(x: Mm, y: Mm) -> Vec { Vec { x: F64(x), y: F64(y) } }
+
+pub fn spot(point: Point) -> Vec { xy(point.x, point.y) }
+
+fn degrees_between(from: Vec, to: Vec) -> F64 { from.cross(to).atan2(from.dot(to)).to_degrees() }
+
+// All that's inside an outline or within `radius` of it. A post has one corner, and a link has two.
+data Solid { corners: List<Vec>, radius: F64 = 0.0 }
+
+fn rectangle(a: Point, b: Point) -> List<Vec> {
+  [xy(a.x, a.y), xy(a.x, b.y), xy(b.x, b.y), xy(b.x, a.y)]
+}
+
+fn solid_of(obstacle: Obstacle) -> Solid {
+  match obstacle {
+    :circle(post) => Solid { corners: [spot(post.center)], radius: F64(post.diameter) / 2.0 }
+    :box(box) => Solid { corners: rectangle(box.from, box.to) }
+    :polygon(polygon) => Solid { corners: polygon.corners.map(spot) }
+  }
+}
+
+fn Solid.sides(self) -> List<(Vec, Vec)> {
+  List.filled_by(@corners.size, at => (@corners[at], @corners[(at + 1) % @corners.size]))
+}
+
+// Seen from inside, the outline goes all the way round.
+fn Solid.surrounds(self, point: Vec) -> Bool {
+  @corners.size >= 3
+    and @sides().sum(((from, to)) => degrees_between(from - point, to - point)).abs() > 180.0
+}
+
+fn distance_to_side(point: Vec, from: Vec, to: Vec) -> F64 {
+  part = if from == to { 0.0 } else { (point - from).dot(to - from) / (to - from).length_squared() }
+  (from.mix(to, part.clamp(0, 1)) - point).length()
+}
+
+fn gap(one: Solid, other: Solid) -> F64 {
+  if one.surrounds(other.corners[0]) or other.surrounds(one.corners[0]) { return 0.0 }
+  var least = F64.infinity()
+  for (a, b) in one.sides() {
+    for (c, d) in other.sides() {
+      least = min(least, min(distance_to_side(a, c, d), distance_to_side(c, a, b)))
+
+      // If the sides cross, they do it where their lines meet.
+      slant = (b - a).cross(d - c)
+      if slant == 0.0 { continue }
+      meeting = a.mix(b, ((c - a).cross(d - c) / slant).clamp(0, 1))
+      least = min(least, distance_to_side(meeting, c, d))
+    }
+  }
+
+  least - one.radius - other.radius
+}
+
+// Where the shoulder's axis is, and the unit vector along the base's heading.
+pub data Stand { axis: Vec, facing: Vec }
+
+fn Stand.place(self, local: Vec) -> Vec {
+  @axis + @facing * local.x + @facing.perpendicular() * local.y
+}
+
+// Where the base stands if its first two bolts are at these points.
+pub fn stand_on(cell: Cell, first: Vec, second: Vec) -> Stand {
+  bolts = cell.base.bolts.map(spot)
+  turn = degrees_between(bolts[1] - bolts[0], second - first).to_radians()
+  facing = Vec { x: turn.cos(), y: turn.sin() }
+  Stand { axis: Stand { axis: first, facing }.place(-bolts[0]), facing }
+}
+
+// Tries the first two bolts in every pair of holes.
+pub fn fitting_stands(cell: Cell) -> List<Stand> {
+  table = cell.table
+  holes = List.filled_by(
+    table.columns * table.rows,
+    at => xy(
+      table.first_hole.x + table.pitch.x * (at % table.columns),
+      table.first_hole.y + table.pitch.y * (at / table.columns),
+    ),
+  )
+
+  bolts = cell.base.bolts.map(spot)
+  var stands = List<Stand>()
+  for first in holes {
+    for second in holes {
+      if not (second - first).length().is_near((bolts[1] - bolts[0]).length(), 1e-9) { continue }
+      stand = stand_on(cell, first, second)
+      if bolts.all(bolt => holes.any(hole => (stand.place(bolt) - hole).length() < 1e-9)) {
+        stands.push(stand)
+      }
+    }
+  }
+
+  stands
+}
+
+pub fn has_room(cell: Cell, stand: Stand) -> Bool {
+  corners = rectangle(cell.base.plate.from, cell.base.plate.to)
+  plate = Solid { corners: corners.map(corner => stand.place(corner)) }
+  stations = cell.stations.map(station => Solid { corners: [spot(station.at)] })
+  (cell.obstacles.map(solid_of) + stations).all(other => gap(plate, other) >= 0.001)
+}
+
+pub data Joint { angle: Degrees, margin: Degrees }
+
+// Tries each turn that the tests' limits allow.
+fn joint(from: Vec, to: Vec, limits: Limits) -> Joint {
+  within_a_turn = Degrees.from_float(degrees_between(from, to), :half_even) else panic("finite")
+  turns = List.filled_by(5, at => {
+    angle = within_a_turn + Degrees(360 * (at - 2))
+    Joint { angle, margin: min(angle - limits.min, limits.max - angle) }
+  })
+
+  turns.max_by(turn => turn.margin) else panic("there are five")
+}
+
+// `gaps` has the arm's distance from each obstacle.
+pub data Posture { bend: Bend, shoulder: Joint, elbow: Joint, gaps: List<F64> }
+
+pub fn Posture.margin(self) -> Degrees { min(@shoulder.margin, @elbow.margin) }
+pub fn Posture.is_allowed(self) -> Bool { @margin() >= 0 and @gaps.all(each => each >= 0.001) }
+
+// Finds the elbow where a circle about the shoulder crosses one about the target.
+pub fn posture(cell: Cell, stand: Stand, target: Vec, bend: Bend) -> Posture? {
+  (upper, fore) = (cell.arm.upper_arm, cell.arm.forearm)
+  distance = (target - stand.axis).length()
+  along =
+    (F64(upper.length).powi(2) - F64(fore.length).powi(2) + distance.powi(2)) / (2.0 * distance)
+  if not along.abs() <= F64(upper.length) { return none }
+  aside = (F64(upper.length).powi(2) - along * along).sqrt()
+  line_of_sight = Stand { axis: stand.axis, facing: (target - stand.axis) / distance }
+  elbow = line_of_sight.place(Vec { x: along, y: if bend is :left { aside } else { -aside } })
+  upper_arm = Solid { corners: [stand.axis, elbow], radius: F64(upper.width) / 2.0 }
+  forearm = Solid { corners: [elbow, target], radius: F64(fore.width) / 2.0 }
+  Posture {
+    bend,
+    shoulder: joint(stand.facing, elbow - stand.axis, cell.arm.shoulder),
+    elbow: joint(elbow - stand.axis, target - elbow, cell.arm.elbow),
+    gaps: cell.obstacles.map(solid_of).map(each => min(gap(upper_arm, each), gap(forearm, each))),
+  }
+}
+
+pub fn best_posture(cell: Cell, stand: Stand, target: Vec) -> Posture? {
+  Bend.all
+    .filter_map(bend => posture(cell, stand, target, bend))
+    .filter(each => each.is_allowed())
+    .max_by(each => (each.margin(), each.bend is :right))
+}
+
+// How many stations are reached, the least margin at them, and the sum of both joints' margins.
+pub fn merit(cell: Cell, stand: Stand) -> (Int, Degrees, Degrees) {
+  postures = cell.stations.filter_map(station => best_posture(cell, stand, spot(station.at)))
+  (
+    postures.size,
+    postures.map(each => each.margin()).min() else 0,
+    postures.sum(each => each.shoulder.margin + each.elbow.margin),
+  )
+}
