@@ -90,6 +90,12 @@ fn rounded(degrees: F64) -> Degrees {
 // Rounding mustn't lose a target that's exactly at full stretch, or at full fold.
 const rounding_slack = 1e-7
 
+// Near those two poses, a float's last digit is worth millionths of a degree, which would put a
+// joint that's exactly at its limit past it. So a distance this small, in mm, counts as none.
+fn without_noise(distance: F64) -> F64 {
+  if distance < 1e-9 { 0.0 } else { distance }
+}
+
 // The pose that puts the tool on the target, whatever the limits and obstacles say.
 fn Arm.solve(self, frame: Frame, target: Vec, bend: Bend) -> Pose? {
   offset = target - frame.origin
@@ -99,8 +105,8 @@ fn Arm.solve(self, frame: Frame, target: Vec, bend: Bend) -> Pose? {
   if distance > farthest + rounding_slack or distance < nearest - rounding_slack { return none }
 
   // The half-angle form of the law of cosines stays accurate when the links are nearly in line.
-  short_of_straight = (max(farthest - distance, 0.0) * (farthest + distance)).sqrt()
-  short_of_folded = (max(distance - nearest, 0.0) * (distance + nearest)).sqrt()
+  short_of_straight = (without_noise(farthest - distance) * (farthest + distance)).sqrt()
+  short_of_folded = (without_noise(distance - nearest) * (distance + nearest)).sqrt()
   elbow = bend.sign * 2.0 * bearing(vec(short_of_folded, short_of_straight))
   tool_at_zero = vec(F64(@upper_arm.length), 0) + direction(elbow) * F64(@forearm.length)
   shoulder = bearing(offset) - bearing(tool_at_zero) - frame.heading

@@ -41,6 +41,35 @@ test "a joint may stand exactly at its limit" {
   expect tight.best_pose(at_origin, [], vec(399.999, 300)) is none
 }
 
+test "an arm at full stretch may have both joints at their limits" {
+  tight = Arm { ..sample, shoulder: Limits { min: 0, max: 90 }, elbow: Limits { min: 0, max: 150 } }
+
+  // As floats, these two points are a hair less than 700 mm apart.
+  frame = Frame { origin: vec(338.6, 50), heading: 0 }
+  expect tight.best_pose(frame, [], vec(1038.6, 50)) == Pose { bend: :right, shoulder: 0, elbow: 0 }
+}
+
+test "a straight, square or folded pose is found even if the limits allow no other" (seed: u32) {
+  var rng = random.new(seed)
+  longest = [1_000_000, 100_000_000][rng.below(2)]
+  links = List.filled_by(2, _ => Link { length: Mm.units(rng.between(10_000, longest)), width: 0 })
+  if links[0] == links[1] { return }  // Folded, these would put the tool on the shoulder's axis.
+  origin = vec(rng.float(), rng.float()) * F64(Mm.units(longest))
+  frame = Frame { origin, heading: rng.float() * 360.0 }
+  shoulder = Degrees(rng.between(-180, 180))
+  for elbow in [Degrees(-180), -90, 0, 90, 180] {
+    arm = Arm {
+      upper_arm: links[0],
+      forearm: links[1],
+      shoulder: Limits { min: shoulder, max: shoulder },
+      elbow: Limits { min: elbow, max: elbow },
+    }
+
+    target = arm.joints(frame, Pose { bend: :right, shoulder, elbow }).tool
+    expect arm.best_pose(frame, [], target) is not none
+  }
+}
+
 test "limits may run past half a turn" {
   wide = Arm { ..sample, shoulder: Limits { min: 100, max: 300 } }
   expect wide.best_pose(at_origin, [], vec(0, -700))?.shoulder == 270
