@@ -23,6 +23,7 @@
 - A joint exactly at its limit is within it. A gap of under 0.001 mm is a touch.
 - The base can't cover a station. It may overhang the table's edge, and the arm may swing past it.
   Stations and obstacles may be off the table.
+- A bolt that's outside the plate counts as part of the base, and is as wide as its hole.
 - The links pass over the base and over each other, so only the joint limits keep them apart.
 - The base may stand at a slant, such as 36.87°, if its bolts meet holes exactly that way.
 - Between mounts with equal margins, the one with the larger sum of both joints' margins over all

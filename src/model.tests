@@ -102,9 +102,20 @@ pub fn fitting_stands(cell: Cell) -> List<Stand> {
 
 pub fn has_room(cell: Cell, stand: Stand) -> Bool {
   corners = rectangle(cell.base.plate.from, cell.base.plate.to)
-  plate = Solid { corners: corners.map(corner => stand.place(corner)) }
+  var parts: List<Solid> = [Solid { corners: corners.map(corner => stand.place(corner)) }]
+  for bolt in cell.base.bolts.map(spot) {
+    if bolt.max(corners[0].min(corners[2])).min(corners[0].max(corners[2])) != bolt {
+      parts.push(Solid {
+        corners: [stand.place(bolt)],
+        radius: F64(cell.table.hole_diameter) / 2.0,
+      })
+    }
+  }
+
   stations = cell.stations.map(station => Solid { corners: [spot(station.at)] })
-  (cell.obstacles.map(solid_of) + stations).all(other => gap(plate, other) >= 0.001)
+  (cell.obstacles.map(solid_of) + stations).all(
+    other => parts.all(part => gap(part, other) >= 0.001)
+  )
 }
 
 pub data Joint { angle: Degrees, margin: Degrees }

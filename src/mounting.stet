@@ -29,6 +29,11 @@ pub fn Base.footprint(self, frame: Frame) -> Shape {
   :polygon(@plate.corners().map(corner => frame.place(corner)))
 }
 
+// The room that a bolt takes up, which is as wide as its hole.
+pub fn bolt_footprint(table: Table, frame: Frame, bolt: Point) -> Shape {
+  :disc(frame.place(bolt.vec()), F64(table.hole_diameter) / 2.0)
+}
+
 // Whether `image` lies beside `to` just as `span` lies beside `from`: as far along it, and as far
 // to its left.
 spec fn is_turned(span: Span, from: Span, to: Span, image: Span) -> Bool {

@@ -1,14 +1,19 @@
 // Tries every mount, and chooses the one with the widest joint margin.
 import ./cells { Cell, Station }
 import ./geometry { Frame, Shape, is_touching }
-import ./mounting { Mount }
+import ./mounting { Mount, bolt_footprint }
 import ./units { Degrees }
 
-// The base can't stand on an obstacle or on a station.
-fn has_room(cell: Cell, shapes: [Shape], frame: Frame) -> Bool {
-  footprint = cell.base.footprint(frame)
+fn is_clear(cell: Cell, shapes: [Shape], footprint: Shape) -> Bool {
   not shapes.any(shape => footprint.touches(shape))
     and not cell.stations.any(station => is_touching(footprint.gap_to_point(station.at.vec())))
+}
+
+// The base can't stand on an obstacle or on a station, and nor can a bolt that's outside its plate.
+fn has_room(cell: Cell, shapes: [Shape], frame: Frame) -> Bool {
+  is_clear(cell, shapes, cell.base.footprint(frame)) and cell.base.bolts.all(bolt => {
+    cell.base.plate.has(bolt) or is_clear(cell, shapes, bolt_footprint(cell.table, frame, bolt))
+  })
 }
 
 spec fn can_stand(cell: Cell, mount: Mount) -> Bool {

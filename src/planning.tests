@@ -31,6 +31,21 @@ test "the base isn't put on top of a station" {
   expect plan(cell).outcome == :no_room
 }
 
+test "a bolt that's outside the plate needs room too" {
+  var cell = gearbox()
+  cell.base.plate = Rect { from: Point { x: -10, y: -10 }, to: Point { x: 10, y: 10 } }
+  cell.table.columns = 4
+  cell.table.rows = 3
+
+  // Both mounts use the hole at (50, 50), which is 10 mm wide.
+  cell.obstacles = [:circle(Circle { name: "post", center: Point { x: 35, y: 50 }, diameter: 20 })]
+  expect plan(cell).outcome == :no_room
+  cell.obstacles = [:circle(Circle { name: "post", center: Point { x: 35, y: 50 }, diameter: 19 })]
+  expect plan(cell).with_room_count == 2
+  cell.stations = [station(50, 50)]
+  expect plan(cell).outcome == :no_room
+}
+
 test "bolts that don't match the pitch don't fit" {
   var cell = gearbox()
   cell.table.pitch.x = 40
