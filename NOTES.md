@@ -31,8 +31,8 @@
 - "Elbow right" is as seen from the shoulder toward the tool, which is a counterclockwise bend.
 - A joint with more than a turn of travel uses the turn that's farthest from its limits. Limits may
   be up to 100 turns from 0.
-- Angles are decided to a millionth of a degree and printed to a thousandth. Margins are rounded
-  down.
+- Angles are decided to a millionth of a degree and printed to a thousandth. A joint's angle is
+  never rounded across a limit, and keeps all six places if it has to. Margins are rounded down.
 - Columns and rows are counted from 1, starting at `first_hole`.
 - A field that the program doesn't know is refused, and so is a drawing that would overwrite the
   cell.

@@ -1,6 +1,6 @@
 // Puts a plan into words and tables, which are both printed and lettered on the drawing.
 import unicode { Align }
-import ./arm { Bend, Pose }
+import ./arm { Bend, Limits, Pose }
 import ./cells { Cell, Station }
 import ./geometry { Frame, Shape }
 import ./mounting { Mount }
@@ -19,6 +19,25 @@ fn angle_text(angle: Degrees, rounding: Round = :half_even) -> Text {
 }
 
 type Thousandths = Decimal(3)
+
+// Rounds to a thousandth, but never across a limit. If the limits have no thousandth between them,
+// the angle is left as it is.
+fn shown_angle(limits: Limits, angle: Degrees) -> Degrees {
+  claim (limits.min <= result <= limits.max) == (limits.min <= angle <= limits.max)
+  claim angle - 0.001 < result < angle + 0.001
+
+  for rounding in [Round.half_even, :floor, :ceiling] {
+    rounded = angle.round(3, rounding) else panic("an angle fits in fewer places")
+    if (limits.margin(rounded) >= 0) == (limits.margin(angle) >= 0) { return rounded }
+  }
+
+  angle
+}
+
+fn joint_text(limits: Limits, angle: Degrees) -> Text {
+  shown = shown_angle(limits, angle)
+  if shown % 0.001 == 0 { angle_text(shown) } else { "{shown}°" }
+}
 
 // A margin is rounded down, so that it's never overstated.
 fn margin_text(margin: Degrees) -> Text { angle_text(margin, :down) }
@@ -86,8 +105,8 @@ pub fn station_rows(cell: Cell, frame: Frame) -> List<List<Text>> {
     match cell.arm.best_pose(frame, shapes, station.at.vec()) {
       some(pose) => row.append([
         pose.bend.name,
-        angle_text(pose.shoulder),
-        angle_text(pose.elbow),
+        joint_text(cell.arm.shoulder, pose.shoulder),
+        joint_text(cell.arm.elbow, pose.elbow),
         margin_text(cell.arm.margin(pose)),
         clearance_text(cell, shapes, frame, pose),
       ])
@@ -105,8 +124,9 @@ fn refusal_text(cell: Cell, shapes: [Shape], frame: Frame, station: Station, ben
     :reached(_) => none
     :too_far => "it's too far from the shoulder"
     :too_near => "it's too near the shoulder"
-    :past_shoulder_limit(needed) => "the shoulder would need {angle_text(needed)}"
-    :past_elbow_limit(needed) => "the elbow would need {angle_text(needed)}"
+    :past_shoulder_limit(needed) =>
+      "the shoulder would need {joint_text(cell.arm.shoulder, needed)}"
+    :past_elbow_limit(needed) => "the elbow would need {joint_text(cell.arm.elbow, needed)}"
     :blocked(at) => "the arm would touch {cell.obstacles[at].name()}"
   }
 }
