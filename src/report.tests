@@ -1,5 +1,7 @@
+import ./cells { Circle }
 import ./geometry { vec }
-import ./samples { gearbox }
+import ./model { Stand }
+import ./samples { gearbox, random_cell }
 import ./units { Point }
 
 const at_origin = Frame { origin: vec(0, 0), heading: 0 }
@@ -30,4 +32,92 @@ test "a pose isn't printed past a limit, and a refusal isn't printed at one" {
   expect refusals(cell, at_origin)[0] == "1 Nest, elbow right: the elbow would need 90.001°."
   cell.arm.elbow.max = 91
   expect refusals(cell, at_origin)[0] == "1 Nest, elbow right: the shoulder would need -0.001°."
+}
+
+fn post(name: Str, x: Mm, y: Mm) -> Circle { Circle { name, center: Point { x, y }, diameter: 20 } }
+
+test "each elbow's refusal names the obstacle that's in its way" {
+  var cell = bare_cell(400, 0)
+  posts = [post("Far post", -500, 0), post("Back post", 240, 220), post("Front post", 240, -220)]
+  cell.obstacles = posts.map(each => :circle(each))
+  expect refusals(cell, at_origin) == [
+    "1 Nest, elbow right: the arm would touch Front post.",
+    "1 Nest, elbow left: the arm would touch Back post.",
+  ]
+}
+
+test "clearance is to the nearest obstacle, and is rounded down" {
+  // The upper arm lies along the x axis, and is 80 mm wide.
+  var cell = bare_cell(600, 0)
+  expect station_rows(cell, at_origin)[1][6] == "-"
+  (y, clearance) = each((Mm(62.39), "12.3 mm"), (Mm(50.09), "<0.1 mm"))
+  cell.obstacles = [:circle(post("Far post", -500, 0)), :circle(post("Near post", 100, y))]
+  expect station_rows(cell, at_origin)[1][6] == clearance
+}
+
+// Every reason that the model finds against this elbow, of which the report may give any one.
+fn true_reasons(cell: Cell, stand: Stand, station: Station, bend: Bend) -> List<Text> {
+  target = model.spot(station.at)
+  posture = model.posture(cell, stand, target, bend) else {
+    is_far =
+      (target - stand.axis).length() > F64(cell.arm.upper_arm.length + cell.arm.forearm.length)
+    return [if is_far { "it's too far from the shoulder" } else { "it's too near the shoulder" }]
+  }
+
+  var reasons = List<Text>()
+  for (name, joint, limits) in [
+    ("shoulder", posture.shoulder, cell.arm.shoulder),
+    ("elbow", posture.elbow, cell.arm.elbow),
+  ] {
+    if joint.margin < 0 {
+      reasons.push("the {name} would need {joint_text(limits, joint.angle)}")
+    }
+  }
+
+  for at, gap in posture.gaps {
+    if gap < 0.001 { reasons.push("the arm would touch fixture {at + 1}") }
+  }
+
+  reasons
+}
+
+fn number_in(words: Str) -> F64 {
+  words.trim_suffix("°").trim_suffix(" mm").to_float() else panic("it's a number")
+}
+
+fn expect_row(row: [Text], posture: model.Posture) {
+  expect row[2] == posture.bend.name
+  expect number_in(row[3]).is_near(F64(posture.shoulder.angle), 0.000501)
+  expect number_in(row[4]).is_near(F64(posture.elbow.angle), 0.000501)
+  expect F64(posture.margin()) - 0.001 < number_in(row[5]) <= F64(posture.margin())
+  match posture.gaps.min() {
+    none => expect row[6] == "-"
+    some(gap) if row[6] == "<0.1 mm" => expect gap < 0.1
+    some(gap) => expect gap - 0.1 < number_in(row[6]) < gap + 0.000501
+  }
+}
+
+test "each station gets the model's pose, or a true reason against each elbow" (
+  seed: u32,
+  turn: u8,
+) {
+  cell = random_cell(seed)
+  frame = Frame { origin: vec(150, 150), heading: F64(turn) * 1.5 }
+  stand = Stand { axis: frame.origin, facing: geometry.direction(frame.heading) }
+  rows = station_rows(cell, frame)
+  expect rows.size == cell.stations.size + 1
+  for at, station in cell.stations {
+    lines = refusals(cell, frame).filter(line => line.starts_with("{at + 1} station"))
+    if model.best_posture(cell, stand, model.spot(station.at)) is some(posture) {
+      expect_row(rows[at + 1], posture)
+      expect lines.is_empty()
+    } else {
+      expect rows[at + 1][2..] == ["unreachable"]
+      for bend in Bend.all {
+        line = lines.first_where(each => lines.size == 1 or each.contains("elbow {bend.name}:"))
+        reason = (line else "").cut(':').1 else panic("a reason is given")
+        expect true_reasons(cell, stand, station, bend).has(reason.trim().trim_suffix("."))
+      }
+    }
+  }
 }
