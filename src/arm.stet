@@ -130,6 +130,20 @@ pub fn Arm.attempt(self, frame: Frame, obstacles: [Shape], target: Vec, bend: Be
     == (@solve(frame, target, bend) is some(pose) and @allows(frame, obstacles, pose))
   claim if result is :reached(pose) { @solve(frame, target, bend) == pose }
 
+  // The reason that's given for a refusal is true of the pose that the target needs.
+  claim match @solve(frame, target, bend) {
+    none => result is :too_far | :too_near
+    some(pose) => match result {
+      :reached(_) => pose.bend == bend
+      :too_far | :too_near => false
+      :past_shoulder_limit(needed) =>
+        needed == pose.shoulder and not (@shoulder.min <= needed <= @shoulder.max)
+      :past_elbow_limit(needed) => needed == pose.elbow and not (@elbow.min <= needed <= @elbow.max)
+      :blocked(at) =>
+        0 <= at < obstacles.size and is_touching(@gap(@joints(frame, pose), obstacles[at]))
+    }
+  }
+
   pose = @solve(frame, target, bend) else {
     return if (target - frame.origin).length() > @full_reach() { :too_far } else { :too_near }
   }
@@ -155,6 +169,11 @@ pub fn Arm.best_pose(self, frame: Frame, obstacles: [Shape], target: Vec) -> Pos
     if @solve(frame, target, bend) is some(pose) and @allows(frame, obstacles, pose) {
       result is some(best) and @margin(best) >= @margin(pose)
     }
+  }
+
+  // Between equal margins, the right elbow wins.
+  claim if @solve(frame, target, :right) is some(right) and @allows(frame, obstacles, right) {
+    result is some(best) and (best == right or @margin(best) > @margin(right))
   }
 
   match (@attempt(frame, obstacles, target, :right), @attempt(frame, obstacles, target, :left)) {

@@ -43,6 +43,13 @@ pub fn Table.has_hole(self, point: Point) -> Bool {
     any back in 0..@rows { @is_at(point, across, back) }
   }
 
+  // The column and row that are reported for a hole lead to it.
+  claim if result {
+    0 <= @column_of(point) < @columns
+      and 0 <= @row_of(point) < @rows
+      and @is_at(point, @column_of(point), @row_of(point))
+  }
+
   column = @column_of(point)
   row = @row_of(point)
   is_hole = 0 <= column < @columns and 0 <= row < @rows and @hole(column, row) == point
