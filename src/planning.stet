@@ -1,16 +1,32 @@
 // Tries every mount, and chooses the one with the widest joint margin.
+import ./arm { Arm, Pose }
 import ./cells { Cell, Station }
 import ./geometry { Frame, Shape, is_touching }
 import ./mounting { Mount, bolt_footprint }
 import ./units { Degrees }
 
 fn is_clear(cell: Cell, shapes: [Shape], footprint: Shape) -> Bool {
+  spec off_obstacles = every shape in shapes { not footprint.touches(shape) }
+  spec off_stations = every station in cell.stations {
+    not is_touching(footprint.gap_to_point(station.at.vec()))
+  }
+
+  claim result == (off_obstacles and off_stations)
+
   not shapes.any(shape => footprint.touches(shape))
     and not cell.stations.any(station => is_touching(footprint.gap_to_point(station.at.vec())))
 }
 
 // The base can't stand on an obstacle or on a station, and nor can a bolt that's outside its plate.
 fn has_room(cell: Cell, shapes: [Shape], frame: Frame) -> Bool {
+  // `plan`'s claims rely on this function, so it has to turn away no mount without cause.
+  claim result
+    == (is_clear(cell, shapes, cell.base.footprint(frame)) and every bolt in cell.base.bolts {
+      if not cell.base.plate.has(bolt) {
+        is_clear(cell, shapes, bolt_footprint(cell.table, frame, bolt))
+      }
+    })
+
   is_clear(cell, shapes, cell.base.footprint(frame)) and cell.base.bolts.all(bolt => {
     cell.base.plate.has(bolt) or is_clear(cell, shapes, bolt_footprint(cell.table, frame, bolt))
   })
@@ -32,6 +48,62 @@ spec fn works(cell: Cell, mount: Mount, margin: Degrees) -> Bool {
   can_stand(cell, mount) and reaches_all(cell, cell.shapes(), cell.base.frame(mount), margin)
 }
 
+spec fn is_reached(cell: Cell, shapes: [Shape], frame: Frame, station: Station) -> Bool {
+  cell.arm.best_pose(frame, shapes, station.at.vec()) is not none
+}
+
+spec fn reached_count(cell: Cell, shapes: [Shape], frame: Frame) -> Int {
+  cell.stations.count(station => is_reached(cell, shapes, frame, station))
+}
+
+// The best pose at each station that's reachable.
+fn poses(cell: Cell, shapes: [Shape], frame: Frame) -> List<Pose> {
+  claim result.size == reached_count(cell, shapes, frame)
+  claim every margin: Degrees {
+    reaches_all(cell, shapes, frame, margin)
+      == (result.size == cell.stations.size
+        and every pose in result { cell.arm.margin(pose) >= margin })
+  }
+
+  claim every pose in result { cell.arm.margin(pose) >= 0 }
+  claim if result.size == cell.stations.size {
+    every at, station in cell.stations {
+      cell.arm.best_pose(frame, shapes, station.at.vec()) == result[at]
+    }
+  }
+
+  // This is a loop since the prover can't count what `filter_map` keeps of a call that may panic.
+  var found = List<Pose>()
+  found.reserve(cell.stations.size)
+  for at, station in cell.stations {
+    invariant found.size == cell.stations[..at].count(done => is_reached(cell, shapes, frame, done))
+    invariant every margin: Degrees {
+      (found.size == at and every pose in found { cell.arm.margin(pose) >= margin })
+        == every done in cell.stations[..at] {
+          cell.arm.best_pose(frame, shapes, done.at.vec()) is some(pose)
+            and cell.arm.margin(pose) >= margin
+        }
+    }
+
+    if cell.arm.best_pose(frame, shapes, station.at.vec()) is some(pose) { found.push(pose) }
+    prove cell.stations[..at + 1].count(done => is_reached(cell, shapes, frame, done))
+      == cell.stations[..at].count(done => is_reached(cell, shapes, frame, done))
+        + Int(is_reached(cell, shapes, frame, station))
+  }
+
+  found
+}
+
+// The shoulder's margin plus the elbow's, in millionths of a degree.
+spec fn both_margins(arm: Arm, pose: Pose) -> Int {
+  min(pose.shoulder - arm.shoulder.min, arm.shoulder.max - pose.shoulder).units
+    + min(pose.elbow - arm.elbow.min, arm.elbow.max - pose.elbow).units
+}
+
+spec fn margin_sum(cell: Cell, shapes: [Shape], frame: Frame) -> Int {
+  poses(cell, shapes, frame).sum(pose => both_margins(cell.arm, pose))
+}
+
 // How well a mount does. The margins are those at the stations that it reaches.
 data Score {
   missed: Size,
@@ -45,30 +117,21 @@ fn Score.rank(self) -> (Int, Int, Int) { (-@missed, @least_margin.units, @total_
 
 fn score(cell: Cell, shapes: [Shape], frame: Frame) -> Score {
   claim result.least_margin >= 0
+  claim result.missed == cell.stations.size - reached_count(cell, shapes, frame)
+  claim result.total_margin.units == margin_sum(cell, shapes, frame)
   claim every margin: Degrees {
     reaches_all(cell, shapes, frame, margin)
       == (result.missed == 0 and result.least_margin >= margin)
   }
 
-  var missed = 0, least: Degrees? = none, total: Degrees = 0
-  for at, station in cell.stations {
-    invariant every margin: Degrees {
-      (missed == 0 and (least else margin) >= margin) == every done in cell.stations[..at] {
-        cell.arm.best_pose(frame, shapes, done.at.vec()) is some(pose)
-          and cell.arm.margin(pose) >= margin
-      }
-    }
-
-    if cell.arm.best_pose(frame, shapes, station.at.vec()) is some(pose) {
-      margin = cell.arm.margin(pose)
-      least = min(least else margin, margin)
-      total += cell.arm.shoulder.margin(pose.shoulder) + cell.arm.elbow.margin(pose.elbow)
-    } else {
-      missed += 1
-    }
+  reached = poses(cell, shapes, frame)
+  Score {
+    missed: cell.stations.size - reached.size,
+    least_margin: reached.map(pose => cell.arm.margin(pose)).min() else 0,
+    total_margin: reached.sum(
+      pose => cell.arm.shoulder.margin(pose.shoulder) + cell.arm.elbow.margin(pose.elbow)
+    ),
   }
-
-  Score { missed, least_margin: least else 0, total_margin: total }
 }
 
 data Trial { mount: Mount, score: Score }
@@ -119,6 +182,30 @@ pub fn plan(cell: Cell) -> Plan {
       result.outcome is :chosen(_, margin) and margin >= other_margin
     }
   }
+
+  // Between mounts with equal margins, the larger sum wins.
+  claim if result.outcome is :chosen(mount, margin) {
+    every other: Mount {
+      if works(cell, other, margin) {
+        margin_sum(cell, cell.shapes(), cell.base.frame(other))
+          <= margin_sum(cell, cell.shapes(), cell.base.frame(mount))
+      }
+    }
+  }
+
+  // A mount that falls short could be built and does miss a station, but none reaches more.
+  claim if result.outcome is :falls_short(closest) {
+    reached = reached_count(cell, cell.shapes(), cell.base.frame(closest))
+    can_stand(cell, closest) and reached < cell.stations.size and every other: Mount {
+      if can_stand(cell, other) {
+        reached_count(cell, cell.shapes(), cell.base.frame(other)) <= reached
+      }
+    }
+  }
+
+  // If no mount is shown, the reason that's given is the true one.
+  claim (result.outcome is :no_fit) == every mount: Mount { not cell.base.fits(cell.table, mount) }
+  claim (result.outcome is :no_fit | :no_room) == every mount: Mount { not can_stand(cell, mount) }
 
   shapes = cell.shapes()
   mounts = cell.base.mounts(cell.table)
