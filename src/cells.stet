@@ -47,7 +47,13 @@ pub data Cell {
 
 pub Cell is Json
 
-pub fn Cell.shapes(self) -> List<Shape> { @obstacles.map(obstacle => obstacle.shape()) }
+pub fn Cell.shapes(self) -> List<Shape> {
+  // A refusal names its obstacle by its place in this list.
+  claim result.size == @obstacles.size
+  claim every at, obstacle in @obstacles { identical(result[at], obstacle.shape()) }
+
+  @obstacles.map(obstacle => obstacle.shape())
+}
 
 pub data Invalid { message: Text }
 

@@ -34,6 +34,8 @@ test "a length is refused, and not rounded or cut down" {
 
 test "a cell that can't exist is refused" {
   expect complaint("-132", "133") == `"arm.shoulder": has its min above its max`
+  expect complaint(`hole": { "x": 50`, `hole": { "x": -1`)
+    == `"table": has its first hole off the table`
   expect complaint("27,", "29,") == `"table": has more columns than fit its width`
   expect complaint("19,", "21,") == `"table": has more rows than fit its depth`
   expect complaint(`diameter": 10`, `diameter": 50`)

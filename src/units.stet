@@ -26,6 +26,10 @@ pub fn Rect.corners(self) -> Corners {
 }
 
 pub fn Rect.has(self, point: Point) -> Bool {
+  claim result
+    == ((@from.x <= point.x <= @to.x or @to.x <= point.x <= @from.x)
+      and (@from.y <= point.y <= @to.y or @to.y <= point.y <= @from.y))
+
   min(@from.x, @to.x) <= point.x <= max(@from.x, @to.x)
     and min(@from.y, @to.y) <= point.y <= max(@from.y, @to.y)
 }

@@ -1,5 +1,23 @@
 part of mounting
 
+// These two work from the coordinates, so they don't share the helpers that find the mounts.
+spec fn squared_distance(a: Point, b: Point) -> Int {
+  (b.x - a.x).units * (b.x - a.x).units + (b.y - a.y).units * (b.y - a.y).units
+}
+
+// Twice the triangle's area, which is negative if its corners run clockwise.
+spec fn signed_area(a: Point, b: Point, c: Point) -> Int {
+  (b.x - a.x).units * (c.y - a.y).units - (b.y - a.y).units * (c.x - a.x).units
+}
+
+// The base never has to be turned over: each bolt stays on its own side of the first two.
+pub proof fn bolts_are_not_mirrored(base: Base, table: Table, mount: Mount, at: Int) {
+  require base.fits(table, mount), 0 <= at < base.bolts.size
+
+  claim signed_area(mount.holes[0], mount.holes[1], mount.holes[at])
+    == signed_area(base.bolts[0], base.bolts[1], base.bolts[at])
+}
+
 // No bolt has to be forced: any two are exactly as far apart as their holes.
 pub proof fn bolts_are_as_far_apart_as_their_holes(
   base: Base,
@@ -12,6 +30,8 @@ pub proof fn bolts_are_as_far_apart_as_their_holes(
 
   claim mount.holes[a].span_to(mount.holes[b]).length_squared()
     == base.bolts[a].span_to(base.bolts[b]).length_squared()
+  claim squared_distance(mount.holes[a], mount.holes[b])
+    == squared_distance(base.bolts[a], base.bolts[b])
 
   lead = base.bolts[0].span_to(base.bolts[1])
   turned_lead = mount.holes[0].span_to(mount.holes[1])
