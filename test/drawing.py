@@ -1,101 +1,98 @@
 #!/usr/bin/env python3
-# Measures the built program's drawings as a fitter would, with only the scale that they state, and
-# compares them with the cell and the printed report.
-import json
-import math
-import os
-import pathlib
+# Compares the built program's drawings with their cells and the printed report.
 import re
-import subprocess
-import xml.etree.ElementTree as xml
 
-EXAMPLE = pathlib.Path(__file__).parent.parent / "examples/gearbox.json"
+from measuring import Run, corners, is_inside, point, turn
+from sample_cells import CELLS
+
 TOLERANCE_MM = 0.02  # Angles are printed to 0.001 degree, and the paper is marked to 0.001 mm.
 
 
-def point(fields):
-    return complex(fields["x"], fields["y"])
-
-
-def turn(degrees):
-    return complex(math.cos(math.radians(degrees)), math.sin(math.radians(degrees)))
+def is_near(a, b):
+    return abs(a - b) < TOLERANCE_MM
 
 
 def expect_near(found, expected):
-    assert len(found) == len(expected), (found, expected)
-    assert all(abs(a - b) < TOLERANCE_MM for a, b in zip(found, expected)), (found, expected)
+    assert len(found) == len(expected) and all(map(is_near, found, expected)), (found, expected)
 
 
-class Drawing:
-    def __init__(self, path):
-        self.root = xml.parse(path).getroot()
-        size = [self.root.get(side).removesuffix("mm") for side in ("width", "height")]
-        assert self.root.get("viewBox").split() == ["0", "0", *size]
-        paper, real = re.search(r"Scale ([\d.]+):([\d.]+)", "".join(self.root.itertext())).groups()
-        self.scale = float(real) / float(paper)
-        self.corner = 0
-        self.corner = self.lines("table")[0][0]
-
-    def elements(self, name):
-        return [element for element in self.root.iter() if element.get("class") == name]
-
-    def measure(self, x, y):
-        return complex(float(x), -float(y)) * self.scale - self.corner
-
-    def centers(self, name):
-        return [self.measure(circle.get("cx"), circle.get("cy")) for circle in self.elements(name)]
-
-    def lines(self, name):
-        parts = [part for path in self.elements(name) for part in path.get("d").split("M")[1:]]
-        return [[self.measure(*xy.split()) for xy in part.strip("Z").split("L")] for part in parts]
-
-
-def is_inside(loops, spot):
-    edges = [(loop[at - 1] - spot, loop[at] - spot) for loop in loops for at in range(len(loop))]
-    level = [(a, b) for a, b in edges if (a.imag > 0) != (b.imag > 0)]
-    return sum(a.real - a.imag * (b - a).real / (b - a).imag > 0 for a, b in level) % 2 == 1
-
-
-def check(cell, expected_heading):
-    pathlib.Path("cell.json").write_text(json.dumps(cell))
-    command = [os.environ["PROGRAM"], "cell.json", "-o", "plan.svg"]
-    report = subprocess.check_output(command, encoding="utf-8")
-    drawing = Drawing("plan.svg")
-    x, y, heading = map(float, re.search(r"x (\S+), y (\S+) mm, heading (\S+)°", report).groups())
-    assert heading == expected_heading, heading
-    axis, table, arm = complex(x, y), cell["table"], cell["arm"]
-    expect_near([drawing.lines("table")[0][2]], [complex(table["width"], table["depth"])])
-
-    bolts = [axis + point(bolt) * turn(heading) for bolt in cell["base"]["bolts"]]
+def grid_hole(table, column, row):
     pitch = point(table["pitch"])
-    holes = [
-        point(table["first_hole"]) + complex((int(c) - 1) * pitch.real, (int(r) - 1) * pitch.imag)
-        for c, r in re.findall(r"^B\d+ +(\d+) +(\d+)", report, re.M)
-    ]
-    expect_near(holes, bolts)
-    expect_near(drawing.centers("bolt")[: len(bolts)], bolts)
-
-    angles = re.findall(r"(?:right|left) +(\S+)° +(\S+)°", report)
-    poses = drawing.lines("pose")
-    assert len(angles) == len(poses) == len(cell["stations"])
-    for station, (shoulder, bend), pose in zip(cell["stations"], angles, poses):
-        elbow = axis + arm["upper_arm"]["length"] * turn(heading + float(shoulder))
-        tool = elbow + arm["forearm"]["length"] * turn(heading + float(shoulder) + float(bend))
-        expect_near([tool], [point(station["at"])])
-        expect_near(pose, [axis, elbow, tool])
-        assert is_inside(drawing.lines("boundary"), tool)
-
-    assert not is_inside(drawing.lines("boundary"), axis)
-    assert not is_inside(drawing.lines("boundary"), point(cell["obstacles"][0]["center"]))
+    return point(table["first_hole"]) + complex(column * pitch.real, row * pitch.imag)
 
 
-cell = json.loads(EXAMPLE.read_text())
-check(cell, 90)
+def check_surroundings(run):
+    plan, table = run.plan, run.cell["table"]
+    far_corner = {"x": table["width"], "y": table["depth"]}
+    expect_near(plan.lines("table")[0], corners({"from": {"x": 0, "y": 0}, "to": far_corner}))
+    places = [(column, row) for row in range(table["rows"]) for column in range(table["columns"])]
+    expect_near(plan.centers("hole"), [grid_hole(table, *place) for place in places])
+    expect_near(plan.centers("station"), [point(station["at"]) for station in run.cell["stations"]])
+    for drawn, obstacle in zip(plan.elements("obstacle"), run.cell["obstacles"], strict=True):
+        if obstacle["shape"] == "circle":
+            found = [plan.measure(drawn.get("cx"), drawn.get("cy")), plan.diameter(drawn)]
+            expect_near(found, [point(obstacle["center"]), obstacle["diameter"]])
+        else:
+            expect_near(plan.points(drawn.get("d")), corners(obstacle))
 
-# On a finer grid, a square base does best at the slant of a 3-4-5 triangle.
-cell["table"].update(pitch={"x": 20, "y": 20}, columns=66, rows=46)
-cell["base"]["bolts"] = [{"x": x, "y": y} for x in (-70, 30) for y in (-50, 50)]
-cell["arm"]["shoulder"] = {"min": -80, "max": 80}
-tray = [{"x": x, "y": y} for x in (300, 340, 380) for y in (500, 540, 580)]
-cell["stations"] = [{"name": "トレイ <A&B>", "at": at} for at in tray] + [cell["stations"][1]]
-check(cell, 126.87)
+
+def check_base(run, view):
+    base, table = run.cell["base"], run.cell["table"]
+    expect_near(view.lines("plate")[0], [run.place(corner) for corner in corners(base["plate"])])
+    expect_near(view.centers("joint")[-1:], [run.axis])
+    bolts = [run.place(point(bolt)) for bolt in base["bolts"]] if run.is_chosen else []
+    expect_near(view.centers("bolt"), bolts)
+    for circle in view.elements("bolt") + view.elements("hole"):
+        expect_near([view.diameter(circle)], [table["hole_diameter"]])
+
+    rows = re.findall(r"^B\d+ +(\d+) +(\d+) +(\S+) +(\S+)$", run.report, re.M)
+    expect_near([grid_hole(table, int(c) - 1, int(r) - 1) for c, r, _, _ in rows], bolts)
+    expect_near([complex(float(x), float(y)) for _, _, x, y in rows], bolts)
+    assert all(any(is_near(bolt, hole) for hole in view.centers("hole")) for bolt in bolts)
+
+
+def check_link(view, path, start, end, link):
+    left = (end - start) / link["length"] * 1j * link["width"] / 2
+    outline = [start + left, end + left, end - left, start - left, start + left]
+    expect_near(view.points(path.get("d")), outline)
+    radii = re.findall(r"A(\S+) (\S+)", path.get("d"))
+    expect_near([2 * float(r) * view.scale for pair in radii for r in pair], [link["width"]] * 4)
+
+
+def check_poses(run):
+    plan, arm, stations = run.plan, run.cell["arm"], run.cell["stations"]
+    refused = {int(number) - 1 for number in re.findall(r"^(\d+) .*: ", run.report, re.M)}
+    targets = [point(station["at"]) for at, station in enumerate(stations) if at not in refused]
+    expect_near(plan.centers("missed"), [point(stations[at]["at"]) for at in sorted(refused)])
+    poses, links = plan.lines("pose"), plan.elements("link")
+    for target, pose, upper, fore in zip(targets, poses, links[::2], links[1::2], strict=True):
+        expect_near(pose[::2], [run.axis, target])
+        check_link(plan, upper, pose[0], pose[1], arm["upper_arm"])
+        check_link(plan, fore, pose[1], pose[2], arm["forearm"])
+        assert is_inside(plan.lines("boundary"), target)
+
+    angles = re.findall(r"(?:right|left) +(\S+)° +(\S+)°", run.report)
+    for (shoulder, bend), target, pose in zip(angles, targets, poses, strict=run.is_chosen):
+        upper_heading = run.heading + float(shoulder)
+        elbow = run.axis + arm["upper_arm"]["length"] * turn(upper_heading)
+        tool = elbow + arm["forearm"]["length"] * turn(upper_heading + float(bend))
+        expect_near([tool], [target])
+        expect_near(pose, [run.axis, elbow, tool])
+
+
+for make_cell, heading in CELLS:
+    print(make_cell.__name__)
+    run = Run(make_cell())
+    assert run.heading == heading, run.report
+    assert run.is_chosen == (make_cell.__name__ != "blocked")
+    check_surroundings(run)
+    check_base(run, run.plan)
+    check_poses(run)
+    if run.is_chosen:
+        check_base(run, run.pattern)
+
+    boundary = run.plan.lines("boundary")
+    assert not is_inside(boundary, point(run.cell["obstacles"][0]["center"]))
+
+    # Only the miniature's links are equal, so only it can fold back to its own axis.
+    assert is_inside(boundary, run.axis) == (make_cell.__name__ == "miniature")

@@ -1,0 +1,81 @@
+# Cells for the scripts that measure drawings, each with the heading that it should get.
+import json
+import pathlib
+
+EXAMPLE = pathlib.Path(__file__).parent.parent / "examples/gearbox.json"
+
+
+def at(x, y):
+    return {"x": x, "y": y}
+
+
+def gearbox():
+    return json.loads(EXAMPLE.read_text())
+
+
+# On a finer grid, a square base does best at the slant of a 3-4-5 triangle.
+def tray():
+    cell = gearbox()
+    cell["table"].update(pitch=at(20, 20), columns=66, rows=46)
+    cell["base"]["bolts"] = [at(x, y) for x in (-70, 30) for y in (-50, 50)]
+    cell["arm"]["shoulder"] = {"min": -80, "max": 80}
+    pockets = [at(x, y) for x in (300, 340, 380) for y in (500, 540, 580)]
+    cell["stations"][:1] = [{"name": "トレイ <A&B>", "at": pocket} for pocket in pockets]
+    del cell["stations"][10:]
+    return cell
+
+
+# The forearm is the longer link, the limits are lopsided, and the grid is in inches and not square.
+def lopsided():
+    cell = gearbox()
+    cell["arm"] = {
+        "upper_arm": {"length": 250, "width": 30},
+        "forearm": {"length": 400, "width": 70},
+        "shoulder": {"min": 40, "max": 310},
+        "elbow": {"min": -60, "max": 170},
+    }
+    cell["base"] = {
+        "plate": {"from": at(90, -40), "to": at(-30, 85)},
+        "bolts": [at(-10, -20), at(66.2, -20), at(-10, 56.2)],
+    }
+    cell["table"].update(first_hole=at(12.7, 20), pitch=at(25.4, 38.1), columns=54, rows=25)
+    return cell
+
+
+# Both views are enlarged. There are two bolts in a row, and the shoulder is off the table.
+def miniature():
+    return {
+        "arm": {
+            "upper_arm": {"length": 30, "width": 6},
+            "forearm": {"length": 30, "width": 0},
+            "shoulder": {"min": -270, "max": 270},
+            "elbow": {"min": -180, "max": 180},
+        },
+        "base": {"plate": {"from": at(-4, -7), "to": at(16, 7)}, "bolts": [at(12, -4), at(12, 4)]},
+        "table": {
+            "width": 60,
+            "depth": 40,
+            "first_hole": at(4, 4),
+            "pitch": at(4, 4),
+            "columns": 2,
+            "rows": 8,
+            "hole_diameter": 2,
+        },
+        "obstacles": [
+            {"name": "Pin", "shape": "circle", "center": at(20, 45), "diameter": 5},
+            {"name": "Star", "shape": "polygon", "corners": [
+                at(-30, 10), at(-36, -8), at(-20, 3), at(-40, 3), at(-24, -8),
+            ]},
+        ],
+        "stations": [{"name": "Far", "at": at(-66, 30)}, {"name": "Near", "at": at(-20, 35)}],
+    }
+
+
+# No mount reaches the second station, which is inside the press.
+def blocked():
+    cell = gearbox()
+    cell["stations"][1]["at"] = at(1100, 800)
+    return cell
+
+
+CELLS = [(gearbox, 90), (tray, 126.87), (lopsided, 180), (miniature, 0), (blocked, 90)]
