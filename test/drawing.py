@@ -80,6 +80,60 @@ def check_poses(run):
         expect_near(pose, [run.axis, elbow, tool])
 
 
+def along(axis, spot):
+    return spot.real if axis == "x" else spot.imag
+
+
+def span_figures(view, points, axes):
+    """The figures on the double arrows, each of which has to span the outermost of `points`."""
+    figures = view.elements("figure middle")
+    for figure, axis in zip(figures, axes, strict=True):
+        places = sorted(along(axis, each) for each in points)
+        *_, first, second, line, one_head, other_head = view.paths_before(figure)
+        for pair in [*zip(first, second), line, (one_head[0], other_head[0])]:
+            expect_near(sorted(along(axis, end) for end in pair), [places[0], places[-1]])
+        assert all(any(is_near(start, each) for each in points) for start in (first[0], second[0]))
+    return [float(figure.text) for figure in figures]
+
+
+def check_position(run):
+    assert span_figures(run.plan, [0, run.axis], "xy") == [run.axis.real, run.axis.imag]
+
+
+def check_pattern(run):
+    view, bolts = run.pattern, run.pattern.centers("bolt")
+    spacings = {axis: max(along(axis, a - b) for a in bolts for b in bolts) for axis in "xy"}
+    axes = [axis for axis in "xy" if not is_near(spacings[axis], 0)]
+    expect_near(span_figures(view, bolts, axes), [spacings[axis] for axis in axes])
+
+    # A line leads from a bolt or the shoulder to each figure, and every coordinate has one.
+    features, figures = bolts + [run.axis], {"x": [], "y": []}
+    for figure in view.elements("figure end"):
+        start, bend, _, end = view.paths_before(figure)[-1]
+        axis = "x" if is_near(start.real, bend.real) else "y"
+        assert any(is_near(start, feature) for feature in features)
+        expect_near([float(figure.text)], [along(axis, start)])
+        expect_near([along(axis, view.position(figure))], [along(axis, end)])
+        figures[axis].append(float(figure.text))
+    for axis, found in figures.items():
+        assert all(sum(is_near(along(axis, each), f) for f in found) == 1 for each in features)
+
+    for number, (label, bolt) in enumerate(zip(view.elements("bold"), bolts, strict=True), 1):
+        assert label.text == f"B{number}"
+        assert min(bolts, key=lambda each: abs(each - view.position(label))) == bolt
+
+    [[tail, tip]] = view.lines("heading")
+    expect_near([tail, tip], [run.axis, run.place(abs(tip - tail))])
+
+
+def check_words(run):
+    """The sheet says all that the report does, in the same order."""
+    texts = [each.text or "" for each in run.root.iter() if each.tag.endswith("}text")]
+    lettered = " ".join(" ".join(texts).split())
+    for paragraph in run.report.split("\n\n"):
+        assert " ".join(paragraph.split()) in lettered, paragraph
+
+
 for make_cell, heading in CELLS:
     print(make_cell.__name__)
     run = Run(make_cell())
@@ -88,8 +142,11 @@ for make_cell, heading in CELLS:
     check_surroundings(run)
     check_base(run, run.plan)
     check_poses(run)
+    check_words(run)
     if run.is_chosen:
+        check_position(run)
         check_base(run, run.pattern)
+        check_pattern(run)
 
     boundary = run.plan.lines("boundary")
     assert not is_inside(boundary, point(run.cell["obstacles"][0]["center"]))

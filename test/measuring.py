@@ -44,6 +44,9 @@ class View:
     def measure(self, x, y):
         return complex(float(x), -float(y)) * self.scale - self.corner
 
+    def position(self, text):
+        return self.measure(text.get("x"), text.get("y"))
+
     def centers(self, name):
         circles = self.elements(name)
         return [self.measure(circle.get("cx"), circle.get("cy")) for circle in circles]
@@ -58,6 +61,10 @@ class View:
     def lines(self, name):
         paths = self.elements(name)
         return [self.points(part) for path in paths for part in path.get("d").split("M")[1:]]
+
+    def paths_before(self, element):
+        paths = [each.get("d") for each in self.all[: self.all.index(element)] if each.get("d")]
+        return [self.points(path) for path in paths]
 
 
 class Run:
