@@ -1,6 +1,7 @@
 import random
 import ./geometry { Segment, Vec, encloses }
-import ./samples { gearbox }
+import ./model { Stand }
+import ./samples { gearbox, random_cell }
 
 fn is_shaded(loops: [Loop], point: Vec) -> Bool {
   loops.count(line => encloses(line, point)) % 2 == 1
@@ -39,5 +40,27 @@ test "more than a cell from the outline, a point is shaded just if it's reachabl
     point = frame.origin + (vec(rng.float(), rng.float()) - 0.5) * 1300.0
     is_reachable = cell.arm.best_pose(frame, shapes, point) is not none
     expect is_shaded(loops, point) == is_reachable or distance_to_outline(loops, point) < 6.0
+  }
+}
+
+test "where the model says the same of four samples, so does the shading between them" (
+  seed: u32,
+  turn: u8,
+  bend: Bend,
+) {
+  cell = random_cell(seed)
+  frame = Frame { origin: vec(150, 150), heading: F64(turn) * 1.5 }
+  stand = Stand { axis: frame.origin, facing: geometry.direction(frame.heading) }
+  loops = working_area(cell.arm, frame, cell.shapes(), [bend], 10)
+  spacing = F64(cell.arm.upper_arm.length + cell.arm.forearm.length) / 10.0
+  for x in -11..=11 {
+    for y in -11..=11 {
+      middle = frame.origin + vec(F64(x), F64(y)) * spacing
+      reachable_count = [vec(-1, -1), vec(-1, 1), vec(1, -1), vec(1, 1)].count(corner => {
+        model.posture(cell, stand, middle + corner * spacing / 2, bend)?.is_allowed() else false
+      })
+
+      expect reachable_count != if is_shaded(loops, middle) { 0 } else { 4 }
+    }
   }
 }

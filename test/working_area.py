@@ -1,0 +1,106 @@
+#!/usr/bin/env python3
+# Compares the areas that the built program shades, and the boundary that it saves, with a model of
+# where the tool can go.
+import cmath
+import math
+import re
+
+from measuring import Run, corners, is_inside, point, turn
+from sample_cells import CELLS
+
+SAMPLES_ALONG_REACH = 300  # README.md promises this.
+TOLERANCE_MM = 0.02
+PROBES_ACROSS = 90
+SIDES = {"right": -1, "left": 1}  # These are seen from the shoulder, looking toward the tool.
+
+
+def distance(spot, a, b):
+    part = ((spot - a) / (b - a)).real
+    return abs(a + (b - a) * min(max(part, 0), 1) - spot)
+
+
+def gap(obstacle, a, b):
+    if obstacle["shape"] == "circle":
+        return distance(point(obstacle["center"]), a, b) - obstacle["diameter"] / 2
+    outline = corners(obstacle)
+    sides = list(zip(outline, outline[1:] + outline[:1]))
+    if a in outline or abs(sum(cmath.phase((d - a) / (c - a)) for c, d in sides)) > math.pi:
+        return 0
+    for c, d in sides:
+        if ((c - a) / (b - a)).imag * ((d - a) / (b - a)).imag < 0:
+            if ((a - c) / (d - c)).imag * ((b - c) / (d - c)).imag < 0:
+                return 0
+    return min(min(distance(c, a, b), distance(a, c, d), distance(b, c, d)) for c, d in sides)
+
+
+def is_within(limits, rotation):
+    past_min = (math.degrees(cmath.phase(rotation)) - limits["min"]) % 360
+    return past_min <= limits["max"] - limits["min"]
+
+
+def reaches(run, target, side):
+    arm, axis = run.cell["arm"], run.axis
+    upper, fore, span = arm["upper_arm"]["length"], arm["forearm"]["length"], abs(target - axis)
+    if not abs(upper - fore) < span < upper + fore:
+        return False
+    opening = math.acos((upper**2 + span**2 - fore**2) / (2 * upper * span))
+    elbow = axis + (target - axis) / span * cmath.rect(upper, SIDES[side] * opening)
+    links = [(axis, elbow, arm["upper_arm"]["width"]), (elbow, target, arm["forearm"]["width"])]
+    return (
+        is_within(arm["shoulder"], (elbow - axis) / turn(run.heading))
+        and is_within(arm["elbow"], (target - elbow) / (elbow - axis))
+        and all(
+            gap(obstacle, a, b) - width / 2 >= 0.001
+            for obstacle in run.cell["obstacles"]
+            for a, b, width in links
+        )
+    )
+
+
+def around(center, radius):
+    for part in (1, 0.75, 0.5, 0.25):
+        yield from (center + radius * part * turn(degrees) for degrees in range(0, 360, 15))
+
+
+def class_in_legend(run, meaning):
+    [label] = [each for each in run.plan.all if each.text == meaning]
+    return run.plan.all[run.plan.all.index(label) - 1].get("class").removesuffix(" key")
+
+
+def check_area(run, meaning, sides):
+    def is_reachable(spot):
+        return any(reaches(run, spot, side) for side in sides)
+
+    loops = run.plan.lines(class_in_legend(run, meaning))
+    reach = run.cell["arm"]["upper_arm"]["length"] + run.cell["arm"]["forearm"]["length"]
+
+    # Each corner of the outline is on the true edge.
+    for corner in (corner for loop in loops for corner in loop):
+        for verdict in (True, False):
+            nearby = around(corner, TOLERANCE_MM)
+            assert any(is_reachable(spot) == verdict for spot in nearby), (meaning, corner)
+
+    # The shading is wrong only within a sample's diagonal of the true edge, and seldom there.
+    offsets = [reach * 2.1 * ((at + 0.3) / PROBES_ACROSS - 0.5) for at in range(PROBES_ACROSS)]
+    probes = [run.axis + complex(x, y) for x in offsets for y in offsets]
+    wrong = [probe for probe in probes if is_inside(loops, probe) != is_reachable(probe)]
+    assert loops and len(wrong) <= len(probes) / 1000, (meaning, len(wrong))
+    for probe in wrong:
+        nearby = around(probe, math.sqrt(2) * reach / SAMPLES_ALONG_REACH)
+        assert any(is_reachable(spot) != is_reachable(probe) for spot in nearby), (meaning, probe)
+
+
+def check_style(run):
+    """Inner loops are unshaded, as `is_inside` takes them to be, and each elbow has its color."""
+    [style] = [each.text for each in run.root.iter() if each.tag.endswith("}style")]
+    assert re.search(r"^\.area \{[^}]*fill-rule: evenodd", style, re.M)
+    assert len(set(re.findall(r"^\.(?:right|left) \{ fill: (#\w+)", style, re.M))) == 2
+
+
+for make_cell, _ in CELLS:
+    print(make_cell.__name__)
+    run = Run(make_cell())
+    check_style(run)
+    check_area(run, "Reach, elbow right", ["right"])
+    check_area(run, "Reach, elbow left", ["left"])
+    check_area(run, "Reach boundary", ["right", "left"])
