@@ -85,6 +85,13 @@ test "grazing the edge of either link is touching" {
   expect sample.attempt(at_origin, [:disc(center, 9.99)], vec(400, 300), :right) is :reached(_)
 }
 
+test "a gap of under a micrometre is a touch" {
+  expect sample.attempt(at_origin, [:disc(vec(200, -40), 9.9991)], vec(400, 300), :right)
+    == :blocked(0)
+  expect sample.attempt(at_origin, [:disc(vec(200, -40), 9.9989)], vec(400, 300), :right)
+    is :reached(_)
+}
+
 test "wherever a pose within the limits puts the tool, one as good is found" (seed: u32) {
   var rng = random.new(seed)
   longest = [1_000_000, 100_000_000][rng.below(2)]

@@ -50,6 +50,9 @@ test "with no mount, it says why, names no bolts and exits with 1" with scenario
 
     misfit = run_changed("-100", "-101")
     expect misfit.exit_code == 1 and misfit.stdout.contains("bolts don't match the table's holes")
+
+    covered = run_changed(`"diameter": 60`, `"diameter": 6000`)
+    expect covered.exit_code == 1 and covered.stdout.contains("the base is on an obstacle")
   })
 }
 
@@ -97,6 +100,15 @@ test "with no mount, an earlier drawing is replaced by one with no bolts" with s
       expect drawing().contains("No mount reaches") and not drawing().contains("class='bolt'")
       expect drawing().count("class='missed'") == missed
     }
+  })
+}
+
+test "a cell that's refused leaves the earlier drawing alone" with scenarios {
+  with_tool(() => {
+    expect run_on("cell.json").exit_code == 0
+    earlier = drawing()
+    expect run_changed("-132", "133").exit_code == 2
+    expect drawing() == earlier
   })
 }
 

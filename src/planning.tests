@@ -109,6 +109,22 @@ test "the choice matches the model's, for any base, grid and obstacles" (seed: u
   expect_the_models_choice(random_cell(seed))
 }
 
+test "both joints count toward a tie between two places" {
+  var cell = gearbox()
+  cell.base.bolts = [Point { x: -50, y: 0 }, Point { x: 50, y: 0 }]
+  cell.table.columns = 4
+  cell.table.rows = 1
+  cell.obstacles = []
+
+  // The shoulder can be at x 100 or 150. The first station is as near to one as to the other, and
+  // sets the margin, so the second one decides.
+  for x in -300..=500 by 50 {
+    cell.stations = [station(125, 280), station(Mm(x), 350)]
+    expect plan(cell).workable_count >= 2
+    expect_the_models_choice(cell)
+  }
+}
+
 test "the model is tried on every kind of outcome" {
   var kinds = Set<Text>()
   for seed in 0..200 {
