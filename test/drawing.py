@@ -2,7 +2,7 @@
 # Compares the built program's drawings with their cells and the printed report.
 import re
 
-from measuring import Run, corners, is_inside, point, turn
+from measuring import Run, corners, gap, is_inside, point, turn
 from sample_cells import CELLS
 
 TOLERANCE_MM = 0.02  # Angles are printed to 0.001 degree, and the paper is marked to 0.001 mm.
@@ -134,6 +134,42 @@ def check_words(run):
         assert " ".join(paragraph.split()) in lettered, paragraph
 
 
+def named_spot(view, label):
+    """Where a name's leader starts, or where the name is if it has none."""
+    leader, tag = view.all[view.all.index(label) - 2 : view.all.index(label)]
+    if tag.get("class") == "tag":
+        return view.points(leader.get("d"))[0]
+    return view.position(label)
+
+
+def check_names(run):
+    plan, cell = run.plan, run.cell
+    labels = plan.elements("bold middle")
+    for number, (label, station) in enumerate(zip(labels, cell["stations"], strict=True), 1):
+        assert label.text == (f"{number}" if len(labels) > 8 else f"{number} {station['name']}")
+        expect_near([named_spot(plan, label)], [point(station["at"])])
+
+    for label, obstacle in zip(plan.elements("fixture middle"), cell["obstacles"], strict=True):
+        assert label.text == obstacle["name"]
+        spot = named_spot(plan, label)
+        assert gap(obstacle, spot, spot + 1e-6) < TOLERANCE_MM, label.text
+
+    for meaning, name in [("Obstacle", "obstacle"), ("Base", "plate"), ("Station", "station")]:
+        assert run.class_in_legend(meaning) == name
+
+
+def check_plan_is_whole(run):
+    """Nothing runs under the heading or the legend, into the side column, or off the sheet."""
+    plan = run.plan
+    heading, legend = plan.elements("note")[0], plan.centers("station key")[0]
+    side_column = run.pattern.all[0] if run.is_chosen else plan.elements("verdict warning")[1]
+    low = complex(plan.measure(0, 0).real, legend.imag)
+    high = complex(plan.position(side_column).real, plan.position(heading).imag)
+    outlines = plan.lines("boundary") + plan.lines("table")
+    for spot in [corner for outline in outlines for corner in outline] + plan.centers("station"):
+        assert low.real < spot.real < high.real and low.imag < spot.imag < high.imag, spot
+
+
 for make_cell, heading in CELLS:
     print(make_cell.__name__)
     run = Run(make_cell())
@@ -143,6 +179,8 @@ for make_cell, heading in CELLS:
     check_base(run, run.plan)
     check_poses(run)
     check_words(run)
+    check_names(run)
+    check_plan_is_whole(run)
     if run.is_chosen:
         check_position(run)
         check_base(run, run.pattern)

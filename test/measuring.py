@@ -31,6 +31,26 @@ def is_inside(loops, spot):
     return sum(a.real - a.imag * (b - a).real / (b - a).imag > 0 for a, b in level) % 2 == 1
 
 
+def distance(spot, a, b):
+    part = ((spot - a) / (b - a)).real
+    return abs(a + (b - a) * min(max(part, 0), 1) - spot)
+
+
+def gap(obstacle, a, b):
+    """How far an obstacle is from the line between a and b."""
+    if obstacle["shape"] == "circle":
+        return distance(point(obstacle["center"]), a, b) - obstacle["diameter"] / 2
+    outline = corners(obstacle)
+    sides = list(zip(outline, outline[1:] + outline[:1]))
+    if a in outline or abs(sum(cmath.phase((d - a) / (c - a)) for c, d in sides)) > math.pi:
+        return 0
+    for c, d in sides:
+        if ((c - a) / (b - a)).imag * ((d - a) / (b - a)).imag < 0:
+            if ((a - c) / (d - c)).imag * ((b - c) / (d - c)).imag < 0:
+                return 0
+    return min(min(distance(c, a, b), distance(a, c, d), distance(b, c, d)) for c, d in sides)
+
+
 class View:
     """Some of the sheet's elements, which are drawn at the scale that `label` gives."""
 
@@ -68,9 +88,9 @@ class View:
 
 
 class Run:
-    def __init__(self, cell):
+    def __init__(self, cell, *options):
         pathlib.Path("cell.json").write_text(json.dumps(cell))
-        command = [os.environ["PROGRAM"], "cell.json", "-o", "plan.svg"]
+        command = [os.environ["PROGRAM"], "cell.json", "-o", "plan.svg", *options]
         done = subprocess.run(command, stdout=subprocess.PIPE, encoding="utf-8")
         self.cell, self.report = cell, done.stdout
         self.is_chosen = "Mount the shoulder at" in self.report
@@ -98,3 +118,7 @@ class Run:
 
     def place(self, on_base):
         return self.axis + on_base * turn(self.heading)
+
+    def class_in_legend(self, meaning):
+        label = next(each for each in self.plan.all if each.text == meaning)
+        return self.plan.all[self.plan.all.index(label) - 1].get("class").removesuffix(" key")

@@ -5,32 +5,12 @@ import cmath
 import math
 import re
 
-from measuring import Run, corners, is_inside, point, turn
-from sample_cells import CELLS
+from measuring import Run, gap, is_inside, turn
+from sample_cells import CELLS, blocked
 
-SAMPLES_ALONG_REACH = 300  # README.md promises this.
 TOLERANCE_MM = 0.02
 PROBES_ACROSS = 90
 SIDES = {"right": -1, "left": 1}  # These are seen from the shoulder, looking toward the tool.
-
-
-def distance(spot, a, b):
-    part = ((spot - a) / (b - a)).real
-    return abs(a + (b - a) * min(max(part, 0), 1) - spot)
-
-
-def gap(obstacle, a, b):
-    if obstacle["shape"] == "circle":
-        return distance(point(obstacle["center"]), a, b) - obstacle["diameter"] / 2
-    outline = corners(obstacle)
-    sides = list(zip(outline, outline[1:] + outline[:1]))
-    if a in outline or abs(sum(cmath.phase((d - a) / (c - a)) for c, d in sides)) > math.pi:
-        return 0
-    for c, d in sides:
-        if ((c - a) / (b - a)).imag * ((d - a) / (b - a)).imag < 0:
-            if ((a - c) / (d - c)).imag * ((b - c) / (d - c)).imag < 0:
-                return 0
-    return min(min(distance(c, a, b), distance(a, c, d), distance(b, c, d)) for c, d in sides)
 
 
 def is_within(limits, rotation):
@@ -62,16 +42,12 @@ def around(center, radius):
         yield from (center + radius * part * turn(degrees) for degrees in range(0, 360, 15))
 
 
-def class_in_legend(run, meaning):
-    [label] = [each for each in run.plan.all if each.text == meaning]
-    return run.plan.all[run.plan.all.index(label) - 1].get("class").removesuffix(" key")
-
-
-def check_area(run, meaning, sides):
+# README.md says that the area is sampled at 300 points along the reach, unless more are asked for.
+def check_area(run, meaning, sides, detail=300):
     def is_reachable(spot):
         return any(reaches(run, spot, side) for side in sides)
 
-    loops = run.plan.lines(class_in_legend(run, meaning))
+    loops = run.plan.lines(run.class_in_legend(meaning))
     reach = run.cell["arm"]["upper_arm"]["length"] + run.cell["arm"]["forearm"]["length"]
 
     # Each corner of the outline is on the true edge.
@@ -86,7 +62,7 @@ def check_area(run, meaning, sides):
     wrong = [probe for probe in probes if is_inside(loops, probe) != is_reachable(probe)]
     assert loops and len(wrong) <= len(probes) / 1000, (meaning, len(wrong))
     for probe in wrong:
-        nearby = around(probe, math.sqrt(2) * reach / SAMPLES_ALONG_REACH)
+        nearby = around(probe, math.sqrt(2) * reach / detail)
         assert any(is_reachable(spot) != is_reachable(probe) for spot in nearby), (meaning, probe)
 
 
@@ -104,3 +80,8 @@ for make_cell, _ in CELLS:
     check_area(run, "Reach, elbow right", ["right"])
     check_area(run, "Reach, elbow left", ["left"])
     check_area(run, "Reach boundary", ["right", "left"])
+
+coarse, fine = Run(blocked()), Run(blocked(), "--detail", "600")
+check_area(fine, "Reach boundary", ["right", "left"], detail=600)
+assert fine.report == coarse.report
+assert sum(map(len, fine.plan.lines("boundary"))) > sum(map(len, coarse.plan.lines("boundary")))

@@ -25,6 +25,17 @@ test "a crowd of stations is numbered and not named" {
   expect not sheet_of(cell).contains(">1 Feeder<")
 }
 
+test "holes that would be under a millimetre apart on paper aren't drawn" {
+  var cell = gearbox()
+  cell.table.hole_diameter = 1
+
+  // The bolts fit neither grid, so there's only the plan, at 1:6.
+  cell.table.pitch.x = 6.001
+  expect sheet_of(cell).count("class='hole'") == 27 * 19
+  cell.table.pitch.x = 5.999
+  expect sheet_of(cell).count("class='hole'") == 0
+}
+
 test "with no mount, the sheet says why in place of a bolt pattern" {
   var cell = gearbox()
   cell.stations[0].at.x = -2000
