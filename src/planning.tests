@@ -123,6 +123,11 @@ test "both joints count toward a tie between two places" {
     expect plan(cell).workable_count >= 2
     expect_the_models_choice(cell)
   }
+
+  // Here the shoulder's margins alone would favor x 100.
+  cell.stations[1] = station(-100, 250)
+  expect plan(cell).outcome is :chosen(mount, _)
+    and cell.base.frame(mount).origin.x.round() == 150.0
 }
 
 test "the model is tried on every kind of outcome" {
