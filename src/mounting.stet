@@ -100,11 +100,22 @@ fn Base.mount_at(self, table: Table, first: Point, lead: Span) -> Mount? {
   }
 
   var holes = List<Point>()
-  for bolt in @bolts {
+  for at, bolt in @bolts {
+    invariant holes.size == at and every done in 0..at {
+      table.has_hole(holes[done])
+        and is_turned(
+          @bolts[0].span_to(@bolts[done]),
+          @bolts[0].span_to(@bolts[1]),
+          lead,
+          first.span_to(holes[done]),
+        )
+    }
+
     span = try turned(@bolts[0].span_to(bolt), @bolts[0].span_to(@bolts[1]), lead)
     holes.push(try table.hole_past(first, span))
   }
 
+  prove holes[0] == first and first.span_to(holes[1]) == lead
   Mount { holes }
 }
 
