@@ -101,6 +101,10 @@ fn Base.mount_at(self, table: Table, first: Point, lead: Span) -> Mount? {
 
   var holes = List<Point>()
   for at, bolt in @bolts {
+    invariant if at > 0 {
+      lead.length_squared() == @bolts[0].span_to(@bolts[1]).length_squared()
+    }
+
     invariant holes.size == at and every done in 0..at {
       table.has_hole(holes[done])
         and is_turned(
