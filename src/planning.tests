@@ -46,6 +46,19 @@ test "a bolt that's outside the plate needs room too" {
   expect plan(cell).outcome == :no_room
 }
 
+test "a bolt that overhangs the plate's edge needs room too" {
+  var cell = gearbox()
+  cell.base.plate = Rect { from: Point { x: -100, y: -50 }, to: Point { x: 50, y: 50 } }
+  cell.table.columns = 4
+  cell.table.rows = 3
+
+  // The clamp is 1 mm from the plate, but covers 4 mm of the hole at (50, 50).
+  cell.obstacles = [
+    :box(Block { name: "clamp", from: Point { x: 0, y: 0 }, to: Point { x: 49, y: 100 } }),
+  ]
+  expect plan(cell).with_room_count == 0
+}
+
 test "bolts that don't match the pitch don't fit" {
   var cell = gearbox()
   cell.table.pitch.x = 40
