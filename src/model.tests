@@ -104,12 +104,7 @@ pub fn has_room(cell: Cell, stand: Stand) -> Bool {
   corners = rectangle(cell.base.plate.from, cell.base.plate.to)
   var parts: List<Solid> = [Solid { corners: corners.map(corner => stand.place(corner)) }]
   for bolt in cell.base.bolts.map(spot) {
-    if bolt.max(corners[0].min(corners[2])).min(corners[0].max(corners[2])) != bolt {
-      parts.push(Solid {
-        corners: [stand.place(bolt)],
-        radius: F64(cell.table.hole_diameter) / 2.0,
-      })
-    }
+    parts.push(Solid { corners: [stand.place(bolt)], radius: F64(cell.table.hole_diameter) / 2.0 })
   }
 
   stations = cell.stations.map(station => Solid { corners: [spot(station.at)] })

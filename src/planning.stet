@@ -176,6 +176,14 @@ pub fn plan(cell: Cell) -> Plan {
     }
   }
 
+  // No obstacle covers any part of a hole that a bolt has to go into.
+  claim if result.outcome is :chosen(mount, _) {
+    every hole in mount.holes {
+      opening = Shape.disc(hole.vec(), F64(cell.table.hole_diameter) / 2.0)
+      every obstacle in cell.obstacles { not opening.touches(obstacle.shape()) }
+    }
+  }
+
   // If any mount works, one is chosen, and its margin is at least as wide.
   claim every other: Mount, other_margin: Degrees {
     if works(cell, other, other_margin) {
