@@ -23,7 +23,8 @@
 - A joint exactly at its limit is within it. A gap of under 0.001 mm is a touch.
 - The base can't cover a station. It may overhang the table's edge, and the arm may swing past it.
   Stations and obstacles may be off the table.
-- A bolt that's outside the plate counts as part of the base, and is as wide as its hole.
+- Each bolt counts as part of the base, even where it sticks out of the plate. It's as wide as its
+  hole, so the plate has to include any room that its head needs.
 - The links pass over the base and over each other, so only the joint limits keep them apart.
 - The base may stand at a slant, such as 36.87°, if its bolts meet holes exactly that way.
 - Between mounts with equal margins, the one with the larger sum of both joints' margins over all

@@ -30,8 +30,8 @@ pub fn Base.footprint(self, frame: Frame) -> Shape {
 }
 
 // The room that a bolt takes up, which is as wide as its hole.
-pub fn bolt_footprint(table: Table, frame: Frame, bolt: Point) -> Shape {
-  :disc(frame.place(bolt.vec()), F64(table.hole_diameter) / 2.0)
+pub fn bolt_footprint(table: Table, hole: Point) -> Shape {
+  :disc(hole.vec(), F64(table.hole_diameter) / 2.0)
 }
 
 // Whether `image` lies beside `to` just as `span` lies beside `from`: as far along it, and as far

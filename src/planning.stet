@@ -17,23 +17,19 @@ fn is_clear(cell: Cell, shapes: [Shape], footprint: Shape) -> Bool {
     and not cell.stations.any(station => is_touching(footprint.gap_to_point(station.at.vec())))
 }
 
-// The base can't stand on an obstacle or on a station, and nor can a bolt that's outside its plate.
-fn has_room(cell: Cell, shapes: [Shape], frame: Frame) -> Bool {
+// Neither the plate nor a bolt, which may stick out of it, can be on an obstacle or a station.
+fn has_room(cell: Cell, shapes: [Shape], mount: Mount) -> Bool {
   // `plan`'s claims rely on this function, so it has to turn away no mount without cause.
   claim result
-    == (is_clear(cell, shapes, cell.base.footprint(frame)) and every bolt in cell.base.bolts {
-      if not cell.base.plate.has(bolt) {
-        is_clear(cell, shapes, bolt_footprint(cell.table, frame, bolt))
-      }
-    })
+    == (is_clear(cell, shapes, cell.base.footprint(cell.base.frame(mount)))
+      and every hole in mount.holes { is_clear(cell, shapes, bolt_footprint(cell.table, hole)) })
 
-  is_clear(cell, shapes, cell.base.footprint(frame)) and cell.base.bolts.all(bolt => {
-    cell.base.plate.has(bolt) or is_clear(cell, shapes, bolt_footprint(cell.table, frame, bolt))
-  })
+  is_clear(cell, shapes, cell.base.footprint(cell.base.frame(mount)))
+    and mount.holes.all(hole => is_clear(cell, shapes, bolt_footprint(cell.table, hole)))
 }
 
 spec fn can_stand(cell: Cell, mount: Mount) -> Bool {
-  cell.base.fits(cell.table, mount) and has_room(cell, cell.shapes(), cell.base.frame(mount))
+  cell.base.fits(cell.table, mount) and has_room(cell, cell.shapes(), mount)
 }
 
 // Whether every station is reachable with at least this margin on both joints.
@@ -137,9 +133,8 @@ fn score(cell: Cell, shapes: [Shape], frame: Frame) -> Score {
 data Trial { mount: Mount, score: Score }
 
 fn try_mount(cell: Cell, shapes: [Shape], mount: Mount) -> Trial? {
-  frame = cell.base.frame(mount)
-  if has_room(cell, shapes, frame) {
-    Trial { mount, score: score(cell, shapes, frame) }
+  if has_room(cell, shapes, mount) {
+    Trial { mount, score: score(cell, shapes, cell.base.frame(mount)) }
   } else {
     none
   }
