@@ -56,6 +56,13 @@ test "with no mount, it says why, names no bolts and exits with 1" with scenario
   })
 }
 
+test "a station inside a fixture is blamed on it, however far off the mount is" with scenarios {
+  with_tool(() => {
+    in_press = run_changed(`"x": 1080, "y": 600`, `"x": 1300, "y": 900`)
+    expect in_press.stdout.lines().last() == "3 Press nest: the arm would touch Press."
+  })
+}
+
 test "Japanese names line up, and control characters aren't printed" with scenarios {
   with_tool(() => {
     expect run_changed("Feeder", "供給").stdout.contains("\n1  供給        right")
