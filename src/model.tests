@@ -152,6 +152,12 @@ pub fn posture(cell: Cell, stand: Stand, target: Vec, bend: Bend) -> Posture? {
   }
 }
 
+// The forearm's round end is on the target in every pose. These are its gaps to the obstacles.
+pub fn tool_gaps(cell: Cell, target: Vec) -> List<F64> {
+  tool = Solid { corners: [target], radius: F64(cell.arm.forearm.width) / 2.0 }
+  cell.obstacles.map(obstacle => gap(tool, solid_of(obstacle)))
+}
+
 pub fn best_posture(cell: Cell, stand: Stand, target: Vec) -> Posture? {
   Bend.all
     .filter_map(bend => posture(cell, stand, target, bend))

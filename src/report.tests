@@ -55,9 +55,21 @@ test "clearance is to the nearest obstacle, and is rounded down" {
   expect station_rows(cell, at_origin)[1][6] == clearance
 }
 
-// Every reason that the model finds against this elbow, of which the report may give any one.
+fn touch_reasons(gaps: [F64]) -> List<Text> {
+  var reasons = List<Text>()
+  for at, gap in gaps {
+    if gap < 0.001 { reasons.push("the arm would touch fixture {at + 1}") }
+  }
+
+  reasons
+}
+
+// The reasons that the model finds against this elbow, of which the report may give any one. If
+// some hold wherever the arm is mounted, only those will do.
 fn true_reasons(cell: Cell, stand: Stand, station: Station, bend: Bend) -> List<Text> {
   target = model.spot(station.at)
+  from_any_mount = touch_reasons(model.tool_gaps(cell, target))
+  if not from_any_mount.is_empty() { return from_any_mount }
   posture = model.posture(cell, stand, target, bend) else {
     is_far =
       (target - stand.axis).length() > F64(cell.arm.upper_arm.length + cell.arm.forearm.length)
@@ -74,11 +86,7 @@ fn true_reasons(cell: Cell, stand: Stand, station: Station, bend: Bend) -> List<
     }
   }
 
-  for at, gap in posture.gaps {
-    if gap < 0.001 { reasons.push("the arm would touch fixture {at + 1}") }
-  }
-
-  reasons
+  reasons + touch_reasons(posture.gaps)
 }
 
 fn number_in(words: Str) -> F64 {
