@@ -37,6 +37,8 @@
 - Columns and rows are counted from 1, starting at `first_hole`.
 - A field that the program doesn't know is refused, and so is a drawing that would overwrite the
   cell.
+- If the tool itself would touch an obstacle at a station, that's the reason given, since no mount
+  can cure it. Any other reason is about the mount that's shown.
 - A cell with no mount still gets a drawing, which replaces the earlier one. A cell that's refused
   leaves the earlier one alone.
 - The sheet grows longer than A3 if its tables need the room.

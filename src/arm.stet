@@ -83,6 +83,12 @@ pub fn Arm.gap(self, joints: Joints, obstacle: Shape) -> F64 {
   min(upper_gap - F64(@upper_arm.width) / 2.0, forearm_gap - F64(@forearm.width) / 2.0)
 }
 
+// An obstacle that the forearm's end would touch at the target, in any pose and from any mount.
+pub fn Arm.obstacle_at(self, obstacles: [Shape], target: Vec) -> Int? {
+  tool = Shape.disc(target, F64(@forearm.width) / 2.0)
+  obstacles.find_where(obstacle => tool.touches(obstacle))
+}
+
 fn rounded(degrees: F64) -> Degrees {
   Degrees.units((degrees * 1e6).round().to_int() else panic("an angle is finite"))
 }

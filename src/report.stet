@@ -120,7 +120,14 @@ pub fn station_rows(cell: Cell, frame: Frame) -> List<List<Text>> {
 }
 
 fn refusal_text(cell: Cell, shapes: [Shape], frame: Frame, station: Station, bend: Bend) -> Text? {
-  match cell.arm.attempt(frame, shapes, station.at.vec(), bend) {
+  var attempt = cell.arm.attempt(frame, shapes, station.at.vec(), bend)
+
+  // This reason comes first, since any other would suggest that a different mount might do.
+  if attempt is not :reached(_) and cell.arm.obstacle_at(shapes, station.at.vec()) is some(at) {
+    attempt = :blocked(at)
+  }
+
+  match attempt {
     :reached(_) => none
     :too_far => "it's too far from the shoulder"
     :too_near => "it's too near the shoulder"
