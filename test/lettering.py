@@ -1,11 +1,12 @@
 #!/usr/bin/env python3
 # Checks that the sheet's words can be read, by measuring them with their font's own widths.
 import itertools
+import random
+import re
+import string
 
 from measuring import Run
-from sample_cells import gearbox
-
-FONT_SIZE_MM = 3
+from sample_cells import blocked, gearbox
 
 # Each letter's width, in thousandths of its size.
 ARIAL = {
@@ -28,9 +29,10 @@ def letter_width(font, letter):
 
 
 def ends(text):
-    classes = text.get("class").split()
-    font = ARIAL_BOLD if "bold" in classes else ARIAL
-    width = FONT_SIZE_MM * sum(letter_width(font, letter) for letter in text.text or "")
+    classes = set(text.get("class").split())
+    font = ARIAL_BOLD if {"bold", "verdict", "title"} & classes else ARIAL
+    size = 6 if "title" in classes else 3.6 if "verdict" in classes else 3
+    width = size * sum(letter_width(font, letter) for letter in text.text or "")
     before = width if "end" in classes else width / 2 if "middle" in classes else 0
     return float(text.get("x")) - before, float(text.get("x")) - before + width
 
@@ -42,6 +44,47 @@ def check_tables(run):
             assert ends(one)[1] + 1 <= ends(following)[0], (one.text, following.text)
 
 
+def expect_inside(text, outline):
+    across = [float(step.split()[0]) for step in outline.get("d").strip("MZ").split("L")]
+    assert min(across) < ends(text)[0] and ends(text)[1] < max(across), text.text
+
+
+def check(cell):
+    run = Run(cell, "--detail", "10")
+    check_tables(run)
+    [border] = [each for each in run.root.iter() if each.get("class") == "border"]
+    for before, element in itertools.pairwise(run.root.iter()):
+        if element.tag.endswith("}text"):
+            expect_inside(element, before if before.get("class") == "tag" else border)
+
+    # Room is never made by shortening an angle.
+    texts = [each.text for each in run.root.iter()]
+    for angles in re.findall(r"(?:right|left) +(\S+°) +(\S+°) +(\S+°)", run.report):
+        assert all(angle in texts for angle in angles), angles
+
+
+def named_cell(make_cell, alphabet, rng):
+    def name(longest):
+        return "A" + "".join(rng.choices(alphabet, k=rng.randint(longest // 3, longest)))
+
+    cell = make_cell()
+    cell["title"] = name(150)
+    for subject in cell["stations"] + cell["obstacles"]:
+        subject["name"] = name(45)
+    return cell
+
+
 cell = gearbox()
 cell["stations"][0]["name"] = "CONVEYOR INFEED"
-check_tables(Run(cell))
+check(cell)
+
+# These limits hold no thousandth of a degree, so both angles have all six places.
+cell["arm"]["shoulder"] = {"min": -359.9999, "max": -359.9991}
+cell["arm"]["elbow"] = {"min": -270.0009, "max": -270.0001}
+cell["stations"] = [{"name": "CONVEYOR INFEED", "at": {"x": 825, "y": 575.001}}]
+check(cell)
+
+rng = random.Random(1)
+alphabets = [*ARIAL.values(), string.ascii_uppercase + " ", "検査治具", "①②→○", "ｺﾝﾍﾞｱ"]
+for alphabet, make_cell in itertools.product(alphabets, [gearbox, blocked]):
+    check(named_cell(make_cell, alphabet, rng))
