@@ -7,19 +7,41 @@ import ./svg
 const width = 115.0
 const row_height = 5.2
 
-// `anchors` has the left or right edge of each column, as its alignment says.
-pub fn draw_table(
-  edit out: List<Html>,
-  edit at: Vec,
-  rows: [List<Text>],
-  alignments: [Align],
-  anchors: [F64],
-) {
+// The least space between two columns.
+const column_gap = 1.5
+
+fn column_widths(rows: [List<Text>]) -> List<F64> {
+  var widths = List.filled(rows[0].size, 0.0)
+  for row in rows {
+    for column, words in row { widths[column] = max(widths[column], svg.text_width(words)) }
+  }
+
+  widths
+}
+
+// Shortens one column to the room that the others leave.
+pub fn fit_column(edit rows: List<List<Text>>, column: Int) {
+  widths = column_widths(rows)
+  room = width - (widths.sum() - widths[column]) - column_gap * F64(widths.size - 1)
+  for edit row in rows { row[column] = svg.shortened(row[column], room) }
+}
+
+// Each column is as wide as its words, and the spare room is shared among the gaps.
+pub fn draw_table(edit out: List<Html>, edit at: Vec, rows: [List<Text>], alignments: [Align]) {
+  widths = column_widths(rows)
+  gap = (width - widths.sum()) / F64(widths.size - 1)
   for index, row in rows {
     weight = if index == 0 { "cell note" } else { "cell" }
+    var start = copy at
     for column, words in row {
-      class = if alignments[column] is :right { "{weight} end" } else { "{weight}" }
-      out.push(svg.text(class, at + vec(anchors[column], 0), unicode.truncate(words, 16)))
+      out.push(
+        if alignments[column] is :right {
+          svg.text("{weight} end", start + vec(widths[column], 0), words)
+        } else {
+          svg.text(weight, start, words)
+        }
+      )
+      start.x += widths[column] + gap
     }
 
     below = at + vec(0, row_height / 2.0)

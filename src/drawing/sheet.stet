@@ -1,6 +1,5 @@
 // Lays the drawing out on an A3 sheet, which grows longer if its tables need the room.
 import markup
-import unicode
 import ../cells { Cell }
 import ../geometry { Vec, vec }
 import ../planning { Plan }
@@ -20,7 +19,8 @@ const side_column = vec(290, 40)
 const bolt_paper = Bounds { low: vec(310, 54), high: vec(396, 148) }
 
 fn draw_heading(edit out: List<Html>, cell: Cell, plan: Plan) {
-  out.push(svg.text("title", vec(left, 17.5), unicode.truncate(cell.title, 70)))
+  title = svg.shortened(cell.title, (a3.x - 2.0 * left) / 2.0)  // It's twice the ordinary size.
+  out.push(svg.text("title", vec(left, 17.5), title))
   summary = report.summary(cell, plan)
   class = if plan.outcome is :chosen(_, _) { "verdict" } else { "verdict warning" }
   out.push(svg.text(class, vec(left, 25), summary[..2].join(" ")))
@@ -59,11 +59,10 @@ fn draw_side_column(edit out: List<Html>, cell: Cell, plan: Plan) -> F64 {
     bolt_view.draw(edit out, cell, mount, at, bolt_paper)
     at.y = bolt_paper.high.y + 24.0
     bolts = report.bolt_rows(cell, mount)
-    schedule.draw_table(edit out, edit at, bolts, report.bolt_alignments, [0, 35, 55, 85, 115])
-    stations = report.station_rows(cell, cell.base.frame(mount))
-    schedule.draw_table(edit out, edit at, stations, report.station_alignments, [
-      3, 5, 33, 64, 81, 97, 115,
-    ])
+    schedule.draw_table(edit out, edit at, bolts, report.bolt_alignments)
+    var stations = report.station_rows(cell, cell.base.frame(mount))
+    schedule.fit_column(edit stations, report.station_name_column)
+    schedule.draw_table(edit out, edit at, stations, report.station_alignments)
   } else {
     out.push(svg.text("verdict warning", at, "Don't mount the arm from this drawing."))
     at.y += 8.0

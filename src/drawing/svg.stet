@@ -37,8 +37,32 @@ fn arc_to(end: Vec, radius: F64) -> Text { "A{number(radius)} {number(radius)} 0
 // The height of ordinary lettering.
 pub const font_size = 3.0
 
-// About how wide ordinary lettering is. A Japanese character counts as two columns.
-pub fn text_width(words: Str) -> F64 { F64(unicode.display_width(words)) * font_size * 0.56 }
+// The most that a letter takes in the sheet's fonts, even in bold, as a part of its height.
+fn letter_width(letter: Char) -> F64 {
+  match letter {
+    ' ' | ',' | '-' | '.' | ':' | 'I' | 'f' | 'i' | 'j' | 'l' | 'r' | 't' | '°' => 0.4
+    '0'..='9' | '｡'..='ﾟ' => 0.56  // The second range is half-width katakana.
+    '%' | '@' | 'M' | 'W' | 'm' => 1.02
+    'A'..='Z' | '&' | 'w' => 0.78
+    '!'..='~' => 0.62
+    else => 1.0
+  }
+}
+
+// The room that ordinary lettering needs.
+pub fn text_width(words: Str) -> F64 { words.char_list().sum(letter_width) * font_size }
+
+// As much of the words as fits in `room`, with an ellipsis if any are left out.
+pub fn shortened(words: Str, room: F64) -> Text {
+  if text_width(words) <= room { return words }
+  var kept = ""
+  for letter in unicode.graphemes(words) {
+    if text_width("{kept}{letter}…") > room { break }
+    kept.add(letter)
+  }
+
+  kept + "…"
+}
 
 // `at` is halfway up the letters.
 pub fn text(class: Str, at: Vec, words: Str) -> Html {

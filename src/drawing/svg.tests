@@ -10,6 +10,11 @@ test "a name can't break the file" {
   expect page.contains(">治具 &lt;A&amp;B&gt;\u{fffd}</text>")
 }
 
+test shortened {
+  "検査治具", 12.0 => "検査治具"
+  "検査治具", 11.9 => "検査…"
+}
+
 test "a capsule's ends bulge outward" {
   expect capsule("", vec(0, 0), vec(10, 0), 2)
     .text()
