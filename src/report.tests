@@ -46,6 +46,14 @@ test "each elbow's refusal names the obstacle that's in its way" {
   ]
 }
 
+test "a pose isn't rounded into an obstacle" {
+  // The tool clears the post by 0.002 mm, but at 93.397° and -63.860° it would be inside it.
+  var cell = bare_cell(290, 520)
+  cell.obstacles = [:circle(post("Post", 290, 558.002))]
+  expect station_rows(cell, Frame { origin: vec(750, 300), heading: 90 })[1][2..5]
+    == ["left", "93.397464°", "-63.860419°"]
+}
+
 test "clearance is to the nearest obstacle, and is rounded down" {
   // The upper arm lies along the x axis, and is 80 mm wide.
   var cell = bare_cell(600, 0)
