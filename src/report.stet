@@ -1,6 +1,6 @@
 // Puts a plan into words and tables, which are both printed and lettered on the drawing.
 import unicode { Align }
-import ./arm { Bend, Limits, Pose }
+import ./arm { Arm, Bend, Limits, Pose }
 import ./cells { Cell, Station }
 import ./geometry { Frame, Shape }
 import ./mounting { Mount }
@@ -34,10 +34,24 @@ fn shown_angle(limits: Limits, angle: Degrees) -> Degrees {
   angle
 }
 
-fn joint_text(limits: Limits, angle: Degrees) -> Text {
-  shown = shown_angle(limits, angle)
-  if shown % 0.001 == 0 { angle_text(shown) } else { "{shown}°" }
+// The pose as it's printed, which is the one that the arm will be put in.
+fn shown_pose(arm: Arm, frame: Frame, shapes: [Shape], pose: Pose) -> Pose {
+  claim if arm.allows(frame, shapes, pose) { arm.allows(frame, shapes, result) }
+  claim pose.shoulder - 0.001 < result.shoulder < pose.shoulder + 0.001
+  claim pose.elbow - 0.001 < result.elbow < pose.elbow + 0.001
+
+  Pose {
+    ..pose,
+    shoulder: shown_angle(arm.shoulder, pose.shoulder),
+    elbow: shown_angle(arm.elbow, pose.elbow),
+  }
 }
+
+fn exact_text(angle: Degrees) -> Text {
+  if angle % 0.001 == 0 { angle_text(angle) } else { "{angle}°" }
+}
+
+fn joint_text(limits: Limits, angle: Degrees) -> Text { exact_text(shown_angle(limits, angle)) }
 
 // A margin is rounded down, so that it's never overstated.
 fn margin_text(margin: Degrees) -> Text { angle_text(margin, :down) }
@@ -103,13 +117,16 @@ pub fn station_rows(cell: Cell, frame: Frame) -> List<List<Text>> {
   for at, station in cell.stations {
     var row: List<Text> = ["{at + 1}", station.name]
     match cell.arm.best_pose(frame, shapes, station.at.vec()) {
-      some(pose) => row.append([
-        pose.bend.name,
-        joint_text(cell.arm.shoulder, pose.shoulder),
-        joint_text(cell.arm.elbow, pose.elbow),
-        margin_text(cell.arm.margin(pose)),
-        clearance_text(cell, shapes, frame, pose),
-      ])
+      some(pose) => {
+        shown = shown_pose(cell.arm, frame, shapes, pose)
+        row.append([
+          pose.bend.name,
+          exact_text(shown.shoulder),
+          exact_text(shown.elbow),
+          margin_text(cell.arm.margin(pose)),
+          clearance_text(cell, shapes, frame, pose),
+        ])
+      }
       none => row.push("unreachable")
     }
 
