@@ -32,8 +32,10 @@
 - "Elbow right" is as seen from the shoulder toward the tool, which is a counterclockwise bend.
 - A joint with more than a turn of travel uses the turn that's farthest from its limits. Limits may
   be up to 100 turns from 0.
-- Angles are decided to a millionth of a degree and printed to a thousandth. A joint's angle is
-  never rounded across a limit, and keeps all six places if it has to. Margins are rounded down.
+- Angles are decided to a millionth of a degree and printed to a thousandth. A pose is never
+  rounded across a limit or into an obstacle, and keeps all six places if it has to. The printed
+  angles may leave the tool up to 0.04 mm off its station for each metre of reach.
+- Margins and clearances are those of the pose before it's rounded, and are rounded down.
 - Columns and rows are counted from 1, starting at `first_hole`.
 - A field that the program doesn't know is refused, and so is a drawing that would overwrite the
   cell.

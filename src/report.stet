@@ -2,7 +2,7 @@
 import unicode { Align }
 import ./arm { Arm, Bend, Limits, Pose }
 import ./cells { Cell, Station }
-import ./geometry { Frame, Shape }
+import ./geometry { Frame, Shape, is_touching }
 import ./mounting { Mount }
 import ./planning { Plan }
 import ./units { Degrees, Mm }
@@ -40,11 +40,14 @@ fn shown_pose(arm: Arm, frame: Frame, shapes: [Shape], pose: Pose) -> Pose {
   claim pose.shoulder - 0.001 < result.shoulder < pose.shoulder + 0.001
   claim pose.elbow - 0.001 < result.elbow < pose.elbow + 0.001
 
-  Pose {
+  rounded = Pose {
     ..pose,
     shoulder: shown_angle(arm.shoulder, pose.shoulder),
     elbow: shown_angle(arm.elbow, pose.elbow),
   }
+
+  joints = arm.joints(frame, rounded)
+  if shapes.any(shape => is_touching(arm.gap(joints, shape))) { pose } else { rounded }
 }
 
 fn exact_text(angle: Degrees) -> Text {
