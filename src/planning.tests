@@ -59,6 +59,19 @@ test "a bolt that overhangs the plate's edge needs room too" {
   expect plan(cell).with_room_count == 0
 }
 
+test "a plate that's exactly a micrometre from a wall has room" {
+  var cell = gearbox()
+  cell.table.first_hole.x = 100
+  cell.table.columns = 4
+  cell.table.rows = 3
+
+  // At a heading of 0, the plate ends at x 275.
+  cell.obstacles = [
+    :box(Block { name: "wall", from: Point { x: 275.001, y: 0 }, to: Point { x: 300, y: 200 } }),
+  ]
+  expect plan(cell).with_room_count == 1
+}
+
 test "bolts that don't match the pitch don't fit" {
   var cell = gearbox()
   cell.table.pitch.x = 40
