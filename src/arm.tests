@@ -92,6 +92,30 @@ test "a gap of under a micrometre is a touch" {
     is :reached(_)
 }
 
+test "a micrometre between the tool and an obstacle is always enough, and none never is" (
+  seed: u32,
+) {
+  var rng = random.new(seed)
+  length = Mm.units(rng.between(100_000, 1_500_000))
+  link = Link { length, width: Mm(rng.between(0, 80)) }
+  free = Limits { min: -180, max: 180 }
+  arm = Arm { upper_arm: link, forearm: link, shoulder: free, elbow: free }
+  (x, y) = (Mm.units(rng.between(0, 90_000_000)), rng.float() * 90_000.0)
+  target = vec(F64(x), y)
+
+  // The arm comes from the left, so its tool is the nearest part to an obstacle on the right.
+  outward = direction(rng.float() * 40.0 - 20.0) * F64(length) * (1.5 + rng.float() / 2.0)
+  frame = Frame { origin: target - outward, heading: rng.float() * 360.0 }
+  for gap in [Mm(0), 0.001] {
+    edge = vec(F64(x + gap) + F64(link.width) / 2.0, y)
+    wall = Shape.polygon([edge - vec(0, 50), edge + vec(50, 0), edge + vec(0, 50)])
+    for obstacle in [wall, :disc(edge + vec(10, 0), 10)] {
+      expect (arm.best_pose(frame, [obstacle], target) is none) == (gap == 0)
+      expect (arm.obstacle_at([obstacle], target) is none) == (gap > 0)
+    }
+  }
+}
+
 test "wherever a pose within the limits puts the tool, one as good is found" (seed: u32) {
   var rng = random.new(seed)
   longest = [1_000_000, 100_000_000][rng.below(2)]

@@ -61,6 +61,19 @@ test "shapes touch when they cross, meet or nest" {
   }
 }
 
+test "wherever two shapes are, they touch unless there's a micrometre between them" (seed: u32) {
+  var rng = random.new(seed)
+  micrometres = rng.between(-100_000_000, 100_000_000)
+  for gap in -1..=2 {
+    (left, right) = (F64(micrometres) / 1000.0, F64(micrometres + gap) / 1000.0)
+    for one in [box(left - 80.0, -40, left, 40), :disc(vec(left - 5.0, 0), 5)] {
+      for other in [box(right, -30, right + 60.0, 30), :disc(vec(right + 20.0, 0), 20)] {
+        expect one.touches(other) == (gap < 1)
+      }
+    }
+  }
+}
+
 test "the gap to a box is what a walk along the segment finds" (seed: u32) {
   var rng = random.new(seed)
   ends = List.filled_by(4, _ => F64(rng.between(-10, 20) * 10))
