@@ -20,7 +20,8 @@
    area it shades is the area that the tool can reach.
 
 ## Other rules
-- A joint exactly at its limit is within it. A gap of under 0.001 mm is a touch.
+- A joint exactly at its limit is within it. A gap is measured to the nearest 0.0001 mm, and one of
+  under 0.001 mm is a touch.
 - The base can't cover a station. It may overhang the table's edge, and the arm may swing past it.
   Stations and obstacles may be off the table.
 - Each bolt counts as part of the base, even where it sticks out of the plate. It's as wide as its

@@ -3,9 +3,10 @@ import vectors
 
 pub type Vec = vectors.Vec2<F64>
 
-// Lengths are given to a micrometre, so anything nearer than that counts as touching. This also
-// keeps rounding from deciding whether an exact graze is a touch.
-const touching_gap = 0.001
+// Lengths are given to a micrometre, so anything nearer than that counts as touching. A gap is
+// taken to the nearest tenth of one, so that rounding errors decide neither an exact graze nor an
+// exact micrometre. That covers the rounding of the joints' angles too, for an arm of up to 2.8 m.
+const touching_gap = 0.00095
 
 pub fn is_touching(gap: F64) -> Bool { not gap >= touching_gap }
 

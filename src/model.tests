@@ -5,6 +5,9 @@ import ./cells { Cell, Obstacle }
 import ./geometry { Vec }
 import ./units { Degrees, Mm, Point }
 
+// This is the least that rounds to a micrometre, at four places.
+pub const least_gap = 0.00095
+
 fn xy(x: Mm, y: Mm) -> Vec { Vec { x: F64(x), y: F64(y) } }
 
 pub fn spot(point: Point) -> Vec { xy(point.x, point.y) }
@@ -109,7 +112,7 @@ pub fn has_room(cell: Cell, stand: Stand) -> Bool {
 
   stations = cell.stations.map(station => Solid { corners: [spot(station.at)] })
   (cell.obstacles.map(solid_of) + stations).all(
-    other => parts.all(part => gap(part, other) >= 0.001)
+    other => parts.all(part => gap(part, other) >= least_gap)
   )
 }
 
@@ -130,7 +133,7 @@ fn joint(from: Vec, to: Vec, limits: Limits) -> Joint {
 pub data Posture { bend: Bend, shoulder: Joint, elbow: Joint, gaps: List<F64> }
 
 pub fn Posture.margin(self) -> Degrees { min(@shoulder.margin, @elbow.margin) }
-pub fn Posture.is_allowed(self) -> Bool { @margin() >= 0 and @gaps.all(each => each >= 0.001) }
+pub fn Posture.is_allowed(self) -> Bool { @margin() >= 0 and @gaps.all(each => each >= least_gap) }
 
 // Finds the elbow where a circle about the shoulder crosses one about the target.
 pub fn posture(cell: Cell, stand: Stand, target: Vec, bend: Bend) -> Posture? {

@@ -65,11 +65,11 @@ test "a plate that's exactly a micrometre from a wall has room" {
   cell.table.columns = 4
   cell.table.rows = 3
 
-  // At a heading of 0, the plate ends at x 275.
+  // In both mounts, the plate ends at x 275.
   cell.obstacles = [
     :box(Block { name: "wall", from: Point { x: 275.001, y: 0 }, to: Point { x: 300, y: 200 } }),
   ]
-  expect plan(cell).with_room_count == 1
+  expect plan(cell).with_room_count == 2
 }
 
 test "bolts that don't match the pitch don't fit" {

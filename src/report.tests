@@ -66,7 +66,7 @@ test "clearance is to the nearest obstacle, and is rounded down" {
 fn touch_reasons(gaps: [F64]) -> List<Text> {
   var reasons = List<Text>()
   for at, gap in gaps {
-    if gap < 0.001 { reasons.push("the arm would touch fixture {at + 1}") }
+    if gap < model.least_gap { reasons.push("the arm would touch fixture {at + 1}") }
   }
 
   reasons

@@ -30,7 +30,7 @@ def reaches(run, target, side):
         is_within(arm["shoulder"], (elbow - axis) / turn(run.heading))
         and is_within(arm["elbow"], (target - elbow) / (elbow - axis))
         and all(
-            gap(obstacle, a, b) - width / 2 >= 0.001
+            round(gap(obstacle, a, b) - width / 2, 4) >= 0.001
             for obstacle in run.cell["obstacles"]
             for a, b, width in links
         )
