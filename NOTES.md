@@ -2,12 +2,23 @@
 
 ## Open questions
 - **Must the arm be able to travel between stations?** The spec asks only that some pose reaches
-  each one, so only poses are tested. An obstacle may still block the way from one to the next.
+  each one, so only poses are tested, and the chosen mount may be useless. Add a 20 mm post at
+  (700, 600) to the example, and the same mount is chosen, though the upper arm can't get past the
+  post from Feeder to any other station. The alternative is to require a path as well.
 - **What is a mount's joint margin?** It's taken to be the fewest degrees that either joint has
   left before a limit, at any station, with the better elbow at each. Distance from obstacles plays
-  no part, so the chosen mount may clear one narrowly.
+  no part, so the chosen mount may clear one by 0.001 mm. The alternative is a least clearance,
+  which for now takes wider links and a larger plate.
+- **May a station be at full stretch?** A straight elbow is usually the farthest from its limits, so
+  the widest margin favors it. With one station, at (1000, 500), the example's 600 mm arm is put
+  exactly 600 mm away, and couldn't reach a part that's a hair farther. The alternative is to count
+  a straight elbow as a limit.
+- **When no mount works, should each station be tried by itself?** The reasons are about the mount
+  that's shown, so a station that's walled in on all sides may just be called "too far". The
+  alternative is to say whether any mount reaches it.
 - **Is anything to be drilled?** The spec speaks of drilling, but wants the bolts on existing holes.
-  No new hole is ever proposed.
+  No new hole is ever proposed. Nor is there any tolerance, so a 100 mm square of bolts that's given
+  as a diamond, at ±70.711, doesn't fit a 50 mm grid.
 
 ## Rules that must always hold
 1. When I'm told that a station is reachable, the angles I'm given put the tool on it, and both are
