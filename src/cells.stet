@@ -4,7 +4,7 @@ import ./arm { Arm }
 import ./geometry { Shape }
 import ./mounting { Base }
 import ./tables { Table }
-import ./units { Length, Point, Rect }
+import ./units { Degrees, Length, Point, Rect }
 
 type Name = Text where not it.is_blank(), "can't be blank"
 
@@ -36,6 +36,15 @@ pub fn Obstacle.shape(self) -> Shape {
 pub data Station { name: Name, at: Point }
 type Stations = List<Station> where it.size >= 1, "needs at least one station"
 
+type Stops = List<Text> where it.size >= 2, "needs at least two stops"
+pub type Tuck = Degrees where 0 < it <= 180
+
+pub data Route {
+  stops: Stops,  // These are stations' names.
+  repeat: Bool = true,
+  tuck: Tuck? = none,
+}
+
 pub data Cell {
   title: Text = "Robot arm reach plan",
   arm: Arm,
@@ -43,6 +52,7 @@ pub data Cell {
   table: Table,
   obstacles: List<Obstacle> = [],
   stations: Stations,
+  route: Route? = none,
 }
 
 pub Cell is Json
@@ -57,8 +67,33 @@ pub fn Cell.shapes(self) -> List<Shape> {
 
 pub data Invalid { message: Text }
 
+const most_travel: Degrees = 720
+
+fn check_route(cell: Cell, route: Route) {
+  for at, stop in route.stops {
+    count = cell.stations.count(station => station.name == stop)
+    if count != 1 {
+      matches: Text = if count == 0 { "no station is" } else { "{count} stations are" }
+      fail Invalid { message: "\"route.stops[{at}]\": {matches} named \"{stop}\"" }
+    }
+  }
+
+  elbow = cell.arm.elbow
+  if route.tuck is some(tuck) and elbow.margin(tuck) < 0 and elbow.margin(-tuck) < 0 {
+    fail Invalid { message: `"route.tuck": is outside the elbow's limits with both signs` }
+  }
+
+  for (joint, limits) in [("shoulder", cell.arm.shoulder), ("elbow", elbow)] {
+    if limits.max - limits.min > most_travel {
+      fail Invalid { message: "\"arm.{joint}\": can't have over 720° of travel with a route" }
+    }
+  }
+}
+
 // This is strict, since a misspelled "obstacles" would otherwise be planned as an empty table.
 pub fn read(source: [u8]) -> Cell {
   text = source.utf8() else fail Invalid { message: "the file has to be saved as UTF-8" }
-  json.decode_strict<Cell>(text) catch e { fail Invalid { message: "{e}" } }
+  cell = json.decode_strict<Cell>(text) catch e { fail Invalid { message: "{e}" } }
+  if cell.route is some(route) { check_route(cell, route) }
+  cell
 }

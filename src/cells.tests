@@ -1,8 +1,8 @@
-import ./samples { gearbox_json }
+import ./samples { gearbox_json, gearbox_route_json }
 
 // What's said of the example once `before` is changed to `after`.
-fn complaint(before: Str, after: Str) -> Text {
-  _ = read(gearbox_json.replace(before, after)) catch e { return e.message }
+fn complaint(before: Str, after: Str, example: Str = gearbox_json) -> Text {
+  _ = read(example.replace(before, after)) catch e { return e.message }
   "accepted"
 }
 
@@ -43,4 +43,43 @@ test "a cell that can't exist is refused" {
   expect complaint("-125", "1") == `"base": has a plate that doesn't cover the shoulder's axis`
   expect complaint(`-100, "y": 50`, `50, "y": 50`) == `"base": has two bolts in one place`
   expect complaint("Feeder", " ") == `"stations[0].name": can't be blank`
+}
+
+fn route_complaint(before: Str, after: Str) -> Text { complaint(before, after, gearbox_route_json) }
+
+test "a route is optional, and repeats unless it says not to" {
+  expect read(gearbox_json).route is none
+  stops: Stops = ["Feeder", "Inspection", "Press nest", "Outfeed"]
+  expect read(gearbox_route_json).route == Route { stops, repeat: true, tuck: 140 }
+  expect read(gearbox_route_json.replace(`"tuck": 140`, `"repeat": false`)).route
+    == Route { stops, repeat: false, tuck: none }
+}
+
+test "a route has two or more stops, and each names just one station" {
+  expect route_complaint(`"Feeder", "Inspection", "Press nest", `, "")
+    == `"route.stops": needs at least two stops`
+  expect route_complaint(`, "Inspection"`, `, "Inspektion"`)
+    == `"route.stops[1]": no station is named "Inspektion"`
+  expect route_complaint(`: "Outfeed"`, `: "Feeder"`)
+    == `"route.stops[0]": 2 stations are named "Feeder"`
+  expect route_complaint(`, "Inspection"`, `, "Feeder"`) == "accepted"
+}
+
+test "a tuck is refused unless the elbow can reach it with one sign" {
+  expect route_complaint("140 }", each("0 }", "-140 }", "180.001 }"))
+    == `"route.tuck": must be more than 0 and at most 180`
+  expect route_complaint("140 }", "145.000001 }")
+    == `"route.tuck": is outside the elbow's limits with both signs`
+  for (before, after) in [("140 }", "145 }"), ("-145", "0"), (": 145", ": 0")] {
+    expect route_complaint(before, after) == "accepted"
+  }
+}
+
+test "over two turns of travel are refused, but only with a route" {
+  expect route_complaint("-132", "-588") == "accepted"
+  expect route_complaint("-132", "-588.000001")
+    == `"arm.shoulder": can't have over 720° of travel with a route`
+  expect route_complaint("-145", "-576")
+    == `"arm.elbow": can't have over 720° of travel with a route`
+  expect complaint("-132", "-5000") == "accepted"
 }

@@ -7,6 +7,7 @@ import ./tables { Pitch, Table }
 import ./units { Degrees, Mm, Point, Rect }
 
 pub const gearbox_json: Str = embed "../examples/gearbox.json"
+pub const gearbox_route_json: Str = embed "../examples/gearbox_route.json"
 
 pub fn gearbox() -> Cell { cells.read(gearbox_json) }
 
