@@ -70,9 +70,13 @@ pub fn Arm.full_reach(self) -> F64 { F64(@upper_arm.length + @forearm.length) }
 pub data Joints { shoulder: Vec, elbow: Vec, tool: Vec }
 
 pub fn Arm.joints(self, frame: Frame, pose: Pose) -> Joints {
-  upper_heading = frame.heading + F64(pose.shoulder)
+  @joints_at(frame, F64(pose.shoulder), F64(pose.elbow))
+}
+
+pub fn Arm.joints_at(self, frame: Frame, shoulder_angle: F64, elbow_angle: F64) -> Joints {
+  upper_heading = frame.heading + shoulder_angle
   elbow = frame.origin + direction(upper_heading) * F64(@upper_arm.length)
-  tool = elbow + direction(upper_heading + F64(pose.elbow)) * F64(@forearm.length)
+  tool = elbow + direction(upper_heading + elbow_angle) * F64(@forearm.length)
   Joints { shoulder: frame.origin, elbow, tool }
 }
 

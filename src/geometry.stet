@@ -91,6 +91,37 @@ pub fn Shape.gap_to(self, segment: Segment) -> F64 {
 
 pub fn Shape.gap_to_point(self, point: Vec) -> F64 { @gap_to(Segment { from: point, to: point }) }
 
+// A disc counts as one corner, at its center, that's rounded by this much.
+pub fn Shape.corner_radius(self) -> F64 {
+  match self {
+    :disc(_, radius) => radius
+    :polygon(_) => 0.0
+  }
+}
+
+// The least gap to a bar that starts outside the shape and moves from `start` to `end`. Until they
+// meet, a gap is at an end of the bar or at a corner of the shape. This takes each end's path to be
+// straight, and each corner's too, as it's seen from the bar.
+pub fn Shape.gap_to_moving(self, start: Segment, end: Segment) -> F64 {
+  var gap = min(
+    @gap_to(Segment { from: start.from, to: end.from }),
+    @gap_to(Segment { from: start.to, to: end.to }),
+  )
+  match self {
+    :disc(center, radius) => gap = min(gap, passing_gap(start, end, center) - radius)
+    :polygon(corners) => for corner in corners { gap = min(gap, passing_gap(start, end, corner)) }
+  }
+
+  gap
+}
+
+// Holds the bar still at `start`, and moves the corner instead.
+fn passing_gap(start: Segment, end: Segment, corner: Vec) -> F64 {
+  (before, after) = (start.to - start.from, end.to - end.from)
+  turn_back = vec(after.dot(before), after.cross(before)) / after.length_squared()
+  start.gap_to(Segment { from: corner, to: start.from + (corner - end.from).rotate(turn_back) })
+}
+
 pub fn Shape.touches(self, other: Shape) -> Bool {
   match (self, other) {
     (:disc(center, radius), _) => is_touching(other.gap_to_point(center) - radius)

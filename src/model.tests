@@ -1,6 +1,6 @@
 // A slow, plain model of the spec, which other tests compare the program with. It reads a cell's
 // fields and calls none of the program's functions, so that a slip in one of them isn't made twice.
-import ./arm { Bend, Limits }
+import ./arm { Bend, Limits, Pose }
 import ./cells { Cell, Obstacle }
 import ./geometry { Vec }
 import ./units { Degrees, Mm, Point }
@@ -135,6 +135,12 @@ pub data Posture { bend: Bend, shoulder: Joint, elbow: Joint, gaps: List<F64> }
 pub fn Posture.margin(self) -> Degrees { min(@shoulder.margin, @elbow.margin) }
 pub fn Posture.is_allowed(self) -> Bool { @margin() >= 0 and @gaps.all(each => each >= least_gap) }
 
+fn arm_gaps(cell: Cell, axis: Vec, elbow: Vec, tool: Vec) -> List<F64> {
+  upper_arm = Solid { corners: [axis, elbow], radius: F64(cell.arm.upper_arm.width) / 2.0 }
+  forearm = Solid { corners: [elbow, tool], radius: F64(cell.arm.forearm.width) / 2.0 }
+  cell.obstacles.map(solid_of).map(each => min(gap(upper_arm, each), gap(forearm, each)))
+}
+
 // Finds the elbow where a circle about the shoulder crosses one about the target.
 pub fn posture(cell: Cell, stand: Stand, target: Vec, bend: Bend) -> Posture? {
   (upper, fore) = (cell.arm.upper_arm, cell.arm.forearm)
@@ -145,13 +151,11 @@ pub fn posture(cell: Cell, stand: Stand, target: Vec, bend: Bend) -> Posture? {
   aside = (F64(upper.length).powi(2) - along * along).sqrt()
   line_of_sight = Stand { axis: stand.axis, facing: (target - stand.axis) / distance }
   elbow = line_of_sight.place(Vec { x: along, y: if bend is :left { aside } else { -aside } })
-  upper_arm = Solid { corners: [stand.axis, elbow], radius: F64(upper.width) / 2.0 }
-  forearm = Solid { corners: [elbow, target], radius: F64(fore.width) / 2.0 }
   Posture {
     bend,
     shoulder: joint(stand.facing, elbow - stand.axis, cell.arm.shoulder),
     elbow: joint(elbow - stand.axis, target - elbow, cell.arm.elbow),
-    gaps: cell.obstacles.map(solid_of).map(each => min(gap(upper_arm, each), gap(forearm, each))),
+    gaps: arm_gaps(cell, stand.axis, elbow, target),
   }
 }
 
@@ -176,4 +180,45 @@ pub fn merit(cell: Cell, stand: Stand) -> (Int, Degrees, Degrees) {
     postures.map(each => each.margin()).min() else 0,
     postures.sum(each => each.shoulder.margin + each.elbow.margin),
   )
+}
+
+// The gap to each obstacle, partway through a steady turn of both joints.
+fn gaps_on_the_way(cell: Cell, stand: Stand, from: Pose, to: Pose, time: F64) -> List<F64> {
+  upper = (F64(from.shoulder) * (1.0 - time) + F64(to.shoulder) * time).to_radians()
+  fore = upper + (F64(from.elbow) * (1.0 - time) + F64(to.elbow) * time).to_radians()
+  elbow = Vec { x: upper.cos(), y: upper.sin() } * F64(cell.arm.upper_arm.length)
+  tool = elbow + Vec { x: fore.cos(), y: fore.sin() } * F64(cell.arm.forearm.length)
+  arm_gaps(cell, stand.axis, stand.place(elbow), stand.place(tool))
+}
+
+// Creeps along, in steps that take no part of the arm farther than the nearest obstacle is.
+pub fn first_met(cell: Cell, stand: Stand, from: Pose, to: Pose) -> Int? {
+  turn = F64((to.shoulder - from.shoulder).abs() + (to.elbow - from.elbow).abs()).to_radians()
+  speed = turn * F64(cell.arm.upper_arm.length + cell.arm.forearm.length)
+  var time = 0.0
+  while time <= 1.0 {
+    gaps = gaps_on_the_way(cell, stand, from, to, time)
+    if gaps.find_where(each => each < least_gap) is some(at) { return at }
+    time += (try gaps.min()) / speed
+  }
+
+  none
+}
+
+// The least gap of a clear turn. This samples it, and then closes in on each dip.
+pub fn clearance(cell: Cell, stand: Stand, from: Pose, to: Pose) -> F64 {
+  var least = F64.infinity(), spans: List<(F64, F64, Int)> = [(0.0, 1.0, 400)]
+  while spans.pop() is some((start, end, steps)) {
+    times = List.filled_by(steps + 1, at => start + (end - start) * F64(at) / F64(steps))
+    gaps = times.map(time => gaps_on_the_way(cell, stand, from, to, time).min() else F64.infinity())
+    for at, here in gaps {
+      least = min(least, here)
+      (before, after) = (max(at - 1, 0), min(at + 1, steps))
+      if here <= min(gaps[before], gaps[after]) and here + 1e-5 < max(gaps[before], gaps[after]) {
+        spans.push((times[before], times[after], 16))
+      }
+    }
+  }
+
+  least
 }

@@ -1,0 +1,113 @@
+// What the arm passes on its way, as both joints turn steadily from one pose to another.
+//
+// Sampling poses could miss a thin obstacle. So each part of the way is measured as a whole, along
+// straight lines, less the most that the true curves can stray from them. If that leaves a doubt,
+// the part is halved, which quarters the straying.
+import ./arm { Arm, Joints, Pose }
+import ./geometry { Frame, Segment, Shape, is_touching }
+import ./units { Mm }
+
+pub data Sweep { arm: Arm, frame: Frame, from: Pose, to: Pose }
+
+// Time runs from 0 to 1.
+pub fn Sweep.joints(self, time: F64) -> Joints {
+  shoulder = F64(@from.shoulder) + F64(@to.shoulder - @from.shoulder) * time
+  elbow = F64(@from.elbow) + F64(@to.elbow - @from.elbow) * time
+  @arm.joints_at(@frame, shoulder, elbow)
+}
+
+// A path strays from its chord by at most an eighth of its acceleration. This covers the joints'
+// paths, and the path that any point within `range` of the shoulder takes as seen from either link.
+fn Sweep.most_straying(self, range: F64) -> F64 {
+  upper_turn = F64(@to.shoulder - @from.shoulder).to_radians()
+  elbow_turn = F64(@to.elbow - @from.elbow).to_radians()
+  (upper, elbow, forearm) =
+    (upper_turn.powi(2), elbow_turn.powi(2), (upper_turn + elbow_turn).powi(2))
+  max(range * upper, range * forearm + F64(@arm.upper_arm.length) * max(upper, elbow)) / 8.0
+}
+
+// The least gap between two places of the arm, if everything went from one to the other in a line.
+fn gap_along_chords(arm: Arm, start: Joints, end: Joints, obstacle: Shape) -> F64 {
+  upper_gap = obstacle.gap_to_moving(
+    Segment { from: start.shoulder, to: start.elbow },
+    Segment { from: end.shoulder, to: end.elbow },
+  )
+  forearm_gap = obstacle.gap_to_moving(
+    Segment { from: start.elbow, to: start.tool },
+    Segment { from: end.elbow, to: end.tool },
+  )
+  min(upper_gap - F64(arm.upper_arm.width) / 2.0, forearm_gap - F64(arm.forearm.width) / 2.0)
+}
+
+data Instant { time: F64, joints: Joints }
+
+fn Sweep.at(self, time: F64) -> Instant { Instant { time, joints: @joints(time) } }
+
+// A doubt of less than this, in mm, is settled as a touch.
+const least_doubt = 1e-6
+
+// The arm is clear at `start`. `straying` is that of the whole sweep.
+fn Sweep.touches_between(
+  self,
+  obstacle: Shape,
+  padding: F64,
+  straying: F64,
+  start: Instant,
+  end: Instant,
+) -> Bool {
+  doubt = straying * (end.time - start.time).powi(2)
+  gap = gap_along_chords(@arm, start.joints, end.joints, obstacle)
+  if not is_touching(gap - padding - doubt) { return false }
+  middle = @at((start.time + end.time) / 2.0)
+  doubt < least_doubt
+    or is_touching(@arm.gap(middle.joints, obstacle) - padding)
+    or @touches_between(obstacle, padding, straying, start, middle)
+    or @touches_between(obstacle, padding, straying, middle, end)
+}
+
+// Whether either link touches the obstacle by the time `until`, if it's `padding` larger all round.
+pub fn Sweep.touches(self, obstacle: Shape, padding: F64 = 0.0, until: F64 = 1.0) -> Bool {
+  // Nothing beyond this can be touched. The last millimetre is to spare.
+  widest = F64(max(@arm.upper_arm.width, @arm.forearm.width))
+  range = @arm.full_reach() + widest / 2.0 + padding + 1.0
+  if obstacle.gap_to_point(@frame.origin) > range { return false }
+
+  start = @at(0)
+  straying = @most_straying(range + obstacle.corner_radius())
+  is_touching(@arm.gap(start.joints, obstacle) - padding)
+    or @touches_between(obstacle, padding, straying, start, @at(until))
+}
+
+pub data Contact { obstacle: Int, time: F64 }
+
+pub fn Sweep.first_contact(self, obstacles: [Shape]) -> Contact? {
+  claim (result is none) == every obstacle in obstacles { not @touches(obstacle) }
+
+  touched = try obstacles.find_where(obstacle => @touches(obstacle))
+  var contact = Contact { obstacle: touched, time: 1 }, clear_until = 0.0
+  while contact.time - clear_until > 1e-9 {
+    time = (clear_until + contact.time) / 2.0
+    match obstacles.find_where(obstacle => @touches(obstacle, until: time)) {
+      some(obstacle) => contact = Contact { obstacle, time }
+      none => clear_until = time
+    }
+  }
+
+  contact
+}
+
+// The least gap of a sweep that touches nothing. It's up to 0.002 mm short, and never long.
+pub fn Sweep.clearance(self, obstacles: [Shape]) -> Mm? {
+  at_start = try obstacles.map(obstacle => @arm.gap(@joints(0), obstacle)).min()
+  var fits = Mm(0), too_much = Mm.from_float(at_start, :ceiling) else panic("a gap is finite")
+  while too_much - fits > 0.001 {
+    padding = Mm.units((fits + too_much).units / 2)
+    if obstacles.any(obstacle => @touches(obstacle, F64(padding))) {
+      too_much = padding
+    } else {
+      fits = padding
+    }
+  }
+
+  fits
+}

@@ -1,0 +1,90 @@
+import random { Rng }
+import ./arm { Limits, Link }
+import ./geometry { direction, vec }
+import ./model { Stand }
+import ./samples { random_cell }
+import ./units { Degrees }
+
+fn pose(shoulder: Degrees, elbow: Degrees) -> Pose { Pose { bend: :right, shoulder, elbow } }
+
+fn random_pose(edit rng: Rng, spread: Int) -> Pose {
+  angles = List.filled_by(2, _ => Degrees.units(rng.between(-1_000_000, 1_000_000) * spread))
+  pose(angles[0], angles[1])
+}
+
+// The links are 300 mm and 250 mm long, and have no width.
+fn thin_sweep(from: Pose, to: Pose) -> Sweep {
+  free = Limits { min: -360, max: 360 }
+  arm = Arm {
+    upper_arm: Link { length: 300, width: 0 },
+    forearm: Link { length: 250, width: 0 },
+    shoulder: free,
+    elbow: free,
+  }
+
+  Sweep { arm, frame: Frame { origin: vec(0, 0), heading: 0 }, from, to }
+}
+
+test "angles never wrap" {
+  sweep = thin_sweep(pose(170, 0), pose(-170, 0))
+  expect sweep.touches(:disc(vec(400, 0), 5)) and not sweep.touches(:disc(vec(-400, 0), 5))
+}
+
+test "a speck is found wherever any part of a link passes over it" (seed: u32) {
+  var rng = random.new(seed)
+  var sweep = thin_sweep(random_pose(edit rng, 360), random_pose(edit rng, 360))
+  longest = [1_000_000, 100_000_000][rng.below(2)]
+  sweep.arm.upper_arm.length = Mm.units(rng.between(10_000, longest))
+  sweep.arm.forearm.length = Mm.units(rng.between(10_000, longest))
+  time = rng.float()
+  Joints { shoulder, elbow, tool } = sweep.joints(time)
+  for spot in [shoulder.mix(elbow, rng.float()), elbow, elbow.mix(tool, rng.float()), tool] {
+    far_off = spot + direction(rng.float() * 360.0) * 100_000.0
+    needle = Shape.polygon([spot, far_off, far_off + vec(0.001, 0)])
+    grain = Shape.polygon([spot, spot + vec(0.001, 0), spot + vec(0, 0.001)])
+    for speck in [needle, grain, :disc(spot, 0.0005)] {
+      expect sweep.first_contact([speck]) is some(contact) and contact.time <= time + 1e-9
+    }
+  }
+}
+
+test "a micrometre is enough in passing, and none isn't" {
+  sweep = thin_sweep(pose(-41, 0), pose(73, 0))
+  for gap in [0.0, 0.0009, 0.001] {
+    x = 550.0 + gap
+    wall = Shape.polygon([vec(x, -900), vec(x, 900), vec(900, 0)])
+    corner = Shape.polygon([vec(x, 0), vec(900, 50), vec(900, -50)])
+    behind_the_shoulder = Shape.disc(vec(-10.0 - gap, 0), 10)
+    for obstacle in [wall, corner, behind_the_shoulder, :disc(vec(x + 5000.0, 0), 5000)] {
+      expect sweep.touches(obstacle) == (gap < 0.001)
+    }
+  }
+}
+
+test "the first obstacle is the one that's met first, or listed first in a tie" {
+  posts: List<Shape> = [:disc(vec(400, 100), 5), :disc(vec(400, -100), 5), :disc(vec(400, -100), 5)]
+  expect thin_sweep(pose(-60, 0), pose(60, 0)).first_contact(posts)?.obstacle == 1
+  expect thin_sweep(pose(60, 0), pose(-60, 0)).first_contact(posts)?.obstacle == 0
+}
+
+test "a clearance is never long, and there's none without obstacles" {
+  sweep = thin_sweep(pose(-41, 0), pose(73, 0))
+  expect sweep.clearance([:disc(vec(580, 0), 10)]) == Mm(19.999)
+  expect sweep.clearance([]) is none
+}
+
+test "the first contact, or else the clearance, is the model's" (seed: u32) {
+  var rng = random.new(seed)
+  cell = random_cell(seed)
+  frame = Frame { origin: vec(150, 150), heading: rng.float() * 360.0 }
+  stand = Stand { axis: frame.origin, facing: direction(frame.heading) }
+  spread = [30, 120, 360][rng.below(3)]
+  (from, to) = (random_pose(edit rng, spread), random_pose(edit rng, spread))
+  sweep = Sweep { arm: cell.arm, frame, from, to }
+  contact = sweep.first_contact(cell.shapes())
+  expect contact?.obstacle == model.first_met(cell, stand, from, to)
+  if contact is none and sweep.clearance(cell.shapes()) is some(clearance) {
+    least = model.clearance(cell, stand, from, to)
+    expect least - 0.002 < F64(clearance) <= least
+  }
+}
