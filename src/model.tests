@@ -1,8 +1,9 @@
 // A slow, plain model of the spec, which other tests compare the program with. It reads a cell's
 // fields and calls none of the program's functions, so that a slip in one of them isn't made twice.
 import ./arm { Bend, Limits, Pose }
-import ./cells { Cell, Obstacle }
+import ./cells { Cell, Obstacle, Tuck }
 import ./geometry { Vec }
+import ./moves { Way }
 import ./units { Degrees, Mm, Point }
 
 // This is the least that rounds to a micrometre, at four places.
@@ -221,4 +222,27 @@ pub fn clearance(cell: Cell, stand: Stand, from: Pose, to: Pose) -> F64 {
   }
 
   least
+}
+
+// The poses that a move passes through.
+pub fn waypoints(from: Pose, to: Pose, way: Way) -> List<Pose> {
+  :tucked(elbow) = way else return [from, to]
+  [from, Pose { ..from, elbow }, Pose { ..to, elbow }, to]
+}
+
+pub fn way(cell: Cell, stand: Stand, tuck: Tuck?, from: Pose, to: Pose) -> Way {
+  var ways: List<Way> = [:direct]
+  if tuck is some(elbow) { ways.append([:tucked(elbow), :tucked(-elbow)]) }
+  for each in ways {
+    poses = waypoints(from, to, each)
+    limits = cell.arm.elbow
+    var is_clear = not (each is :tucked(elbow) and not (limits.min <= elbow <= limits.max))
+    for at in 1..poses.size {
+      is_clear = is_clear and first_met(cell, stand, poses[at - 1], poses[at]) is none
+    }
+
+    if is_clear { return each }
+  }
+
+  :blocked
 }
