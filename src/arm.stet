@@ -53,6 +53,22 @@ fn Limits.best_turn(self, angle: Degrees) -> Degrees {
   angle + full_turn * (twice_to_middle + full_turn).units.floor_div(2 * full_turn.units)
 }
 
+// Every angle within the limits that points the same way as this one, from the highest down.
+fn Limits.turns(self, angle: Degrees) -> List<Degrees> {
+  claim every other: Degrees {
+    result.has(other) == (@min <= other <= @max and (other - angle) % full_turn == 0)
+  }
+
+  var found = List<Degrees>()
+  var turn = angle + full_turn * (@max - angle).units.floor_div(full_turn.units)
+  while turn >= @min {
+    found.push(turn)
+    turn -= full_turn
+  }
+
+  found
+}
+
 pub fn Arm.margin(self, pose: Pose) -> Degrees {
   // It's the most that both joints could turn, either way, and stay within their limits.
   claim every turn: Degrees {
@@ -85,6 +101,11 @@ pub fn Arm.gap(self, joints: Joints, obstacle: Shape) -> F64 {
   upper_gap = obstacle.gap_to(Segment { from: joints.shoulder, to: joints.elbow })
   forearm_gap = obstacle.gap_to(Segment { from: joints.elbow, to: joints.tool })
   min(upper_gap - F64(@upper_arm.width) / 2.0, forearm_gap - F64(@forearm.width) / 2.0)
+}
+
+pub fn Arm.touches_any(self, frame: Frame, obstacles: [Shape], pose: Pose) -> Bool {
+  joints = @joints(frame, pose)
+  obstacles.any(obstacle => is_touching(@gap(joints, obstacle)))
 }
 
 // An obstacle that the forearm's end would touch at the target, in any pose and from any mount.
@@ -191,4 +212,31 @@ pub fn Arm.best_pose(self, frame: Frame, obstacles: [Shape], target: Vec) -> Pos
     (:reached(pose), _) | (_, :reached(pose)) => pose
     else => none
   }
+}
+
+// Whether the pose is allowed, and is one that reaches the target, give or take whole turns.
+pub spec fn Arm.reaches(self, frame: Frame, obstacles: [Shape], target: Vec, pose: Pose) -> Bool {
+  @attempt(frame, obstacles, target, pose.bend) is :reached(usual)
+    and (pose.shoulder - usual.shoulder) % full_turn == 0
+    and (pose.elbow - usual.elbow) % full_turn == 0
+    and @allows(frame, obstacles, pose)
+}
+
+// Every pose that reaches the target: with either elbow, and in any turn of either joint.
+pub fn Arm.all_poses(self, frame: Frame, obstacles: [Shape], target: Vec) -> List<Pose> {
+  claim every pose: Pose { result.has(pose) == @reaches(frame, obstacles, target, pose) }
+
+  var poses = List<Pose>()
+  for bend in Bend.all {
+    if @attempt(frame, obstacles, target, bend) is :reached(usual) { poses.append(@turns(usual)) }
+  }
+
+  // Floats put each turn in a slightly different place, so each is tested.
+  poses.filter(pose => not @touches_any(frame, obstacles, pose))
+}
+
+fn Arm.turns(self, pose: Pose) -> List<Pose> {
+  elbows = @elbow.turns(pose.elbow)
+  @shoulder.turns(pose.shoulder)
+    .flat_map(shoulder => elbows.map(elbow => Pose { bend: pose.bend, shoulder, elbow }))
 }

@@ -135,3 +135,15 @@ test "wherever a pose within the limits puts the tool, one as good is found" (se
   expect (arm.joints(frame, found).tool - target).length() < 0.01
   expect arm.margin(found) >= arm.margin(known) - 0.001
 }
+
+test "every turn within the limits is a pose, with either elbow" {
+  expect sample.all_poses(at_origin, [], vec(400, 300)) == [square_pose, mirror_pose]
+  expect sample.all_poses(at_origin, [], vec(701, 0)).is_empty()
+
+  two_turns = Limits { min: -360, max: 360 }
+  wide = Arm { ..sample, shoulder: two_turns, elbow: two_turns }
+  expect wide.all_poses(at_origin, [], vec(400, 300)).size == 6 + 4
+  right_only = wide.all_poses(at_origin, [:disc(vec(112, 384), 10)], vec(400, 300))
+  expect right_only.map(pose => (pose.shoulder, pose.elbow))
+    == [(360, 90), (360, -270), (0, 90), (0, -270), (-360, 90), (-360, -270)]
+}

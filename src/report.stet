@@ -2,7 +2,7 @@
 import unicode { Align }
 import ./arm { Arm, Bend, Limits, Pose }
 import ./cells { Cell, Station }
-import ./geometry { Frame, Shape, is_touching }
+import ./geometry { Frame, Shape }
 import ./mounting { Mount }
 import ./planning { Plan }
 import ./units { Degrees, Mm }
@@ -46,8 +46,7 @@ fn shown_pose(arm: Arm, frame: Frame, shapes: [Shape], pose: Pose) -> Pose {
     elbow: shown_angle(arm.elbow, pose.elbow),
   }
 
-  joints = arm.joints(frame, rounded)
-  if shapes.any(shape => is_touching(arm.gap(joints, shape))) { pose } else { rounded }
+  if arm.touches_any(frame, shapes, rounded) { pose } else { rounded }
 }
 
 fn exact_text(angle: Degrees) -> Text {
