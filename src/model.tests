@@ -246,3 +246,50 @@ pub fn way(cell: Cell, stand: Stand, tuck: Tuck?, from: Pose, to: Pose) -> Way {
 
   :blocked
 }
+
+// A higher rank is better.
+pub data Run { poses: List<Pose>, ways: List<Way>, rank: (Int, Int, Int, Int) }
+
+fn joint_margins(cell: Cell, pose: Pose) -> List<Int> {
+  (shoulder, elbow) = (cell.arm.shoulder, cell.arm.elbow)
+  [
+    min(pose.shoulder - shoulder.min, shoulder.max - pose.shoulder).units,
+    min(pose.elbow - elbow.min, elbow.max - pose.elbow).units,
+  ]
+}
+
+// Tries every combination of the stops' poses. `others` are the poses at stations off the route.
+pub fn best_run(
+  cell: Cell,
+  choices: [List<Pose>],
+  others: [Pose],
+  repeat: Bool,
+  way_between: fn(Pose, Pose) -> Way,
+) -> Run {
+  var tours: List<List<Pose>> = [[]]
+  for poses in choices {
+    tours = tours.flat_map(tour => poses.map(pose => tour + [pose]))
+  }
+
+  var known = Map<(Pose, Pose), Way>(), runs = List<Run>()
+  for poses in tours {
+    var ways = List<Way>()
+    for at in 0..poses.size - Int(not repeat) {
+      (from, to) = (poses[at], poses[(at + 1) % poses.size])
+      ways.push(known.get_or_insert_by((from, to), () => way_between(from, to)))
+    }
+
+    margins = (poses + others).flat_map(pose => joint_margins(cell, pose))
+    blocked = ways.count(each => each is :blocked)
+    tucked = ways.count(each => each is :tucked(_))
+    runs.push(Run { poses, ways, rank: (-blocked, margins.min() else 0, -tucked, margins.sum()) })
+  }
+
+  runs.max_by(
+    run => (
+      run.rank,
+      run.poses.map(pose => pose.bend is :right),
+      run.poses.map(pose => (pose.shoulder, pose.elbow)),
+    )
+  ) else panic("every stop has a pose")
+}
