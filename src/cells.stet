@@ -65,6 +65,13 @@ pub fn Cell.shapes(self) -> List<Shape> {
   @obstacles.map(obstacle => obstacle.shape())
 }
 
+// The place in `stations` of the one that a stop names.
+pub fn Cell.station_named(self, stop: Str) -> Int {
+  claim 0 <= result < @stations.size and @stations[result].name == stop
+
+  @stations.find_where(station => station.name == stop) else panic("`read` has checked the stops")
+}
+
 pub data Invalid { message: Text }
 
 const most_travel: Degrees = 720

@@ -1,7 +1,7 @@
 // reachplan CELL --out SVG [--detail N]
 //
-// Exits with 0 if a mount was chosen, 1 if none reaches every station, 2 for a bad command line or
-// cell, and 3 if output was lost.
+// Exits with 0 if a mount was chosen, 1 if none reaches every station or runs the route, 2 for a
+// bad command line or cell, and 3 if output was lost.
 import cli
 import io
 import system

@@ -1,7 +1,7 @@
 // A slow, plain model of the spec, which other tests compare the program with. It reads a cell's
 // fields and calls none of the program's functions, so that a slip in one of them isn't made twice.
 import ./arm { Bend, Limits, Pose }
-import ./cells { Cell, Obstacle, Tuck }
+import ./cells { Cell, Obstacle, Route, Tuck }
 import ./geometry { Vec }
 import ./moves { Way }
 import ./units { Degrees, Mm, Point }
@@ -292,4 +292,47 @@ pub fn best_run(
       run.poses.map(pose => (pose.shoulder, pose.elbow)),
     )
   ) else panic("every stop has a pose")
+}
+
+fn Posture.pose(self) -> Pose {
+  Pose { bend: @bend, shoulder: @shoulder.angle, elbow: @elbow.angle }
+}
+
+fn poses_at(cell: Cell, stand: Stand, target: Vec) -> List<Pose> {
+  var poses = List<Pose>()
+  for bend in Bend.all {
+    found = posture(cell, stand, target, bend) else continue
+    for turns in 0..25 {
+      var pose = found.pose()
+      pose.shoulder += Degrees(360 * (turns / 5 - 2))
+      pose.elbow += Degrees(360 * (turns % 5 - 2))
+      if found.is_allowed() and joint_margins(cell, pose).all(each => each >= 0) {
+        poses.push(pose)
+      }
+    }
+  }
+
+  poses
+}
+
+// The best run from a stand that reaches every station.
+pub fn run_on(cell: Cell, route: Route, stand: Stand) -> Run {
+  var choices = List.filled(route.stops.size, List<Pose>()), others = List<Pose>()
+  for station in cell.stations {
+    for at, stop in route.stops {
+      if stop == station.name { choices[at] = poses_at(cell, stand, spot(station.at)) }
+    }
+
+    if not route.stops.has(station.name) {
+      others.push((best_posture(cell, stand, spot(station.at)) else panic("it's reached")).pose())
+    }
+  }
+
+  best_run(
+    cell,
+    choices,
+    others,
+    route.repeat,
+    (from, to) => way(cell, stand, route.tuck, from, to),
+  )
 }

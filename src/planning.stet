@@ -1,8 +1,10 @@
-// Tries every mount, and chooses the one with the widest joint margin.
+// Tries every mount, and chooses the one with the widest joint margin. If there's a route, being
+// able to run it comes first.
 import ./arm { Arm, Pose }
 import ./cells { Cell, Station }
 import ./geometry { Frame, Shape, is_touching }
 import ./mounting { Mount, bolt_footprint }
+import ./routing { Run }
 import ./units { Degrees }
 
 fn is_clear(cell: Cell, shapes: [Shape], footprint: Shape) -> Bool {
@@ -142,13 +144,14 @@ fn try_mount(cell: Cell, shapes: [Shape], mount: Mount) -> Trial? {
 
 pub type Outcome =
   | chosen(mount: Mount, margin: Degrees)
+  | blocked(closest: Mount)  // It reaches every station, and none that does is blocked less often.
   | falls_short(closest: Mount)  // No mount reaches more stations than this one.
   | no_room
   | no_fit
 
 pub fn Outcome.shown_mount(self) -> Mount? {
   match self {
-    :chosen(mount, _) | :falls_short(mount) => mount
+    :chosen(mount, _) | :blocked(mount) | :falls_short(mount) => mount
     :no_room | :no_fit => none
   }
 }
@@ -158,6 +161,7 @@ pub data Plan {
   fitting_count: Size,
   with_room_count: Size,
   workable_count: Size,  // These are the mounts that reach every station.
+  run: Run?,             // This is none if there's no route, or no mount reaches every station.
 }
 
 pub fn plan(cell: Cell) -> Plan {
@@ -179,15 +183,15 @@ pub fn plan(cell: Cell) -> Plan {
     }
   }
 
-  // If any mount works, one is chosen, and its margin is at least as wide.
+  // Without a route, if any mount works, one is chosen, and its margin is at least as wide.
   claim every other: Mount, other_margin: Degrees {
-    if works(cell, other, other_margin) {
+    if cell.route is none and works(cell, other, other_margin) {
       result.outcome is :chosen(_, margin) and margin >= other_margin
     }
   }
 
   // Between mounts with equal margins, the larger sum wins.
-  claim if result.outcome is :chosen(mount, margin) {
+  claim if cell.route is none and result.outcome is :chosen(mount, margin) {
     every other: Mount {
       if works(cell, other, margin) {
         margin_sum(cell, cell.shapes(), cell.base.frame(other))
@@ -213,16 +217,33 @@ pub fn plan(cell: Cell) -> Plan {
   shapes = cell.shapes()
   mounts = cell.base.mounts(cell.table)
   trials = mounts.filter_map(mount => try_mount(cell, shapes, mount))
-  outcome: Outcome = match trials.max_by(trial => trial.score.rank()) {
+  var outcome: Outcome = match trials.max_by(trial => trial.score.rank()) {
     some(best) if best.score.missed == 0 => :chosen(best.mount, best.score.least_margin)
     some(best) => :falls_short(best.mount)
     none => if mounts.is_empty() { :no_fit } else { :no_room }
+  }
+
+  workable = trials.filter(trial => trial.score.missed == 0).map(trial => trial.mount)
+  run = if cell.route is some(route) {
+    routing.best_run(cell, route, shapes, workable)
+  } else {
+    none
+  }
+
+  if run is some(best) {
+    merit = best.tour.merit
+    outcome = if merit.blocked == 0 {
+      :chosen(best.mount, merit.least_margin)
+    } else {
+      :blocked(best.mount)
+    }
   }
 
   Plan {
     outcome,
     fitting_count: mounts.size,
     with_room_count: trials.size,
-    workable_count: trials.count(trial => trial.score.missed == 0),
+    workable_count: workable.size,
+    run,
   }
 }

@@ -164,6 +164,7 @@ test "the model is tried on every kind of outcome" {
     kinds.add(match plan(cell).outcome {
       :chosen(mount, _) if cell.base.frame(mount).heading.round() % 90.0 != 0.0 => "slanted"
       :chosen(_, _) => "square"
+      :blocked(_) => "blocked"
       :falls_short(_) => "falls short"
       :no_room => "no room"
       :no_fit => "no fit"

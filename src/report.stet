@@ -67,14 +67,23 @@ fn position_text(frame: Frame) -> Text {
 
 // The verdict, and then what stands behind it.
 pub fn summary(cell: Cell, plan: Plan) -> List<Text> {
-  counts = "Mounts on the grid: {plan.fitting_count.with_commas()}. "
+  var counts = "Mounts on the grid: {plan.fitting_count.with_commas()}. "
     + "With room for the base: {plan.with_room_count.with_commas()}. "
     + "Reaching every station: {plan.workable_count.with_commas()}."
+  if plan.run is some(run) {
+    counts += " Running the route: {run.running_count.with_commas()}."
+  }
+
   refusal = "No mount reaches every station."
   match plan.outcome {
     :chosen(mount, margin) => [
       "Mount the shoulder at {position_text(cell.base.frame(mount))}.",
       "At every station, both joints are at least {margin_text(margin)} from their limits.",
+      counts,
+    ]
+    :blocked(mount) => [
+      "No mount runs the route.",
+      "None has fewer blocked moves than the one at {position_text(cell.base.frame(mount))}.",
       counts,
     ]
     :falls_short(mount) => [
@@ -186,7 +195,7 @@ pub fn text(cell: Cell, plan: Plan) -> Text {
       )
     }
     :falls_short(mount) => parts.push(paragraph(refusals(cell, cell.base.frame(mount))))
-    :no_room | :no_fit => {}
+    :blocked(_) | :no_room | :no_fit => {}
   }
 
   parts.join("\n")

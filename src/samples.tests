@@ -1,8 +1,10 @@
 // Cells for the other tests.
 import random { Rng }
 import ./arm { Arm, Limits, Link }
-import ./cells { Block, Cell, Circle, Obstacle, Polygon, Station }
+import ./cells { Block, Cell, Circle, Obstacle, Polygon, Route, Station, Tuck }
+import ./geometry { direction, vec }
 import ./mounting { Base }
+import ./report { nearest_mm }
 import ./tables { Pitch, Table }
 import ./units { Degrees, Mm, Point, Rect }
 
@@ -10,6 +12,7 @@ pub const gearbox_json: Str = embed "../examples/gearbox.json"
 pub const gearbox_route_json: Str = embed "../examples/gearbox_route.json"
 
 pub fn gearbox() -> Cell { cells.read(gearbox_json) }
+pub fn gearbox_route() -> Cell { cells.read(gearbox_route_json) }
 
 fn random_mm(edit rng: Rng, low: Int, high: Int) -> Mm {
   Mm.units(rng.between(low * 1000, high * 1000))
@@ -92,4 +95,33 @@ pub fn random_cell(seed: u32) -> Cell {
       at: random_point(edit rng, middle, 400),
     }),
   }
+}
+
+// A cell with a route and a few mounts. Its obstacles are out where a tuck may get past them.
+pub fn random_routed_cell(seed: u32) -> Cell {
+  var rng = random.new(seed ^ 0x5555_5555), cell = random_cell(seed)
+  cell.table.columns = 4
+  cell.table.rows = 3
+  cell.table.pitch = Pitch { x: 50, y: 50 }
+  if rng.chance(0.3) { cell.arm.shoulder = Limits { min: -350, max: 370 } }
+  reach = F64(cell.arm.upper_arm.length + cell.arm.forearm.length)
+  cell.obstacles = List.filled_by(rng.between(0, 4), at => {
+    center = random_spot_at(edit rng, reach * (0.7 + 0.3 * rng.float()))
+    random_obstacle(edit rng, "fixture {at + 1}", center)
+  })
+
+  cell.stations = List.filled_by(rng.between(2, 4), at => {
+    distance = reach * (0.7 + 0.25 * rng.float())
+    Station { name: "station {at + 1}", at: random_spot_at(edit rng, distance) }
+  })
+
+  stops = List.filled_by(rng.between(2, 4), _ => "station {rng.between(1, cell.stations.size)}")
+  tuck: Tuck? = if rng.chance(0.7) { Degrees(rng.between(90, 160)) } else { none }
+  cell.route = Route { stops, repeat: rng.chance(0.5), tuck }
+  cell
+}
+
+fn random_spot_at(edit rng: Rng, distance: F64) -> Point {
+  spot = vec(125, 100) + direction(rng.float() * 360.0) * distance
+  Point { x: nearest_mm(spot.x), y: nearest_mm(spot.y) }
 }

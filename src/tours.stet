@@ -12,6 +12,16 @@ pub fn Merit.rank(self) -> Rank {
   (-@blocked, @least_margin.units, -@tucked, @total_margin.units)
 }
 
+// No joint's limits leave a margin that's wider than this.
+const widest_margin: Degrees = 36_000
+
+// The merit of poses that the arm needn't move between.
+pub fn Merit.standing(arm: Arm, poses: [Pose]) -> Merit {
+  var merit = Merit { blocked: 0, least_margin: widest_margin, tucked: 0, total_margin: 0 }
+  for pose in poses { merit = merit.with_stop(arm, pose, :direct) }
+  merit
+}
+
 // Counts one more stop, and the move that leaves it.
 fn Merit.with_stop(self, arm: Arm, pose: Pose, way: Way) -> Merit {
   Merit {
