@@ -1,6 +1,8 @@
 // These tests run the real main on a simulated machine.
+import json
 import server/scenarios { CommandResult, read_file, run_command, write_file }
-import ./samples { gearbox_json }
+import ./cells { Cell }
+import ./samples { gearbox_json, gearbox_route_json, long_way_round, thin_wire }
 
 fn with_tool(scene: fn()) {
   scenarios.run(main, autostart: false, files: [("cell.json", gearbox_json)], scene)
@@ -11,8 +13,8 @@ fn run_on(cell: Str) -> CommandResult { run_command("{cell} -o plan.svg --detail
 fn drawing() -> Text { read_file("plan.svg") else panic("no drawing was saved") }
 
 // Runs the example with `before` changed to `after`.
-fn run_changed(before: Str, after: Str) -> CommandResult {
-  write_file("changed.json", gearbox_json.replace(before, after))
+fn run_changed(before: Str, after: Str, example: Str = gearbox_json) -> CommandResult {
+  write_file("changed.json", example.replace(before, after))
   run_on("changed.json")
 }
 
@@ -130,5 +132,169 @@ test "the drawing never overwrites the cell" with scenarios {
 test "a drawing that can't be saved exits with 3" with scenarios {
   with_tool(() => {
     expect run_command("cell.json -o nowhere/plan.svg --detail 10").exit_code == 3
+  })
+}
+
+fn run_route_changed(before: Str, after: Str) -> CommandResult {
+  run_changed(before, after, gearbox_route_json)
+}
+
+fn run_cell(cell: Cell) -> CommandResult {
+  write_file("changed.json", json.encode(cell))
+  run_on("changed.json")
+}
+
+test "the report of the example with a route" with scenarios {
+  stdout = """
+    Gearbox cell, line 3
+    Mount the shoulder at x 750, y 300 mm, heading 90.000°.
+    At every station, both joints are at least 38.602° from their limits.
+    Mounts on the grid: 1,616. With room for the base: 1,062. Reaching every station: 95. Running the route: 41.
+
+    Bolt  Column  Row  x (mm)  y (mm)
+    B1        16    4     800     200
+    B2        16    7     800     350
+    B3        14    7     700     350
+    B4        14    4     700     200
+
+       Station     Elbow side  Shoulder      Elbow   Margin  Clearance
+    1  Feeder      left         93.397°   -63.860°  38.602°   110.8 mm
+    2  Inspection  left         20.493°   -47.244°  97.756°    93.5 mm
+    3  Press nest  left         -9.876°   -84.333°  60.666°    58.0 mm
+    4  Outfeed     left        -52.930°  -105.594°  39.406°   155.1 mm
+
+    From        To               Tuck  Clearance
+    Feeder      Inspection  -140.000°    93.5 mm
+    Inspection  Press nest  -140.000°    58.0 mm
+    Press nest  Outfeed             -    58.0 mm
+    Outfeed     Feeder      -140.000°   110.8 mm
+
+    """
+  with_tool(() => {
+    expect run_cell(samples.gearbox_route()) == CommandResult { stdout }
+  })
+}
+
+test "if no mount runs the route, it lists what's blocked and exits with 1" with scenarios {
+  stdout = """
+    Gearbox cell, line 3
+    No mount runs the route.
+    None has fewer blocked moves than the one at x 650, y 600 mm, heading -90.000°.
+    Mounts on the grid: 1,616. With room for the base: 1,062. Reaching every station: 95. Running the route: 0.
+
+    2 Inspection to 3 Press nest: the arm would touch Press.
+
+    """
+  with_tool(() => {
+    expect run_route_changed(`, "tuck": 140`, "") == CommandResult { exit_code: 1, stdout }
+  })
+}
+
+test "a route may visit a station twice or never, and needn't repeat" with scenarios {
+  var cell = samples.gearbox()
+  cell.route = cells.Route { stops: ["Outfeed", "Press nest", "Outfeed", "Feeder"], repeat: false }
+  stdout = """
+    Gearbox cell, line 3
+    Mount the shoulder at x 700, y 300 mm, heading 90.000°.
+    At every station, both joints are at least 34.807° from their limits.
+    Mounts on the grid: 1,616. With room for the base: 1,062. Reaching every station: 95. Running the route: 16.
+
+    Bolt  Column  Row  x (mm)  y (mm)
+    B1        15    4     750     200
+    B2        15    7     750     350
+    B3        13    7     650     350
+    B4        13    4     650     200
+
+       Station     Elbow side  Shoulder     Elbow   Margin  Clearance
+    4  Outfeed     left        -56.818°  -93.063°  51.937°   179.9 mm
+    3  Press nest  left        -18.868°  -72.702°  72.298°    60.5 mm
+    4  Outfeed     left        -56.818°  -93.063°  51.937°   179.9 mm
+    1  Feeder      left         97.192°  -78.627°  34.807°    89.3 mm
+    2  Inspection  right       -27.063°   45.696°  99.303°   150.8 mm
+
+    From        To          Tuck  Clearance
+    Outfeed     Press nest     -    60.5 mm
+    Press nest  Outfeed        -    60.5 mm
+    Outfeed     Feeder         -     0.1 mm
+
+    """
+  with_tool(() => { expect run_cell(cell) == CommandResult { stdout } })
+}
+
+test "the shoulder goes the long way round a post" with scenarios {
+  stdout = """
+    The long way round
+    Mount the shoulder at x 600, y 600 mm, heading 0.000°.
+    At every station, both joints are at least 40.242° from their limits.
+    Mounts on the grid: 2. With room for the base: 1. Reaching every station: 1. Running the route: 1.
+
+    Bolt  Column  Row  x (mm)  y (mm)
+    B1         1    1     550     575
+    B2         3    1     650     575
+    B3         3    2     650     625
+
+       Station  Elbow side  Shoulder    Elbow   Margin  Clearance
+    1  Load     right        38.936°  83.300°  66.699°    76.6 mm
+    2  Unload   right       249.757°  89.503°  40.242°   155.2 mm
+
+    From    To      Tuck  Clearance
+    Load    Unload     -    76.6 mm
+    Unload  Load       -    76.6 mm
+
+    """
+  with_tool(() => {
+    expect run_cell(long_way_round()) == CommandResult { stdout }
+  })
+}
+
+test "an arm with no width is tucked past a thin wire" with scenarios {
+  stdout = """
+    A thin wire
+    Mount the shoulder at x 600, y 600 mm, heading 0.000°.
+    At every station, both joints are at least 40.918° from their limits.
+    Mounts on the grid: 2. With room for the base: 2. Reaching every station: 2. Running the route: 2.
+
+    Bolt  Column  Row  x (mm)  y (mm)
+    B1         1    1     550     575
+    B2         3    1     650     575
+    B3         3    2     650     625
+
+       Station  Elbow side  Shoulder     Elbow   Margin  Clearance
+    1  Load     left         84.081°  -79.125°  40.918°   332.5 mm
+    2  Unload   left         -7.665°  -81.721°  58.279°   117.3 mm
+
+    From    To           Tuck  Clearance
+    Load    Unload  -122.500°   103.1 mm
+    Unload  Load    -122.500°   103.1 mm
+
+    """
+  with_tool(() => { expect run_cell(thin_wire()) == CommandResult { stdout } })
+}
+
+test "if no mount reaches every station, the route plays no part" with scenarios {
+  stdout = """
+    Gearbox cell, line 3
+    No mount reaches every station.
+    None reaches more than the one at x 700, y 400 mm, heading 90.000°.
+    Mounts on the grid: 1,616. With room for the base: 1,090. Reaching every station: 0.
+
+    3 Press nest: the arm would touch Press.
+
+    """
+  with_tool(() => {
+    expect run_route_changed(`1080, "y": 600`, `1100, "y": 750`)
+      == CommandResult { exit_code: 1, stdout }
+  })
+}
+
+test "a bad stop or tuck is named, and exits with 2" with scenarios {
+  with_tool(() => {
+    for (before, after, name) in [
+      (`, "Inspection"`, `, "Inspektion"`, "Inspektion"),
+      ("140 }", "150 }", "tuck"),
+    ] {
+      refused = run_route_changed(before, after)
+      expect refused.exit_code == 2 and refused.stdout == "" and refused.stderr.contains(name)
+    }
   })
 }

@@ -3,6 +3,7 @@ import unicode { Align }
 import ./arm { Arm, Bend, Limits, Pose }
 import ./cells { Cell, Station }
 import ./geometry { Frame, Shape }
+import ./itineraries { Itinerary, Move, Stop, shown_angle, shown_pose }
 import ./mounting { Mount }
 import ./planning { Plan }
 import ./units { Degrees, Mm }
@@ -19,35 +20,6 @@ fn angle_text(angle: Degrees, rounding: Round = :half_even) -> Text {
 }
 
 type Thousandths = Decimal(3)
-
-// Rounds to a thousandth, but never across a limit. If the limits have no thousandth between them,
-// the angle is left as it is.
-fn shown_angle(limits: Limits, angle: Degrees) -> Degrees {
-  claim (limits.min <= result <= limits.max) == (limits.min <= angle <= limits.max)
-  claim angle - 0.001 < result < angle + 0.001
-
-  for rounding in [Round.half_even, :floor, :ceiling] {
-    rounded = angle.round(3, rounding) else panic("an angle fits in fewer places")
-    if (limits.margin(rounded) >= 0) == (limits.margin(angle) >= 0) { return rounded }
-  }
-
-  angle
-}
-
-// The pose as it's printed, which is the one that the arm will be put in.
-fn shown_pose(arm: Arm, frame: Frame, shapes: [Shape], pose: Pose) -> Pose {
-  claim if arm.allows(frame, shapes, pose) { arm.allows(frame, shapes, result) }
-  claim pose.shoulder - 0.001 < result.shoulder < pose.shoulder + 0.001
-  claim pose.elbow - 0.001 < result.elbow < pose.elbow + 0.001
-
-  rounded = Pose {
-    ..pose,
-    shoulder: shown_angle(arm.shoulder, pose.shoulder),
-    elbow: shown_angle(arm.elbow, pose.elbow),
-  }
-
-  if arm.touches_any(frame, shapes, rounded) { pose } else { rounded }
-}
 
 fn exact_text(angle: Degrees) -> Text {
   if angle % 0.001 == 0 { angle_text(angle) } else { "{angle}°" }
@@ -112,39 +84,73 @@ pub fn bolt_rows(cell: Cell, mount: Mount) -> List<List<Text>> {
   rows
 }
 
-fn clearance_text(cell: Cell, shapes: [Shape], frame: Frame, pose: Pose) -> Text {
-  joints = cell.arm.joints(frame, pose)
-  gap = shapes.map(shape => cell.arm.gap(joints, shape)).min() else return "-"
-  tenths = nearest_mm(gap).units / 100
+fn clearance_text(clearance: Mm?) -> Text {
+  gap = clearance else return "-"
+  tenths = gap.units / 100
   if tenths == 0 { "<0.1 mm" } else { "{tenths / 10}.{tenths % 10} mm" }
 }
 
-// A heading, and then a row for each station.
-pub fn station_rows(cell: Cell, frame: Frame) -> List<List<Text>> {
+fn stop_row(cell: Cell, shapes: [Shape], frame: Frame, stop: Stop) -> List<Text> {
+  joints = cell.arm.joints(frame, stop.pose)
+  gap = shapes.map(shape => cell.arm.gap(joints, shape)).min()
+  [
+    "{stop.station + 1}",
+    cell.stations[stop.station].name,
+    stop.pose.bend.name,
+    exact_text(stop.shown.shoulder),
+    exact_text(stop.shown.elbow),
+    margin_text(cell.arm.margin(stop.pose)),
+    clearance_text(gap.map(nearest_mm)),
+  ]
+}
+
+// A heading, a row for each of the route's stops, and then a row for each other station.
+pub fn station_rows(cell: Cell, frame: Frame, stops: [Stop] = []) -> List<List<Text>> {
   shapes = cell.shapes()
   var rows: List<List<Text>> = [
     ["", "Station", "Elbow side", "Shoulder", "Elbow", "Margin", "Clearance"],
   ]
+  for stop in stops { rows.push(stop_row(cell, shapes, frame, stop)) }
   for at, station in cell.stations {
-    var row: List<Text> = ["{at + 1}", station.name]
+    if stops.any(stop => stop.station == at) { continue }
     match cell.arm.best_pose(frame, shapes, station.at.vec()) {
       some(pose) => {
         shown = shown_pose(cell.arm, frame, shapes, pose)
-        row.append([
-          pose.bend.name,
-          exact_text(shown.shoulder),
-          exact_text(shown.elbow),
-          margin_text(cell.arm.margin(pose)),
-          clearance_text(cell, shapes, frame, pose),
-        ])
+        rows.push(stop_row(cell, shapes, frame, Stop { station: at, pose, shown }))
       }
-      none => row.push("unreachable")
+      none => rows.push(["{at + 1}", station.name, "unreachable"])
     }
-
-    rows.push(row)
   }
 
   rows
+}
+
+// A heading, and then a row for each move.
+pub fn move_rows(cell: Cell, moves: [Move]) -> List<List<Text>> {
+  shapes = cell.shapes()
+  var rows: List<List<Text>> = [["From", "To", "Tuck", "Clearance"]]
+  for move in moves {
+    rows.push([
+      cell.stations[move.from].name,
+      cell.stations[move.to].name,
+      if move.way is :tucked(elbow) { exact_text(elbow) } else { "-" },
+      if move.way is :blocked { "blocked" } else { clearance_text(move.clearance(shapes)) },
+    ])
+  }
+
+  rows
+}
+
+fn numbered_name(cell: Cell, station: Int) -> Text { "{station + 1} {cell.stations[station].name}" }
+
+// What stops each blocked move.
+pub fn blockages(cell: Cell, moves: [Move]) -> List<Text> {
+  shapes = cell.shapes()
+  moves.filter_map(move => {
+    contact = try move.contact(shapes)
+    "{numbered_name(cell, move.from)} to {numbered_name(cell, move.to)}: "
+      + "the arm would touch {cell.obstacles[contact.obstacle].name()}."
+  })
 }
 
 fn refusal_text(cell: Cell, shapes: [Shape], frame: Frame, station: Station, bend: Bend) -> Text? {
@@ -173,7 +179,7 @@ pub fn refusals(cell: Cell, frame: Frame) -> List<Text> {
   for at, station in cell.stations {
     right = refusal_text(cell, shapes, frame, station, :right) else continue
     left = refusal_text(cell, shapes, frame, station, :left) else continue
-    name = "{at + 1} {station.name}"
+    name = numbered_name(cell, at)
     if right == left {
       lines.push("{name}: {right}.")
     } else {
@@ -187,15 +193,19 @@ pub fn refusals(cell: Cell, frame: Frame) -> List<Text> {
 // The whole report, for a terminal.
 pub fn text(cell: Cell, plan: Plan) -> Text {
   var parts: List<Text> = [paragraph([cell.title] + summary(cell, plan))]
+  Itinerary { stops, moves } = Itinerary.of(cell, plan)
   match plan.outcome {
     :chosen(mount, _) => {
       parts.push(unicode.format_table(bolt_rows(cell, mount), bolt_alignments))
-      parts.push(
-        unicode.format_table(station_rows(cell, cell.base.frame(mount)), station_alignments)
-      )
+      stations = station_rows(cell, cell.base.frame(mount), stops)
+      parts.push(unicode.format_table(stations, station_alignments))
+      if not moves.is_empty() {
+        parts.push(unicode.format_table(move_rows(cell, moves), move_alignments))
+      }
     }
+    :blocked(_) => parts.push(paragraph(blockages(cell, moves)))
     :falls_short(mount) => parts.push(paragraph(refusals(cell, cell.base.frame(mount))))
-    :blocked(_) | :no_room | :no_fit => {}
+    :no_room | :no_fit => {}
   }
 
   parts.join("\n")
@@ -204,6 +214,7 @@ pub fn text(cell: Cell, plan: Plan) -> Text {
 pub const bolt_alignments: List<Align> = [:left, :right, :right, :right, :right]
 pub const station_alignments: List<Align> = [:right, :left, :left, :right, :right, :right, :right]
 pub const station_name_column = 1
+pub const move_alignments: List<Align> = [:left, :left, :right, :right]
 
 // This goes through `format_table`, which keeps control characters in names off the terminal.
 fn paragraph(lines: [Text]) -> Text { unicode.format_table(lines.map(line => [line]), []) }

@@ -1,7 +1,7 @@
-import ./cells { Circle }
+import ./cells { Circle, Route }
 import ./geometry { vec }
 import ./model { Stand }
-import ./samples { gearbox, random_cell }
+import ./samples { gearbox, random_cell, random_routed_cell, thin_wire }
 import ./units { Point }
 
 const at_origin = Frame { origin: vec(0, 0), heading: 0 }
@@ -136,4 +136,83 @@ test "each station gets the model's pose, or a true reason against each elbow" (
       }
     }
   }
+}
+
+fn printed_pose(row: [Text]) -> Pose {
+  angles = row[3..5].map(words => Degrees.read(words.trim_suffix("°")) else panic("it's an angle"))
+  Pose { bend: :right, shoulder: angles[0], elbow: angles[1] }
+}
+
+// Has the model run each move between the angles that are printed.
+fn expect_the_models_moves(cell: Cell) {
+  plan = planning.plan(cell)
+  (some(route), some(run)) = (cell.route, plan.run) else return
+  stand = model.stand_on(cell, model.spot(run.mount.holes[0]), model.spot(run.mount.holes[1]))
+  itinerary = Itinerary.of(cell, plan)
+  stops = station_rows(cell, cell.base.frame(run.mount), itinerary.stops)[1..]
+  off_route = cell.stations.map(station => station.name).filter(name => not route.stops.has(name))
+  expect stops.map(row => row[1]) == route.stops + off_route
+  rows = move_rows(cell, itinerary.moves)[1..]
+  expect rows.size == route.stops.size - Int(not route.repeat)
+
+  var blocked = List<Text>()
+  for at, row in rows {
+    (start, end) = (stops[at], stops[(at + 1) % route.stops.size])
+    expect row[..2] == [start[1], end[1]]
+    (from, to) = (printed_pose(start), printed_pose(end))
+    way = model.way(cell, stand, route.tuck, from, to)
+    if way is :tucked(elbow) {
+      expect number_in(row[2]) == F64(elbow)
+    } else {
+      expect row[2] == "-"
+    }
+
+    if way is :blocked and model.first_met(cell, stand, from, to) is some(met) {
+      expect row[3] == "blocked"
+      ends = "{start[0]} {start[1]} to {end[0]} {end[1]}"
+      blocked.push("{ends}: the arm would touch {cell.obstacles[met].name()}.")
+    } else {
+      expect_clearance(row[3], cell, stand, model.waypoints(from, to, way))
+    }
+  }
+
+  expect blockages(cell, itinerary.moves) == blocked
+}
+
+fn expect_clearance(words: Str, cell: Cell, stand: Stand, poses: [Pose]) {
+  var gap = F64.infinity()
+  for at in 1..poses.size {
+    gap = min(gap, model.clearance(cell, stand, poses[at - 1], poses[at]))
+  }
+
+  match words {
+    "-" => expect cell.obstacles.is_empty()
+    "<0.1 mm" => expect gap < 0.102
+    else => expect gap - 0.102 < number_in(words) <= gap
+  }
+}
+
+test "each move's tuck, and its clearance or obstacle, are the model's" (seed: u32) {
+  expect_the_models_moves(random_routed_cell(seed))
+}
+
+test "stops aren't rounded if a move would then touch" {
+  // The stations are equally far from the shoulder, so the tool swings on a circle, 424.4538 mm
+  // out. At the rounded angles it's 424.4552 mm out. The wire's edge is tried from 424.454 mm on.
+  var cell = thin_wire(), elbows = List<Text>()
+  cell.stations[0].at = Point { x: 880, y: 919 }
+  cell.stations[1].at = Point { x: 880, y: 281 }
+  cell.route = Route { stops: ["Load", "Unload"] }
+  cell.arm.shoulder = Limits { min: -90, max: 90 }
+  cell.arm.elbow.min = 0
+  for step in 0..4 {
+    center = Point { x: 1024.504 + Mm.units(step), y: 600 }
+    cell.obstacles = [:circle(Circle { name: "Wire", center, diameter: 0.1 })]
+    expect_the_models_moves(cell)
+    itinerary = Itinerary.of(cell, planning.plan(cell))
+    elbows.push("{itinerary.moves[0].way} at {exact_text(itinerary.stops[0].shown.elbow)}")
+  }
+
+  expect elbows
+    == ["blocked at 79.373°", "direct at 79.373458°", "direct at 79.373458°", "direct at 79.373°"]
 }

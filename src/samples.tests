@@ -14,6 +14,57 @@ pub const gearbox_route_json: Str = embed "../examples/gearbox_route.json"
 pub fn gearbox() -> Cell { cells.read(gearbox_json) }
 pub fn gearbox_route() -> Cell { cells.read(gearbox_route_json) }
 
+// The shoulder can only be at (600, 600), and the wire is between the two stations.
+pub fn thin_wire() -> Cell {
+  Cell {
+    title: "A thin wire",
+    arm: Arm {
+      upper_arm: Link { length: 300, width: 0 },
+      forearm: Link { length: 250, width: 0 },
+      shoulder: Limits { min: -120, max: 125 },
+      elbow: Limits { min: -140, max: 150 },
+    },
+    base: Base {
+      plate: Rect { from: Point { x: -60, y: -40 }, to: Point { x: 60, y: 40 } },
+      bolts: [Point { x: -50, y: -25 }, Point { x: 50, y: -25 }, Point { x: 50, y: 25 }],
+    },
+    table: Table {
+      width: 1200,
+      depth: 1200,
+      first_hole: Point { x: 550, y: 575 },
+      pitch: Pitch { x: 50, y: 50 },
+      columns: 3,
+      rows: 2,
+      hole_diameter: 10,
+    },
+    obstacles: [
+      :circle(Circle { name: "Wire", center: Point { x: 1003.05, y: 611 }, diameter: 0.1 }),
+    ],
+    stations: [
+      Station { name: "Load", at: Point { x: 880, y: 920 } },
+      Station { name: "Unload", at: Point { x: 900, y: 310 } },
+    ],
+    route: Route { stops: ["Load", "Unload"], tuck: 122.5 },
+  }
+}
+
+// The upper arm can't get past the post, but the shoulder has a turn and a half.
+pub fn long_way_round() -> Cell {
+  var cell = thin_wire()
+  cell.title = "The long way round"
+  cell.arm.upper_arm.width = 40
+  cell.arm.forearm.width = 40
+  cell.arm.shoulder = Limits { min: -250, max: 290 }
+  cell.base.plate.from.x = -200
+  cell.obstacles = [
+    :circle(Circle { name: "Post", center: Point { x: 790, y: 610 }, diameter: 30 }),
+  ]
+  cell.stations[0].at = Point { x: 700, y: 1000 }
+  cell.stations[1].at = Point { x: 730, y: 230 }
+  cell.route = Route { stops: ["Load", "Unload"] }
+  cell
+}
+
 fn random_mm(edit rng: Rng, low: Int, high: Int) -> Mm {
   Mm.units(rng.between(low * 1000, high * 1000))
 }

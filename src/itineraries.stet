@@ -1,0 +1,94 @@
+// A plan's stops and moves, at the angles that are printed.
+import ./arm { Arm, Limits, Pose }
+import ./cells { Cell }
+import ./geometry { Frame, Shape }
+import ./moves { Site, Way }
+import ./planning { Plan }
+import ./routing
+import ./sweeps { Contact, Sweep }
+import ./units { Degrees, Mm }
+
+// Rounds to a thousandth, but never across a limit. If the limits have no thousandth between them,
+// the angle is left as it is.
+pub fn shown_angle(limits: Limits, angle: Degrees) -> Degrees {
+  claim (limits.min <= result <= limits.max) == (limits.min <= angle <= limits.max)
+  claim angle - 0.001 < result < angle + 0.001
+
+  for rounding in [Round.half_even, :floor, :ceiling] {
+    rounded = angle.round(3, rounding) else panic("an angle fits in fewer places")
+    if (limits.margin(rounded) >= 0) == (limits.margin(angle) >= 0) { return rounded }
+  }
+
+  angle
+}
+
+// The pose as it's printed, which is the one that the arm will be put in.
+pub fn shown_pose(arm: Arm, frame: Frame, shapes: [Shape], pose: Pose) -> Pose {
+  claim if arm.allows(frame, shapes, pose) { arm.allows(frame, shapes, result) }
+  claim pose.shoulder - 0.001 < result.shoulder < pose.shoulder + 0.001
+  claim pose.elbow - 0.001 < result.elbow < pose.elbow + 0.001
+
+  rounded = Pose {
+    ..pose,
+    shoulder: shown_angle(arm.shoulder, pose.shoulder),
+    elbow: shown_angle(arm.elbow, pose.elbow),
+  }
+
+  if arm.touches_any(frame, shapes, rounded) { pose } else { rounded }
+}
+
+// How each move is made. The move at each place leaves the pose at that place.
+fn ways(site: Site, poses: [Pose], repeat: Bool) -> List<Way> {
+  count = if repeat { poses.size } else { poses.size - 1 }
+  List.filled_by(count, at => site.way(poses[at], poses[following(at, poses.size)]))
+}
+
+fn following(at: Int, size: Int) -> Int {
+  if at + 1 == size { 0 } else { at + 1 }
+}
+
+// The stops' poses are rounded only if that leaves every move to be made in the same way.
+fn shown_poses(site: Site, poses: [Pose], repeat: Bool) -> List<Pose> {
+  rounded = poses.map(pose => shown_pose(site.arm, site.frame, site.obstacles, pose))
+  if ways(site, rounded, repeat) == ways(site, poses, repeat) { rounded } else { poses }
+}
+
+pub data Stop { station: Int, pose: Pose, shown: Pose }
+
+// `from` and `to` are stations.
+pub data Move { from: Int, to: Int, way: Way, sweeps: List<Sweep> }
+
+// Where a blocked move ends.
+pub fn Move.contact(self, shapes: [Shape]) -> Contact? {
+  if @way is not :blocked { return none }
+  @sweeps[0].first_contact(shapes) else panic("a blocked move touches something if it's direct")
+}
+
+// A clear move's least gap, or none if there are no obstacles.
+pub fn Move.clearance(self, shapes: [Shape]) -> Mm? {
+  @sweeps.filter_map(sweep => sweep.clearance(shapes)).min()
+}
+
+pub data Itinerary { stops: List<Stop> = [], moves: List<Move> = [] }
+
+// This is empty if there's no route, or no mount reaches every station.
+pub fn Itinerary.of(cell: Cell, plan: Plan) -> Itinerary {
+  (some(route), some(run)) = (cell.route, plan.run) else return Itinerary {}
+  shapes = cell.shapes()
+  site = routing.site_of(cell, route, shapes, run.mount)
+  shown = shown_poses(site, run.tour.poses, route.repeat)
+  stops = List.filled_by(shown.size, at => Stop {
+    station: cell.station_named(route.stops[at]),
+    pose: run.tour.poses[at],
+    shown: shown[at],
+  })
+
+  var moves = List<Move>()
+  for at, way in ways(site, shown, route.repeat) {
+    (from, to) = (stops[at], stops[following(at, stops.size)])
+    sweeps = site.sweeps(from.shown, to.shown, way)
+    moves.push(Move { from: from.station, to: to.station, way, sweeps })
+  }
+
+  Itinerary { stops, moves }
+}
