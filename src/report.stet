@@ -215,6 +215,7 @@ pub const bolt_alignments: List<Align> = [:left, :right, :right, :right, :right]
 pub const station_alignments: List<Align> = [:right, :left, :left, :right, :right, :right, :right]
 pub const station_name_column = 1
 pub const move_alignments: List<Align> = [:left, :left, :right, :right]
+pub const move_name_columns: List<Int> = [0, 1]
 
 // This goes through `format_table`, which keeps control characters in names off the terminal.
 fn paragraph(lines: [Text]) -> Text { unicode.format_table(lines.map(line => [line]), []) }

@@ -6,7 +6,7 @@ import re
 import string
 
 from measuring import Run
-from sample_cells import blocked, gearbox
+from sample_cells import blocked, blocked_route, gearbox, gearbox_route
 
 # Each letter's width, in thousandths of its size.
 ARIAL = {
@@ -71,6 +71,10 @@ def named_cell(make_cell, alphabet, rng):
     cell["title"] = name(150)
     for subject in cell["stations"] + cell["obstacles"]:
         subject["name"] = name(45)
+    if "route" in cell:
+        for number, station in enumerate(cell["stations"]):
+            station["name"] += str(number)
+        cell["route"]["stops"] = [station["name"] for station in cell["stations"]]
     return cell
 
 
@@ -86,5 +90,6 @@ check(cell)
 
 rng = random.Random(1)
 alphabets = [*ARIAL.values(), string.ascii_uppercase + " ", "検査治具", "①②→○", "ｺﾝﾍﾞｱ"]
-for alphabet, make_cell in itertools.product(alphabets, [gearbox, blocked]):
+makers = [gearbox, blocked, gearbox_route, blocked_route]
+for alphabet, make_cell in itertools.product(alphabets, makers):
     check(named_cell(make_cell, alphabet, rng))

@@ -78,4 +78,23 @@ def blocked():
     return cell
 
 
+def gearbox_route():
+    return json.loads(EXAMPLE.with_name("gearbox_route.json").read_text())
+
+
+# Without its tuck, the arm meets the press between the second stop and the third.
+def blocked_route():
+    cell = gearbox_route()
+    del cell["route"]["tuck"]
+    return cell
+
+
+# Both joints have two turns. One station is visited twice, and one never.
+def wide_route():
+    cell = gearbox()
+    cell["arm"].update(shoulder={"min": -100, "max": 620}, elbow={"min": -360, "max": 360})
+    cell["route"] = {"stops": ["Outfeed", "Press nest", "Outfeed", "Feeder"], "repeat": False}
+    return cell
+
+
 CELLS = [(gearbox, 90), (tray, 126.87), (lopsided, 180), (miniature, 0), (blocked, 90)]

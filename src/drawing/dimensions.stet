@@ -19,10 +19,10 @@ fn Axis.point(self, along: F64, outward: F64) -> Vec {
   if self is :horizontal { vec(along, outward) } else { vec(-outward, along) }
 }
 
-pub fn arrowhead(tip: Vec, from: Vec) -> Html {
+pub fn arrowhead(tip: Vec, from: Vec, class: Str = "arrow") -> Html {
   back = (from - tip).normalize_or_zero()
   side = back.perpendicular() * 0.55
-  svg.polygon("arrow", [tip, tip + back * 2.4 + side, tip + back * 2.4 - side])
+  svg.polygon(class, [tip, tip + back * 2.4 + side, tip + back * 2.4 - side])
 }
 
 // Dimensions the distance between two points, with a double arrow that's `outward` along the paper.

@@ -1,8 +1,9 @@
 // The cell from above: the table, obstacles and stations, and the arm with its working area.
 import markup
-import ../arm { Bend }
+import ../arm { Arm, Bend, Joints }
 import ../cells { Cell }
 import ../geometry { Frame, Shape, Vec, bearing, vec }
+import ../itineraries { Stop }
 import ../mounting { Mount }
 import ../reach
 import ../report { length_text, nearest_mm }
@@ -77,29 +78,45 @@ pub fn draw_bolts(edit out: List<Html>, view: View, cell: Cell, mount: Mount) {
   for hole in mount.holes { out.push(svg.circle("bolt", view.point(hole.vec()), radius)) }
 }
 
-fn draw_poses(edit out: List<Html>, view: View, cell: Cell, frame: Frame) {
+// `prefix` goes before each part's class.
+pub fn draw_arm(edit out: List<Html>, view: View, arm: Arm, joints: Joints, prefix: Str = "") {
+  (shoulder, elbow, tool) =
+    (view.point(joints.shoulder), view.point(joints.elbow), view.point(joints.tool))
+  out.append([
+    svg.capsule("{prefix}link", shoulder, elbow, view.length(F64(arm.upper_arm.width) / 2.0)),
+    svg.capsule("{prefix}link", elbow, tool, view.length(F64(arm.forearm.width) / 2.0)),
+    svg.line("{prefix}pose", [shoulder, elbow, tool]),
+    svg.circle("{prefix}joint", elbow, 0.9),
+  ])
+}
+
+fn draw_poses(edit out: List<Html>, view: View, cell: Cell, frame: Frame, stops: [Stop]) {
   shapes = cell.shapes()
-  for station in cell.stations {
-    pose = cell.arm.best_pose(frame, shapes, station.at.vec()) else {
-      out.push(svg.circle("missed", view.point(station.at.vec()), 2.6))
-      continue
+  for at, station in cell.stations {
+    var poses = Set.of(stops.filter(stop => stop.station == at).map(stop => stop.pose))
+    if poses.is_empty() {
+      match cell.arm.best_pose(frame, shapes, station.at.vec()) {
+        some(usual) => poses.add(usual)
+        none => out.push(svg.circle("missed", view.point(station.at.vec()), 2.6))
+      }
     }
 
-    joints = cell.arm.joints(frame, pose)
-    (shoulder, elbow, tool) =
-      (view.point(joints.shoulder), view.point(joints.elbow), view.point(joints.tool))
-    out.append([
-      svg.capsule("link", shoulder, elbow, view.length(F64(cell.arm.upper_arm.width) / 2.0)),
-      svg.capsule("link", elbow, tool, view.length(F64(cell.arm.forearm.width) / 2.0)),
-      svg.line("pose", [shoulder, elbow, tool]),
-      svg.circle("joint", elbow, 0.9),
-    ])
+    for pose in poses {
+      draw_arm(edit out, view, cell.arm, cell.arm.joints(frame, pose))
+    }
   }
 
   out.push(svg.circle("joint", view.point(frame.origin), 1.3))
 }
 
-pub fn draw(edit out: List<Html>, view: View, cell: Cell, mount: Mount?, detail: reach.Detail) {
+pub fn draw(
+  edit out: List<Html>,
+  view: View,
+  cell: Cell,
+  mount: Mount?,
+  stops: [Stop],
+  detail: reach.Detail,
+) {
   out.push(svg.polygon("table", view.points(table_top(cell).corners())))
   if mount is some(found) {
     draw_working_area(edit out, view, cell, cell.base.frame(found), detail)
@@ -109,7 +126,7 @@ pub fn draw(edit out: List<Html>, view: View, cell: Cell, mount: Mount?, detail:
   for shape in cell.shapes() { out.push(draw_shape("obstacle", view, shape)) }
   if mount is some(found) {
     out.push(draw_shape("plate", view, cell.base.footprint(cell.base.frame(found))))
-    draw_poses(edit out, view, cell, cell.base.frame(found))
+    draw_poses(edit out, view, cell, cell.base.frame(found), stops)
   }
 
   for station in cell.stations {

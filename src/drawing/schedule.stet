@@ -19,11 +19,14 @@ fn column_widths(rows: [List<Text>]) -> List<F64> {
   widths
 }
 
-// Shortens one column to the room that the others leave.
-pub fn fit_column(edit rows: List<List<Text>>, column: Int) {
+// Shortens these columns to equal shares of the room that the others leave.
+pub fn fit_columns(edit rows: List<List<Text>>, columns: [Int]) {
   widths = column_widths(rows)
-  room = width - (widths.sum() - widths[column]) - column_gap * F64(widths.size - 1)
-  for edit row in rows { row[column] = svg.shortened(row[column], room) }
+  others = widths.sum() - columns.sum(column => widths[column])
+  room = (width - others - column_gap * F64(widths.size - 1)) / F64(columns.size)
+  for edit row in rows {
+    for column in columns { row[column] = svg.shortened(row[column], room) }
+  }
 }
 
 // Each column is as wide as its words, and the spare room is shared among the gaps.

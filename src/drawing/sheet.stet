@@ -2,11 +2,13 @@
 import markup
 import ../cells { Cell }
 import ../geometry { Vec, vec }
+import ../itineraries { Itinerary, Move }
 import ../planning { Plan }
 import ../reach
 import ../report
 import ./bolt_view
 import ./plan_view
+import ./route_view
 import ./schedule
 import ./svg
 import ./view { Bounds, View }
@@ -27,7 +29,7 @@ fn draw_heading(edit out: List<Html>, cell: Cell, plan: Plan) {
   out.push(svg.text("note", vec(left, 30.5), summary[2..].join(" ")))
 }
 
-fn draw_legend(edit out: List<Html>, view: View) {
+fn draw_legend(edit out: List<Html>, view: View, moves: [Move]) {
   swatches: List<(Str, List<Str>)> = [
     ("Reach, elbow right", ["area right"]),
     ("Reach, elbow left", ["area left"]),
@@ -47,21 +49,38 @@ fn draw_legend(edit out: List<Html>, view: View) {
   }
 
   out.append([svg.circle("station key", at, 1.3), svg.text("", at + vec(3, 0), "Station")])
+  at.x += svg.text_width("Station") + 9.5
+  for (meaning, class, is_blocked) in [
+    ("Tool path", "move", false),
+    ("Blocked", "blocked move", true),
+  ] {
+    if not moves.any(move => (move.way is :blocked) == is_blocked) { continue }
+    out.push(svg.line("{class} key", [at - vec(3, 0), at + vec(3, 0)]))
+    out.push(svg.text("", at + vec(4.5, 0), meaning))
+    at.x += svg.text_width(meaning) + 11.0
+  }
+
+  checked = if moves.is_empty() {
+    "The moves between stations aren't checked."
+  } else {
+    "Only the route's moves, as listed in the table, were checked."
+  }
+
   note = "Scale {view.scale.label()} when printed at 100%. Lengths are in mm, from the table's "
-    + "front left corner. The moves between stations aren't checked."
+    + "front left corner. {checked}"
   out.push(svg.text("note", vec(left, 283), note))
 }
 
 // Returns where the column ends.
-fn draw_side_column(edit out: List<Html>, cell: Cell, plan: Plan) -> F64 {
+fn draw_side_column(edit out: List<Html>, cell: Cell, plan: Plan, itinerary: Itinerary) -> F64 {
   var at = side_column
   if plan.outcome is :chosen(mount, _) {
     bolt_view.draw(edit out, cell, mount, at, bolt_paper)
     at.y = bolt_paper.high.y + 24.0
     bolts = report.bolt_rows(cell, mount)
     schedule.draw_table(edit out, edit at, bolts, report.bolt_alignments)
-    var stations = report.station_rows(cell, cell.base.frame(mount))
-    schedule.fit_column(edit stations, report.station_name_column)
+    var stations = report.station_rows(cell, cell.base.frame(mount), itinerary.stops)
+    schedule.fit_columns(edit stations, [report.station_name_column])
     schedule.draw_table(edit out, edit at, stations, report.station_alignments)
   } else {
     out.push(svg.text("verdict warning", at, "Don't mount the arm from this drawing."))
@@ -71,6 +90,20 @@ fn draw_side_column(edit out: List<Html>, cell: Cell, plan: Plan) -> F64 {
         schedule.draw_paragraph(edit out, edit at, refusal)
       }
     }
+
+    if plan.outcome is :blocked(_) {
+      for blockage in report.blockages(cell, itinerary.moves) {
+        schedule.draw_paragraph(edit out, edit at, blockage)
+      }
+
+      at.y += 4.0
+    }
+  }
+
+  if not itinerary.moves.is_empty() {
+    var moves = report.move_rows(cell, itinerary.moves)
+    schedule.fit_columns(edit moves, report.move_name_columns)
+    schedule.draw_table(edit out, edit at, moves, report.move_alignments)
   }
 
   at.y
@@ -82,7 +115,9 @@ pub fn draw(cell: Cell, plan: Plan, detail: reach.Detail) -> Text {
   mount = plan.outcome.shown_mount()
   view = plan_view.fitting_view(cell, mount, plan_paper)
   draw_heading(edit out, cell, plan)
-  plan_view.draw(edit out, view, cell, mount, detail)
+  itinerary = Itinerary.of(cell, plan)
+  plan_view.draw(edit out, view, cell, mount, itinerary.stops, detail)
+  route_view.draw(edit out, view, cell, itinerary.moves)
   if plan.outcome is :chosen(chosen, _) {
     plan_view.draw_bolts(edit out, view, cell, chosen)
     plan_view.draw_position(edit out, view, cell.base.frame(chosen))
@@ -91,8 +126,8 @@ pub fn draw(cell: Cell, plan: Plan, detail: reach.Detail) -> Text {
   // Names keep clear of the heading, the side column and the position's dimensions.
   name_area = Bounds.around([view.front_left() + vec(-7, 4), side_column - vec(3, 6)])
   plan_view.draw_names(edit out, view, cell, mount, name_area)
-  draw_legend(edit out, view)
-  size = vec(a3.x, max(a3.y, draw_side_column(edit out, cell, plan) + border))
+  draw_legend(edit out, view, itinerary.moves)
+  size = vec(a3.x, max(a3.y, draw_side_column(edit out, cell, plan, itinerary) + border))
   out.push(
     svg.polygon("border", Bounds.centered(size / 2, size - vec(border, border) * 2).corners())
   )

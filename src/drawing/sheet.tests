@@ -1,6 +1,6 @@
 import ../arm { Arm }
-import ../cells { Obstacle, Station }
-import ../samples { gearbox }
+import ../cells { Obstacle, Route, Station }
+import ../samples { gearbox, gearbox_route, random_routed_cell }
 import ../units { Point, Rect }
 
 fn sheet_of(cell: Cell) -> Text { draw(cell, planning.plan(cell), 10) }
@@ -61,4 +61,41 @@ test "any arm, plate and surroundings get a report and a sheet" (
 
   // A name may be "NaN", but no number in a tag may.
   expect not sheet.split('<').any(part => part.cut('>').0.contains("NaN"))
+}
+
+test "the footnote says which moves were checked" {
+  expect sheet_of(gearbox()).contains("The moves between stations aren")
+  expect sheet_of(gearbox_route()).contains("moves, as listed in the table, were checked.")
+}
+
+test "a blocked route gets its moves and the pose that touches, but no bolt pattern" {
+  var cell = gearbox_route()
+  if edit cell.route is some(route) { route.tuck = none }
+  sheet = sheet_of(cell)
+  for (class, count) in [
+    ("pose", 4),
+    ("move", 3),
+    ("blocked move", 1),
+    ("blocked pose", 1),
+    ("bolt", 0),
+  ] {
+    expect sheet.count("class='{class}'") == count
+  }
+
+  expect sheet.contains(">blocked<") and not sheet.contains("Bolt pattern")
+}
+
+test "a pose that's used twice is drawn once, and staying in it has no path" {
+  sheet = sheet_of(Cell { ..gearbox(), route: Route { stops: ["Feeder", "Feeder"] } })
+  expect sheet.count("class='pose'") == 4 and sheet.count("class='move'") == 0
+}
+
+test "if no mount reaches every station, a route doesn't change the sheet" {
+  var cell = gearbox_route()
+  cell.stations[0].at.x = -2000
+  expect sheet_of(cell) == sheet_of(Cell { ..cell, route: none })
+}
+
+test "any route gets a sheet" (seed: u32) {
+  expect not sheet_of(random_routed_cell(seed)).contains("NaN")
 }
