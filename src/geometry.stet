@@ -99,27 +99,48 @@ pub fn Shape.corner_radius(self) -> F64 {
   }
 }
 
-// The least gap to a bar that starts outside the shape and moves from `start` to `end`. Until they
-// meet, a gap is at an end of the bar or at a corner of the shape. This takes each end's path to be
-// straight, and each corner's too, as it's seen from the bar.
-pub fn Shape.gap_to_moving(self, start: Segment, end: Segment) -> F64 {
-  var gap = min(
-    @gap_to(Segment { from: start.from, to: end.from }),
-    @gap_to(Segment { from: start.to, to: end.to }),
-  )
-  match self {
-    :disc(center, radius) => gap = min(gap, passing_gap(start, end, center) - radius)
-    :polygon(corners) => for corner in corners { gap = min(gap, passing_gap(start, end, corner)) }
-  }
+// Whether they'd touch if one were `padding` thicker all round. Most pairs are far apart, and
+// their bounds show that much more quickly than their gap does.
+fn Segment.is_near(self, other: Segment, padding: F64) -> Bool {
+  ahead = other.from.min(other.to) - @from.max(@to)
+  behind = @from.min(@to) - other.from.max(other.to)
+  far = padding + touching_gap
+  if ahead.x > far or ahead.y > far or behind.x > far or behind.y > far { return false }
+  is_touching(@gap_to(other) - padding)
+}
 
-  gap
+// Whether a bar that's this thick all round touches the shape. It mustn't be wholly inside it.
+pub fn Shape.meets_bar(self, bar: Segment, padding: F64) -> Bool {
+  match self {
+    :disc(center, radius) => is_touching(bar.distance_to(center) - radius - padding)
+    :polygon(corners) => {
+      for at in 0..corners.size {
+        if edge(corners, at).is_near(bar, padding) { return true }
+      }
+
+      false
+    }
+  }
+}
+
+// The same, for a bar that starts clear of the shape and moves from `start` to `end`. They would
+// first meet at an end of the bar, or at a corner of the shape. This takes each end's path to be
+// straight, and each corner's too, as it's seen from the bar.
+pub fn Shape.meets_moving_bar(self, start: Segment, end: Segment, padding: F64) -> Bool {
+  if @meets_bar(Segment { from: start.to, to: end.to }, padding) { return true }
+  if @meets_bar(Segment { from: start.from, to: end.from }, padding) { return true }
+  match self {
+    :disc(center, radius) => start.is_near(seen_from_bar(start, end, center), padding + radius)
+    :polygon(corners) =>
+      corners.any(corner => start.is_near(seen_from_bar(start, end, corner), padding))
+  }
 }
 
 // Holds the bar still at `start`, and moves the corner instead.
-fn passing_gap(start: Segment, end: Segment, corner: Vec) -> F64 {
+fn seen_from_bar(start: Segment, end: Segment, corner: Vec) -> Segment {
   (before, after) = (start.to - start.from, end.to - end.from)
   turn_back = vec(after.dot(before), after.cross(before)) / after.length_squared()
-  start.gap_to(Segment { from: corner, to: start.from + (corner - end.from).rotate(turn_back) })
+  Segment { from: corner, to: start.from + (corner - end.from).rotate(turn_back) }
 }
 
 pub fn Shape.touches(self, other: Shape) -> Bool {

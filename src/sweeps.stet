@@ -26,22 +26,16 @@ fn Sweep.most_straying(self, range: F64) -> F64 {
   max(range * upper, range * forearm + F64(@arm.upper_arm.length) * max(upper, elbow)) / 8.0
 }
 
-// The least gap between two places of the arm, if everything went from one to the other in a line.
-fn gap_along_chords(arm: Arm, start: Joints, end: Joints, obstacle: Shape) -> F64 {
-  upper_gap = obstacle.gap_to_moving(
-    Segment { from: start.shoulder, to: start.elbow },
-    Segment { from: end.shoulder, to: end.elbow },
-  )
-  forearm_gap = obstacle.gap_to_moving(
-    Segment { from: start.elbow, to: start.tool },
-    Segment { from: end.elbow, to: end.tool },
-  )
-  min(upper_gap - F64(arm.upper_arm.width) / 2.0, forearm_gap - F64(arm.forearm.width) / 2.0)
+data Instant { time: F64, upper_arm: Segment, forearm: Segment }
+
+fn Sweep.at(self, time: F64) -> Instant {
+  Joints { shoulder, elbow, tool } = @joints(time)
+  Instant {
+    time,
+    upper_arm: Segment { from: shoulder, to: elbow },
+    forearm: Segment { from: elbow, to: tool },
+  }
 }
-
-data Instant { time: F64, joints: Joints }
-
-fn Sweep.at(self, time: F64) -> Instant { Instant { time, joints: @joints(time) } }
 
 // A doubt of less than this, in mm, is settled as a touch.
 const least_doubt = 1e-6
@@ -56,11 +50,16 @@ fn Sweep.touches_between(
   end: Instant,
 ) -> Bool {
   doubt = straying * (end.time - start.time).powi(2)
-  gap = gap_along_chords(@arm, start.joints, end.joints, obstacle)
-  if not is_touching(gap - padding - doubt) { return false }
+  upper = F64(@arm.upper_arm.width) / 2.0 + padding
+  fore = F64(@arm.forearm.width) / 2.0 + padding
+  may_touch = obstacle.meets_moving_bar(start.forearm, end.forearm, fore + doubt)
+    or obstacle.meets_moving_bar(start.upper_arm, end.upper_arm, upper + doubt)
+  if not may_touch { return false }
+
   middle = @at((start.time + end.time) / 2.0)
   doubt < least_doubt
-    or is_touching(@arm.gap(middle.joints, obstacle) - padding)
+    or obstacle.meets_bar(middle.forearm, fore)
+    or obstacle.meets_bar(middle.upper_arm, upper)
     or @touches_between(obstacle, padding, straying, start, middle)
     or @touches_between(obstacle, padding, straying, middle, end)
 }
@@ -72,10 +71,9 @@ pub fn Sweep.touches(self, obstacle: Shape, padding: F64 = 0.0, until: F64 = 1.0
   range = @arm.full_reach() + widest / 2.0 + padding + 1.0
   if obstacle.gap_to_point(@frame.origin) > range { return false }
 
-  start = @at(0)
   straying = @most_straying(range + obstacle.corner_radius())
-  is_touching(@arm.gap(start.joints, obstacle) - padding)
-    or @touches_between(obstacle, padding, straying, start, @at(until))
+  is_touching(@arm.gap(@joints(0), obstacle) - padding)
+    or @touches_between(obstacle, padding, straying, @at(0), @at(until))
 }
 
 pub data Contact { obstacle: Int, time: F64 }
