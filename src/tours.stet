@@ -1,4 +1,6 @@
 // Chooses a pose for each stop of a route, on one mount.
+part proofs/tours
+
 import ./arm { Arm, Pose }
 import ./moves { Site, Way }
 import ./units { Degrees }
@@ -24,6 +26,8 @@ pub fn Merit.standing(arm: Arm, poses: [Pose]) -> Merit {
 
 // Counts one more stop, and the move that leaves it.
 fn Merit.with_stop(self, arm: Arm, pose: Pose, way: Way) -> Merit {
+  claim result.rank() == rank_with(arm, @rank(), pose, way)
+
   Merit {
     blocked: @blocked + Int(way is :blocked),
     least_margin: min(@least_margin, arm.margin(pose)),
@@ -55,65 +59,152 @@ fn wins_tie(poses: [Pose], others: [Pose]) -> Bool {
 type Known = Map<(Pose, Pose), Way>
 
 fn look_up(edit known: Known, site: Site, from: Pose, to: Pose) -> Way {
+  proved require is_true(known, site)
+
+  claim is_true(known, site)
+  claim result == site.way(from, to)
+
   if known.get((from, to)) is some(way) { return way }
   way = site.way(from, to)
   known[(from, to)] = way
   way
 }
 
-// The best tour that starts in this pose and goes on as one of `rests`. After its last stop, it
-// moves to `end`, if there's one.
-fn best_from(edit known: Known, site: Site, pose: Pose, rests: [Tour], end: Pose?) -> Tour {
-  var best: (Int, Merit)? = none
-  for at, rest in rests {
-    var merit = rest.merit.with_stop(site.arm, pose, :direct)
+// The merit of starting in this pose and going on as `rest`. After its last stop, the arm moves to
+// `end`, if there's one.
+fn merit_from(edit known: Known, site: Site, pose: Pose, rest: Tour, end: Pose?) -> Merit {
+  proved require is_true(known, site)
 
-    // Working out a move is slow, so that's skipped if even a direct one would lose.
-    if best is some((_, to_beat)) and merit.rank() < to_beat.rank() { continue }
-    if (rest.poses.first() else end) is some(next) {
-      merit = rest.merit.with_stop(site.arm, pose, look_up(edit known, site, pose, next))
-    }
+  claim is_true(known, site)
+  claim result.rank() == rank_before(site, pose, rest, end)
 
-    if best is some((leader, to_beat)) {
-      if merit.rank() < to_beat.rank() { continue }
-      if merit == to_beat and not wins_tie(rest.poses, rests[leader].poses) { continue }
-    }
-
-    best = (at, merit)
-  }
-
-  (at, merit) = best else panic("every stop has a pose")
-  Tour { poses: [pose] + rests[at].poses, merit }
+  var way = Way.direct
+  if (rest.poses.first() else end) is some(next) { way = look_up(edit known, site, pose, next) }
+  rest.merit.with_stop(site.arm, pose, way)
 }
 
-// Works back from the last stop, and keeps the best tour from each pose of the stop that it's at.
-fn search_from(
-  edit known: Known,
-  site: Site,
-  first: Pose,
-  later: [List<Pose>],
-  repeat: Bool,
-  start: Merit,
-) -> Tour {
-  end: Pose? = if repeat { first } else { none }
-  var rests: List<Tour> = [Tour { poses: [], merit: start }]
-  for poses in reverse later {
-    var longer = List<Tour>()
-    for pose in poses { longer.push(best_from(edit known, site, pose, rests, end)) }
+// The best tour that starts in this pose and goes on as one of `rests`.
+fn best_from(edit known: Known, site: Site, pose: Pose, rests: [Tour], end: Pose?) -> Tour {
+  proved require is_true(known, site)
 
-    // With the widest margins first, `best_from` can skip the most.
-    longer.sort_by(
-      tour => (
-        tour.merit.blocked,
-        -tour.merit.least_margin,
-        tour.merit.tucked,
-        -tour.merit.total_margin,
-      )
-    )
-    rests = longer
+  claim is_true(known, site)
+  claim is_best_from(site, result, pose, rests, end)
+
+  var leader = 0, best = merit_from(edit known, site, pose, rests[0], end)
+  for at in 1..rests.size {
+    invariant is_true(known, site)
+    invariant 0 <= leader < at and best.rank() == rank_before(site, pose, rests[leader], end)
+    invariant every done in 0..at { best.rank() >= rank_before(site, pose, rests[done], end) }
+
+    // Working out a move is slow, so that's skipped if even a direct one would lose.
+    rest = rests[at]
+    if_direct = rest.merit.with_stop(site.arm, pose, :direct)
+    prove if_direct.rank() >= rank_before(site, pose, rest, end)
+    if if_direct.rank() < best.rank() { continue }
+
+    merit = merit_from(edit known, site, pose, rest, end)
+    if merit.rank() > best.rank() or (merit == best and wins_tie(rest.poses, rests[leader].poses)) {
+      leader = at
+      best = merit
+    }
   }
 
-  best_from(edit known, site, first, rests, end)
+  Tour { poses: [pose] + rests[leader].poses, merit: best }
+}
+
+// The best tour from each pose of the first of these stops, given those from the second.
+fn step_back(
+  edit known: Known,
+  site: Site,
+  choices: [List<Pose>],
+  rests: [Tour],
+  end: Pose?,
+  start: Merit,
+) -> List<Tour> {
+  require choices.size > 0
+  proved require is_true(known, site)
+  proved require every rest in rests { is_ranked(site, choices[1..], rest, end, start.rank()) }
+  proved require every other: [Pose] {
+    if is_tour(choices[1..], other) { is_matched(site, rests, other, end, start.rank()) }
+  }
+
+  claim is_true(known, site)
+  claim every tour in result { is_ranked(site, choices, tour, end, start.rank()) }
+  claim every other: [Pose] {
+    if is_tour(choices, other) { is_matched(site, result, other, end, start.rank()) }
+  }
+
+  var found = List<Tour>()
+  for at, pose in choices[0] {
+    invariant is_true(known, site) and found.size == at
+    invariant every done in 0..at {
+      is_best_from(site, found[done], choices[0][done], rests, end)
+    }
+
+    found.push(best_from(edit known, site, pose, rests, end))
+  }
+
+  prove every at in 0..found.size { is_ranked(site, choices, found[at], end, start.rank()) } by {
+    best_from_is_ranked(site, choices, found[at], choices[0][at], rests, end, start.rank())
+  }
+
+  prove every other: [Pose] {
+    if is_tour(choices, other) { is_matched(site, found, other, end, start.rank()) }
+  } by {
+    step_matches(site, choices, found, other, rests, end, start.rank())
+  }
+
+  // With the best first, `best_from` can skip the most.
+  found.sort_with((one, other) => one.merit.rank() > other.merit.rank())
+  found
+}
+
+// Works back from the last stop. After that stop, the arm moves to `end`, if there's one.
+fn search_to(
+  edit known: Known,
+  site: Site,
+  choices: [List<Pose>],
+  end: Pose?,
+  start: Merit,
+) -> Tour {
+  proved require is_true(known, site)
+
+  claim is_true(known, site)
+  claim is_ranked(site, choices, result, end, start.rank())
+  claim every other: [Pose] {
+    if is_tour(choices, other) {
+      matches(result.merit.rank(), rank_of(site, other, end, start.rank()), start.rank())
+    }
+  }
+
+  var rests: List<Tour> = [Tour { poses: [], merit: start }]
+  for at in reverse 0..choices.size {
+    invariant is_true(known, site)
+    invariant every rest in rests { is_ranked(site, choices[at..], rest, end, start.rank()) }
+    invariant every other: [Pose] {
+      if is_tour(choices[at..], other) { is_matched(site, rests, other, end, start.rank()) }
+    }
+
+    rests = step_back(edit known, site, choices[at..], rests, end, start)
+  }
+
+  best_of(rests)
+}
+
+fn best_of(found: [Tour]) -> Tour {
+  claim found.has(result)
+  claim every tour in found { result.merit.rank() >= tour.merit.rank() }
+
+  var best = 0
+  for at, tour in found {
+    leader = found[best]
+    if tour.merit.rank() > leader.merit.rank()
+        or (tour.merit == leader.merit and wins_tie(tour.poses, leader.poses)) {
+      best = at
+    }
+  }
+
+  found[best]
 }
 
 fn search(
@@ -123,23 +214,80 @@ fn search(
   repeat: Bool,
   start: Merit,
 ) -> Tour {
-  var best = search_from(edit known, site, choices[0][0], choices[1..], repeat, start)
-  for at in 1..choices[0].size {
-    tour = search_from(edit known, site, choices[0][at], choices[1..], repeat, start)
-    if tour.merit.rank() > best.merit.rank()
-        or (tour.merit == best.merit and wins_tie(tour.poses, best.poses)) {
-      best = tour
+  require choices.size > 0
+  proved require is_true(known, site)
+
+  claim is_true(known, site)
+  claim is_ranked(site, choices, result, end_of(result.poses, repeat), start.rank())
+  claim every other: [Pose] {
+    if is_tour(choices, other) {
+      matches(
+        result.merit.rank(),
+        rank_of(site, other, end_of(other, repeat), start.rank()),
+        start.rank(),
+      )
     }
   }
 
-  best
+  if not repeat { return search_to(edit known, site, choices, none, start) }
+
+  // A route that repeats has to end in the pose that it starts in, so each is tried by itself.
+  var found = List<Tour>()
+  for at, first in choices[0] {
+    invariant is_true(known, site) and found.size == at
+    invariant every tour in found {
+      is_ranked(site, choices, tour, tour.poses.first(), start.rank())
+    }
+
+    invariant every done in 0..at {
+      every other: [Pose] {
+        if is_tour(choices, other) and other[0] == choices[0][done] {
+          matches(
+            found[done].merit.rank(),
+            rank_of(site, other, other.first(), start.rank()),
+            start.rank(),
+          )
+        }
+      }
+    }
+
+    var from_first = copy choices
+    from_first[0] = [first]
+    prove every other: [Pose] {
+      is_tour(from_first, other) == (is_tour(choices, other) and other[0] == first)
+    }
+
+    found.push(search_to(edit known, site, from_first, first, start))
+  }
+
+  best_of(found)
 }
 
 // `choices` has each stop's poses, and `start` has the margins of the stations that aren't stops.
 pub fn best_tour(site: Site, choices: [List<Pose>], repeat: Bool, start: Merit) -> Tour {
+  require choices.size > 0
+
+  claim is_tour(choices, result.poses)
+  claim result.merit.rank()
+    == rank_of(site, result.poses, end_of(result.poses, repeat), start.rank())
+  claim every other: [Pose] {
+    if is_tour(choices, other) {
+      result.merit.rank() >= rank_of(site, other, end_of(other, repeat), start.rank())
+    }
+  }
+
   // The first search may take on tucks to keep a margin that an earlier stop then loses anyway. So
   // it only settles the margin, and the second gives no credit for a wider one.
   var known = Known()
-  least_margin = search(edit known, site, choices, repeat, start).merit.least_margin
-  search(edit known, site, choices, repeat, Merit { ..start, least_margin })
+  widest = search(edit known, site, choices, repeat, start)
+  narrow = Merit { ..start, least_margin: widest.merit.least_margin }
+  prove every other: [Pose] {
+    rank = rank_of(site, other, end_of(other, repeat), start.rank())
+    rank_of(site, other, end_of(other, repeat), narrow.rank())
+      == (rank.0, min(rank.1, narrow.rank().1), rank.2, rank.3)
+  } by {
+    narrowing(site, other, end_of(other, repeat), start.rank(), narrow.rank())
+  }
+
+  search(edit known, site, choices, repeat, narrow)
 }

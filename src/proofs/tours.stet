@@ -1,0 +1,137 @@
+part of tours
+
+// How the arm leaves a pose, for the first of `rest` or else for `end`. Staying counts as direct.
+spec fn way_on(site: Site, pose: Pose, rest: [Pose], end: Pose?) -> Way {
+  if (rest.first() else end) is some(next) { site.way(pose, next) } else { :direct }
+}
+
+spec fn rank_with(arm: Arm, rank: Rank, pose: Pose, way: Way) -> Rank {
+  shoulder = min(pose.shoulder - arm.shoulder.min, arm.shoulder.max - pose.shoulder).units
+  elbow = min(pose.elbow - arm.elbow.min, arm.elbow.max - pose.elbow).units
+  (
+    rank.0 - Int(way is :blocked),
+    min(rank.1, min(shoulder, elbow)),
+    rank.2 - Int(way is :tucked(_)),
+    rank.3 + shoulder + elbow,
+  )
+}
+
+// The ticket's order: the fewest blocked moves, the widest margin, the fewest tucked moves, and
+// then the largest sum of margins.
+pub spec fn rank_of(site: Site, poses: [Pose], end: Pose?, start: Rank) -> Rank {
+  claim result.0 <= start.0 and result.1 <= start.1
+
+  pose = poses.first() else return start
+  rank_with(
+    site.arm,
+    rank_of(site, poses[1..], end, start),
+    pose,
+    way_on(site, pose, poses[1..], end),
+  )
+}
+
+// Where the arm goes after the last stop.
+pub spec fn end_of(poses: [Pose], repeat: Bool) -> Pose? {
+  if repeat { poses.first() } else { none }
+}
+
+pub spec fn is_tour(choices: [List<Pose>], poses: [Pose]) -> Bool {
+  poses.size == choices.size and every at in 0..poses.size { choices[at].has(poses[at]) }
+}
+
+// What one search promises: it's as good in blocked moves and margin, and as good in every way if
+// the other keeps the margin that the search starts with.
+spec fn matches(rank: Rank, other: Rank, start: Rank) -> Bool {
+  (rank.0, rank.1) >= (other.0, other.1) and (other.1 < start.1 or rank >= other)
+}
+
+spec fn is_true(known: Known, site: Site) -> Bool {
+  every ends, way in known { way == site.way(ends.0, ends.1) }
+}
+
+spec fn is_ranked(site: Site, choices: [List<Pose>], tour: Tour, end: Pose?, start: Rank) -> Bool {
+  is_tour(choices, tour.poses) and tour.merit.rank() == rank_of(site, tour.poses, end, start)
+}
+
+// One of `tours` starts as `other` does, and matches it.
+spec fn is_matched(site: Site, tours: [Tour], other: [Pose], end: Pose?, start: Rank) -> Bool {
+  any tour in tours {
+    tour.poses.first() == other.first()
+      and matches(tour.merit.rank(), rank_of(site, other, end, start), start)
+  }
+}
+
+spec fn rank_before(site: Site, pose: Pose, rest: Tour, end: Pose?) -> Rank {
+  rank_with(site.arm, rest.merit.rank(), pose, way_on(site, pose, rest.poses, end))
+}
+
+spec fn is_best_from(site: Site, tour: Tour, pose: Pose, rests: [Tour], end: Pose?) -> Bool {
+  tour.poses.first() == pose
+    and (every rest in rests { tour.merit.rank() >= rank_before(site, pose, rest, end) })
+    and any rest in rests {
+      tour.poses[1..] == rest.poses and tour.merit.rank() == rank_before(site, pose, rest, end)
+    }
+}
+
+proof fn best_from_is_ranked(
+  site: Site,
+  choices: [List<Pose>],
+  tour: Tour,
+  pose: Pose,
+  rests: [Tour],
+  end: Pose?,
+  start: Rank,
+) {
+  require choices.size > 0, choices[0].has(pose), is_best_from(site, tour, pose, rests, end)
+  require every rest in rests { is_ranked(site, choices[1..], rest, end, start) }
+
+  claim is_ranked(site, choices, tour, end, start)
+}
+
+proof fn best_from_matches(
+  site: Site,
+  tour: Tour,
+  other: [Pose],
+  rests: [Tour],
+  end: Pose?,
+  start: Rank,
+) {
+  require other.size > 0, is_best_from(site, tour, other[0], rests, end)
+  require is_matched(site, rests, other[1..], end, start)
+  require every rest in rests { rest.merit.rank().1 <= start.1 }
+
+  claim matches(tour.merit.rank(), rank_of(site, other, end, start), start)
+}
+
+proof fn step_matches(
+  site: Site,
+  choices: [List<Pose>],
+  found: [Tour],
+  other: [Pose],
+  rests: [Tour],
+  end: Pose?,
+  start: Rank,
+) {
+  require choices.size > 0, is_tour(choices, other), found.size == choices[0].size
+  require every at in 0..found.size { is_best_from(site, found[at], choices[0][at], rests, end) }
+  require if is_tour(choices[1..], other[1..]) { is_matched(site, rests, other[1..], end, start) }
+  require every rest in rests { rest.merit.rank().1 <= start.1 }
+
+  claim is_matched(site, found, other, end, start)
+
+  prove is_tour(choices[1..], other[1..])
+
+  if choices[0].find(other[0]) is some(at) {
+    best_from_matches(site, found[at], other, rests, end, start)
+  }
+}
+
+// Starting with a narrower margin changes nothing else.
+proof fn narrowing(site: Site, poses: [Pose], end: Pose?, start: Rank, narrow: Rank) {
+  require narrow.1 <= start.1, narrow == (start.0, narrow.1, start.2, start.3)
+
+  spec rank = rank_of(site, poses, end, start)
+  claim rank_of(site, poses, end, narrow) == (rank.0, min(rank.1, narrow.1), rank.2, rank.3)
+
+  if poses.size > 0 { narrowing(site, poses[1..], end, start, narrow) }
+}
