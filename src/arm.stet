@@ -80,6 +80,12 @@ pub fn Arm.margin(self, pose: Pose) -> Degrees {
   min(@shoulder.margin(pose.shoulder), @elbow.margin(pose.elbow))
 }
 
+// Whether both joints are at least this far inside their limits.
+pub spec fn Arm.keeps(self, pose: Pose, margin: Degrees) -> Bool {
+  @shoulder.min + margin <= pose.shoulder <= @shoulder.max - margin
+    and @elbow.min + margin <= pose.elbow <= @elbow.max - margin
+}
+
 pub fn Arm.full_reach(self) -> F64 { F64(@upper_arm.length + @forearm.length) }
 
 // Where the joints are on the table.
@@ -129,6 +135,14 @@ fn without_noise(distance: F64) -> F64 {
 
 // The pose that puts the tool on the target, whatever the limits and obstacles say.
 fn Arm.solve(self, frame: Frame, target: Vec, bend: Bend) -> Pose? {
+  claim if result is some(usual) {
+    every pose: Pose, margin: Degrees {
+      if is_turn_of(usual, pose) and @keeps(pose, 0) and @keeps(pose, margin) {
+        @keeps(usual, margin)
+      }
+    }
+  }
+
   offset = target - frame.origin
   distance = offset.length()
   farthest = @full_reach()
@@ -216,27 +230,69 @@ pub fn Arm.best_pose(self, frame: Frame, obstacles: [Shape], target: Vec) -> Pos
 
 // Whether the pose is allowed, and is one that reaches the target, give or take whole turns.
 pub spec fn Arm.reaches(self, frame: Frame, obstacles: [Shape], target: Vec, pose: Pose) -> Bool {
-  @attempt(frame, obstacles, target, pose.bend) is :reached(usual)
+  @solve(frame, target, pose.bend) is some(usual)
+    and @allows(frame, obstacles, usual)
+    and is_turn_of(usual, pose)
+    and @allows(frame, obstacles, pose)
+}
+
+spec fn is_turn_of(usual: Pose, pose: Pose) -> Bool {
+  pose.bend == usual.bend
     and (pose.shoulder - usual.shoulder) % full_turn == 0
     and (pose.elbow - usual.elbow) % full_turn == 0
-    and @allows(frame, obstacles, pose)
+}
+
+// No pose that reaches a target has a wider margin than the usual one.
+pub proof fn best_pose_is_widest(
+  arm: Arm,
+  frame: Frame,
+  obstacles: [Shape],
+  target: Vec,
+  pose: Pose,
+  margin: Degrees,
+) {
+  require arm.reaches(frame, obstacles, target, pose), arm.keeps(pose, margin)
+
+  claim if arm.best_pose(frame, obstacles, target) is some(best) { arm.keeps(best, margin) }
 }
 
 // Every pose that reaches the target: with either elbow, and in any turn of either joint.
 pub fn Arm.all_poses(self, frame: Frame, obstacles: [Shape], target: Vec) -> List<Pose> {
   claim every pose: Pose { result.has(pose) == @reaches(frame, obstacles, target, pose) }
 
-  var poses = List<Pose>()
-  for bend in Bend.all {
-    if @attempt(frame, obstacles, target, bend) is :reached(usual) { poses.append(@turns(usual)) }
+  @poses_with(frame, obstacles, target, :right) + @poses_with(frame, obstacles, target, :left)
+}
+
+fn Arm.poses_with(self, frame: Frame, obstacles: [Shape], target: Vec, bend: Bend) -> List<Pose> {
+  claim every pose in result { @reaches(frame, obstacles, target, pose) }
+  claim every pose: Pose {
+    if pose.bend == bend and @reaches(frame, obstacles, target, pose) { result.has(pose) }
   }
 
   // Floats put each turn in a slightly different place, so each is tested.
-  poses.filter(pose => not @touches_any(frame, obstacles, pose))
+  :reached(usual) = @attempt(frame, obstacles, target, bend) else return []
+  @turns(usual).filter(pose => not @touches_any(frame, obstacles, pose))
 }
 
-fn Arm.turns(self, pose: Pose) -> List<Pose> {
-  elbows = @elbow.turns(pose.elbow)
-  @shoulder.turns(pose.shoulder)
-    .flat_map(shoulder => elbows.map(elbow => Pose { bend: pose.bend, shoulder, elbow }))
+fn Arm.turns(self, usual: Pose) -> List<Pose> {
+  claim every pose in result { is_turn_of(usual, pose) and @keeps(pose, 0) }
+  claim every pose: Pose {
+    if is_turn_of(usual, pose) and @keeps(pose, 0) { result.has(pose) }
+  }
+
+  combinations(usual.bend, @shoulder.turns(usual.shoulder), @elbow.turns(usual.elbow))
+}
+
+fn combinations(bend: Bend, shoulders: [Degrees], elbows: [Degrees]) -> List<Pose> {
+  claim every pose: Pose {
+    result.has(pose)
+      == (pose.bend == bend and shoulders.has(pose.shoulder) and elbows.has(pose.elbow))
+  }
+
+  var poses = List<Pose>()
+  for shoulder in shoulders {
+    for elbow in elbows { poses.push(Pose { bend, shoulder, elbow }) }
+  }
+
+  poses
 }

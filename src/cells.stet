@@ -65,11 +65,17 @@ pub fn Cell.shapes(self) -> List<Shape> {
   @obstacles.map(obstacle => obstacle.shape())
 }
 
-// The place in `stations` of the one that a stop names.
-pub fn Cell.station_named(self, stop: Str) -> Int {
-  claim 0 <= result < @stations.size and @stations[result].name == stop
+// The place in `stations` of the one that a stop names. It's none unless there's just one.
+pub fn Cell.station_named(self, stop: Str) -> Int? {
+  claim if result is some(at) { 0 <= at < @stations.size and @stations[at].name == stop }
+  claim if result is some(at) {
+    every other, station in @stations {
+      if station.name == stop { other == at }
+    }
+  }
 
-  @stations.find_where(station => station.name == stop) else panic("`read` has checked the stops")
+  first = try @stations.find_where(station => station.name == stop)
+  if @stations.find_last_where(station => station.name == stop) == first { first } else { none }
 }
 
 pub data Invalid { message: Text }
@@ -78,8 +84,8 @@ const most_travel: Degrees = 720
 
 fn check_route(cell: Cell, route: Route) {
   for at, stop in route.stops {
-    count = cell.stations.count(station => station.name == stop)
-    if count != 1 {
+    if cell.station_named(stop) is none {
+      count = cell.stations.count(station => station.name == stop)
       matches: Text = if count == 0 { "no station is" } else { "{count} stations are" }
       fail Invalid { message: "\"route.stops[{at}]\": {matches} named \"{stop}\"" }
     }

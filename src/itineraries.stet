@@ -6,6 +6,7 @@ import ./moves { Site, Way }
 import ./planning { Plan }
 import ./routing
 import ./sweeps { Contact, Sweep }
+import ./tours
 import ./units { Degrees, Mm }
 
 // Rounds to a thousandth, but never across a limit. If the limits have no thousandth between them,
@@ -39,6 +40,14 @@ pub fn shown_pose(arm: Arm, frame: Frame, shapes: [Shape], pose: Pose) -> Pose {
 
 // How each move is made. The move at each place leaves the pose at that place.
 fn ways(site: Site, poses: [Pose], repeat: Bool) -> List<Way> {
+  require poses.size >= 2
+
+  claim result.size == if repeat { poses.size } else { poses.size - 1 }
+  claim every at in 0..poses.size - 1 { result[at] == site.way(poses[at], poses[at + 1]) }
+  claim if repeat {
+    result[poses.size - 1] == site.way(poses[poses.size - 1], poses[0])
+  }
+
   count = if repeat { poses.size } else { poses.size - 1 }
   List.filled_by(count, at => site.way(poses[at], poses[following(at, poses.size)]))
 }
@@ -49,6 +58,19 @@ fn following(at: Int, size: Int) -> Int {
 
 // The stops' poses are rounded only if that leaves every move to be made in the same way.
 fn shown_poses(site: Site, poses: [Pose], repeat: Bool) -> List<Pose> {
+  require poses.size >= 2
+
+  // A route that's clear is still clear when it's run between the printed angles.
+  claim if tours.is_unblocked(site, poses, tours.end_of(poses, repeat)) {
+    tours.is_unblocked(site, result, tours.end_of(result, repeat))
+  }
+
+  claim result.size == poses.size and every at, pose in poses {
+    if site.arm.allows(site.frame, site.obstacles, pose) {
+      site.arm.allows(site.frame, site.obstacles, result[at])
+    }
+  }
+
   rounded = poses.map(pose => shown_pose(site.arm, site.frame, site.obstacles, pose))
   if ways(site, rounded, repeat) == ways(site, poses, repeat) { rounded } else { poses }
 }
@@ -74,11 +96,10 @@ pub data Itinerary { stops: List<Stop> = [], moves: List<Move> = [] }
 // This is empty if there's no route, or no mount reaches every station.
 pub fn Itinerary.of(cell: Cell, plan: Plan) -> Itinerary {
   (some(route), some(run)) = (cell.route, plan.run) else return Itinerary {}
-  shapes = cell.shapes()
-  site = routing.site_of(cell, route, shapes, run.mount)
+  site = routing.site_of(cell, route, run.mount)
   shown = shown_poses(site, run.tour.poses, route.repeat)
   stops = List.filled_by(shown.size, at => Stop {
-    station: cell.station_named(route.stops[at]),
+    station: cell.station_named(route.stops[at]) else panic("the stops have been checked"),
     pose: run.tour.poses[at],
     shown: shown[at],
   })

@@ -8,7 +8,7 @@ import ./units { Degrees }
 pub type Way = direct | tucked(elbow: Degrees) | blocked
 
 // The arm on one mount, and all else that its moves depend on.
-pub data Site { arm: Arm, frame: Frame, obstacles: [Shape], tuck: Tuck? }
+pub data Site { arm: Arm, frame: Frame, obstacles: List<Shape>, tuck: Tuck? }
 
 pub fn Site.sweep(self, from: Pose, to: Pose) -> Sweep {
   Sweep { arm: @arm, frame: @frame, from, to }

@@ -44,7 +44,6 @@ test "a move is made as the model makes it" (seed: u32) {
   })
 
   tuck: Tuck = Degrees(rng.between(90, 180))
-  shapes = cell.shapes()
-  site = Site { arm: cell.arm, frame, obstacles: shapes, tuck }
+  site = Site { arm: cell.arm, frame, obstacles: cell.shapes(), tuck }
   expect site.way(poses[0], poses[1]) == model.way(cell, stand, tuck, poses[0], poses[1])
 }

@@ -1,10 +1,12 @@
 // Tries every mount, and chooses the one with the widest joint margin. If there's a route, being
 // able to run it comes first.
+part proofs/planning
+
 import ./arm { Arm, Pose }
-import ./cells { Cell, Station }
+import ./cells { Cell, Route, Station }
 import ./geometry { Frame, Shape, is_touching }
 import ./mounting { Mount, bolt_footprint }
-import ./routing { Run }
+import ./routing { Run, site_of }
 import ./units { Degrees }
 
 fn is_clear(cell: Cell, shapes: [Shape], footprint: Shape) -> Bool {
@@ -44,6 +46,10 @@ spec fn reaches_all(cell: Cell, shapes: [Shape], frame: Frame, margin: Degrees) 
 
 spec fn works(cell: Cell, mount: Mount, margin: Degrees) -> Bool {
   can_stand(cell, mount) and reaches_all(cell, cell.shapes(), cell.base.frame(mount), margin)
+}
+
+spec fn runs(cell: Cell, route: Route, mount: Mount, stops: [Pose], margin: Degrees) -> Bool {
+  routing.runs(cell, route, site_of(cell, route, mount), stops, margin)
 }
 
 spec fn is_reached(cell: Cell, shapes: [Shape], frame: Frame, station: Station) -> Bool {
@@ -142,6 +148,69 @@ fn try_mount(cell: Cell, shapes: [Shape], mount: Mount) -> Trial? {
   }
 }
 
+fn workable_mounts(trials: [Trial]) -> List<Mount> {
+  claim every mount in result {
+    any trial in trials { trial.mount == mount and trial.score.missed == 0 }
+  }
+
+  claim every trial in trials {
+    if trial.score.missed == 0 { result.has(trial.mount) }
+  }
+
+  trials.filter(trial => trial.score.missed == 0).map(trial => trial.mount)
+}
+
+spec fn is_best_run(cell: Cell, route: Route, run: Run) -> Bool {
+  works(cell, run.mount, 0)
+    and routing.is_as_stated(cell, route, site_of(cell, route, run.mount), run.tour)
+    and every other: Mount {
+      if works(cell, other, 0) {
+        routing.is_unbeaten(cell, route, site_of(cell, route, other), run.tour.merit)
+      }
+    }
+}
+
+fn run_route(cell: Cell, route: Route, workable: [Mount]) -> Run? {
+  proved require every mount in workable { works(cell, mount, 0) }
+  proved require every mount: Mount {
+    if works(cell, mount, 0) { workable.has(mount) }
+  }
+
+  claim (result is none) == workable.is_empty()
+  claim if result is some(run) { is_best_run(cell, route, run) }
+  claim if result is some(run) {
+    margin = run.tour.merit.least_margin
+    margin >= 0
+      and works(cell, run.mount, margin)
+      and (run.tour.merit.blocked > 0 or runs(cell, route, run.mount, run.tour.poses, margin))
+  }
+
+  claim every other: Mount, stops: [Pose], margin: Degrees {
+    if works(cell, other, margin) and runs(cell, route, other, stops, margin) {
+      result is some(run) and run.tour.merit.blocked == 0 and run.tour.merit.least_margin >= margin
+    }
+  }
+
+  found = routing.best_run(cell, route, workable)
+  prove every other: Mount, stops: [Pose], margin: Degrees {
+    if works(cell, other, margin) and runs(cell, route, other, stops, margin) {
+      found is some(best)
+        and best.tour.merit.blocked == 0
+        and best.tour.merit.least_margin >= margin
+    }
+  } by {
+    working_mount_can_run(cell, route, other, stops, margin)
+    prove workable.has(other)
+    prove found is some(best)
+      and routing.is_widest(cell, route, site_of(cell, route, other), best.tour.merit)
+  }
+
+  run = try found
+  proof run_is_best(cell, route, workable, run)
+  proof run_works(cell, route, run)
+  run
+}
+
 pub type Outcome =
   | chosen(mount: Mount, margin: Degrees)
   | blocked(closest: Mount)  // It reaches every station, and none that does is blocked less often.
@@ -200,6 +269,29 @@ pub fn plan(cell: Cell) -> Plan {
     }
   }
 
+  // With a route, the chosen mount runs it in the poses that are given, with the stated margin.
+  claim if cell.route is some(route) and result.outcome is :chosen(mount, margin) {
+    result.run is some(run)
+      and run.mount == mount
+      and runs(cell, route, mount, run.tour.poses, margin)
+  }
+
+  // If any mount works and can run the route, in any poses, one is chosen, with as wide a margin.
+  claim every other: Mount, stops: [Pose], other_margin: Degrees {
+    if cell.route is some(route)
+        and works(cell, other, other_margin)
+        and runs(cell, route, other, stops, other_margin) {
+      result.outcome is :chosen(_, margin) and margin >= other_margin
+    }
+  }
+
+  // Blocked or not, the run that's shown is the best of any mount that works.
+  claim (result.run is not none)
+    == (cell.route is not none and result.outcome is :chosen(_, _) | :blocked(_))
+  claim if cell.route is some(route) and result.run is some(run) {
+    result.outcome.shown_mount() == run.mount and is_best_run(cell, route, run)
+  }
+
   // A mount that falls short could be built and does miss a station, but none reaches more.
   claim if result.outcome is :falls_short(closest) {
     reached = reached_count(cell, cell.shapes(), cell.base.frame(closest))
@@ -223,13 +315,14 @@ pub fn plan(cell: Cell) -> Plan {
     none => if mounts.is_empty() { :no_fit } else { :no_room }
   }
 
-  workable = trials.filter(trial => trial.score.missed == 0).map(trial => trial.mount)
-  run = if cell.route is some(route) {
-    routing.best_run(cell, route, shapes, workable)
-  } else {
-    none
+  workable = workable_mounts(trials)
+  prove every mount in workable { works(cell, mount, 0) }
+  prove every mount: Mount {
+    if works(cell, mount, 0) { workable.has(mount) }
   }
 
+  var run: Run? = none
+  if cell.route is some(route) { run = run_route(cell, route, workable) }
   if run is some(best) {
     merit = best.tour.merit
     outcome = if merit.blocked == 0 {

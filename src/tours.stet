@@ -15,10 +15,16 @@ pub fn Merit.rank(self) -> Rank {
 }
 
 // No joint's limits leave a margin that's wider than this.
-const widest_margin: Degrees = 36_000
+pub const widest_margin: Degrees = 36_000
 
 // The merit of poses that the arm needn't move between.
 pub fn Merit.standing(arm: Arm, poses: [Pose]) -> Merit {
+  claim result.blocked == 0 and result.tucked == 0
+  claim every margin: Degrees {
+    (result.least_margin >= margin)
+      == (margin <= widest_margin and every pose in poses { arm.keeps(pose, margin) })
+  }
+
   var merit = Merit { blocked: 0, least_margin: widest_margin, tucked: 0, total_margin: 0 }
   for pose in poses { merit = merit.with_stop(arm, pose, :direct) }
   merit

@@ -135,3 +135,22 @@ proof fn narrowing(site: Site, poses: [Pose], end: Pose?, start: Rank, narrow: R
 
   if poses.size > 0 { narrowing(site, poses[1..], end, start, narrow) }
 }
+
+pub spec fn is_unblocked(site: Site, poses: [Pose], end: Pose?) -> Bool {
+  (every at in 1..poses.size { site.way(poses[at - 1], poses[at]) is not :blocked })
+    and if poses.last() is some(last) and end is some(next) {
+      site.way(last, next) is not :blocked
+    } else {
+      true
+    }
+}
+
+// What the first two parts of a rank say, without the recursion.
+pub proof fn rank_meaning(site: Site, poses: [Pose], end: Pose?, start: Rank, margin: Degrees) {
+  spec rank = rank_of(site, poses, end, start)
+  claim (rank.0 == start.0) == is_unblocked(site, poses, end)
+  claim (rank.1 >= margin.units)
+    == (start.1 >= margin.units and every pose in poses { site.arm.keeps(pose, margin) })
+
+  if poses.size > 0 { rank_meaning(site, poses[1..], end, start, margin) }
+}
