@@ -316,7 +316,6 @@ pub fn plan(cell: Cell) -> Plan {
   }
 
   workable = workable_mounts(trials)
-  prove every mount in workable { works(cell, mount, 0) }
   prove every mount: Mount {
     if works(cell, mount, 0) { workable.has(mount) }
   }

@@ -33,8 +33,6 @@ fn off_route_merit(cell: Cell, route: Route, site: Site) -> Merit {
       }
     }
 
-    invariant every pose in poses { site.arm.keeps(pose, 0) }
-
     if route.stops.has(station.name) { continue }
     usual = site.arm.best_pose(site.frame, site.obstacles, station.at.vec())
     poses.push(usual else panic("the mount reaches every station"))

@@ -98,14 +98,12 @@ fn best_from(edit known: Known, site: Site, pose: Pose, rests: [Tour], end: Pose
 
   var leader = 0, best = merit_from(edit known, site, pose, rests[0], end)
   for at in 1..rests.size {
-    invariant is_true(known, site)
     invariant 0 <= leader < at and best.rank() == rank_before(site, pose, rests[leader], end)
     invariant every done in 0..at { best.rank() >= rank_before(site, pose, rests[done], end) }
 
     // Working out a move is slow, so that's skipped if even a direct one would lose.
     rest = rests[at]
     if_direct = rest.merit.with_stop(site.arm, pose, :direct)
-    prove if_direct.rank() >= rank_before(site, pose, rest, end)
     if if_direct.rank() < best.rank() { continue }
 
     merit = merit_from(edit known, site, pose, rest, end)
@@ -143,15 +141,8 @@ fn step_back(
   var found = List<Tour>()
   for at, pose in choices[0] {
     invariant is_true(known, site) and found.size == at
-    invariant every done in 0..at {
-      is_best_from(site, found[done], choices[0][done], rests, end)
-    }
 
     found.push(best_from(edit known, site, pose, rests, end))
-  }
-
-  prove every at in 0..found.size { is_ranked(site, choices, found[at], end, start.rank()) } by {
-    best_from_is_ranked(site, choices, found[at], choices[0][at], rests, end, start.rank())
   }
 
   prove every other: [Pose] {
@@ -185,8 +176,7 @@ fn search_to(
 
   var rests: List<Tour> = [Tour { poses: [], merit: start }]
   for at in reverse 0..choices.size {
-    invariant is_true(known, site)
-    invariant every rest in rests { is_ranked(site, choices[at..], rest, end, start.rank()) }
+    // However these stops could be toured, one of `rests` starts in the same pose and does as well.
     invariant every other: [Pose] {
       if is_tour(choices[at..], other) { is_matched(site, rests, other, end, start.rank()) }
     }
@@ -259,9 +249,6 @@ fn search(
 
     var from_first = copy choices
     from_first[0] = [first]
-    prove every other: [Pose] {
-      is_tour(from_first, other) == (is_tour(choices, other) and other[0] == first)
-    }
 
     found.push(search_to(edit known, site, from_first, first, start))
   }

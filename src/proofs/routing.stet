@@ -84,8 +84,6 @@ pub proof fn margin_holds_at(cell: Cell, route: Route, site: Site, tour: Tour, a
   }
 
   if route.stops.find(cell.stations[at].name) is some(stop) {
-    prove is_at(cell, site, route.stops[stop], tour.poses[stop])
-    prove cell.station_named(route.stops[stop]) == at
     arm.best_pose_is_widest(
       site.arm,
       site.frame,

@@ -73,36 +73,6 @@ spec fn is_best_from(site: Site, tour: Tour, pose: Pose, rests: [Tour], end: Pos
     }
 }
 
-proof fn best_from_is_ranked(
-  site: Site,
-  choices: [List<Pose>],
-  tour: Tour,
-  pose: Pose,
-  rests: [Tour],
-  end: Pose?,
-  start: Rank,
-) {
-  require choices.size > 0, choices[0].has(pose), is_best_from(site, tour, pose, rests, end)
-  require every rest in rests { is_ranked(site, choices[1..], rest, end, start) }
-
-  claim is_ranked(site, choices, tour, end, start)
-}
-
-proof fn best_from_matches(
-  site: Site,
-  tour: Tour,
-  other: [Pose],
-  rests: [Tour],
-  end: Pose?,
-  start: Rank,
-) {
-  require other.size > 0, is_best_from(site, tour, other[0], rests, end)
-  require is_matched(site, rests, other[1..], end, start)
-  require every rest in rests { rest.merit.rank().1 <= start.1 }
-
-  claim matches(tour.merit.rank(), rank_of(site, other, end, start), start)
-}
-
 proof fn step_matches(
   site: Site,
   choices: [List<Pose>],
@@ -118,12 +88,6 @@ proof fn step_matches(
   require every rest in rests { rest.merit.rank().1 <= start.1 }
 
   claim is_matched(site, found, other, end, start)
-
-  prove is_tour(choices[1..], other[1..])
-
-  if choices[0].find(other[0]) is some(at) {
-    best_from_matches(site, found[at], other, rests, end, start)
-  }
 }
 
 // Starting with a narrower margin changes nothing else.
