@@ -66,3 +66,5 @@ With a route:
   short, never long, so a gap of exactly 20 mm is written as 19.9 mm.
 - A blocked move is blamed on the first obstacle that its direct move meets, or the one that's listed
   first if it meets two at once.
+- On the sheet, a blocked move's clearance reads "blocked", a pose that's used twice is drawn once,
+  and a move that stays in one pose has no path.
