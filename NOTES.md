@@ -1,7 +1,10 @@
 # Notes
 
 ## Open questions
-None.
+1. **Should a gripper that would touch an obstacle rule out the pose or the move?** Its ticket asks
+   only for figures and a drawing, but rules 2 and 7 forbid a touch, and no figure would be true of
+   an overlap. So it does, just as a link would. In the example, a 180 mm gripper makes the press
+   nest unreachable. On a route, a gripper can change the tuck, the poses or the mount.
 
 ## Rules that must always hold
 1. When I'm told that a station is reachable, the angles I'm given put the tool on it, and both are
@@ -15,6 +18,9 @@ None.
    area it shades is the area that the tool can reach.
 7. Run between the printed angles, a move that's called clear never passes a limit or touches an
    obstacle, however thin.
+8. The gripper is drawn at its true size, on the tool point.
+9. No clearance that I'm given is more than the gripper's true gap.
+10. A cell without a gripper gets the same report and sheet as it did before there were grippers.
 
 ## Other rules
 - A margin is the fewest degrees from either joint to a limit. Distance from obstacles plays no
@@ -47,6 +53,16 @@ None.
 - The sheet grows longer than A3 if its tables need the room.
 - On the drawing, long names are shortened, more than eight stations are only numbered, and a label
   with no free place is left out. Grid holes under 1 mm apart on paper aren't drawn.
+
+With a gripper:
+- It's part of the arm wherever a touch matters: at stations, on moves and in the shaded area. A
+  refusal says "the arm would touch", whichever part it is.
+- It passes over the base, the links and other stations.
+- One that's no wider than the forearm is drawn, but changes no figure.
+- At a station, a link's gap is taken to the nearest 0.001 mm before it's rounded down. The gap of a
+  gripper that's wider than the forearm is only rounded down, so 29.9996 mm is written as 29.9 mm.
+- It's drawn on every pose, including the one where a blocked move ends, and the scale leaves room
+  for it. The legend lists it even if no arm is drawn.
 
 With a route:
 - Travel is required only along the route. Stations off it must still be reached, in their usual
