@@ -10,7 +10,17 @@ pub data Link { length: Length, width: Width }
 type Limit = Degrees where -36_000 <= it <= 36_000
 pub data Limits { min: Limit, max: Limit } where min <= max, "has its min above its max"
 
-pub data Arm { upper_arm: Link, forearm: Link, shoulder: Limits, elbow: Limits }
+// A disc that's centered on the tool point.
+pub data Gripper { diameter: Length }
+
+pub data Arm {
+  upper_arm: Link,
+  forearm: Link,
+  shoulder: Limits,
+  elbow: Limits,
+  gripper: Gripper? = none,
+}
+
 pub Arm is Json
 
 // The side that the elbow is on, looking from the shoulder to the tool.

@@ -1,4 +1,6 @@
-import ./samples { gearbox_json, gearbox_route_json }
+import ./arm { Gripper }
+import ./samples { gearbox_json, gearbox_route_json, with_gripper }
+import ./units { Mm }
 
 // What's said of the example once `before` is changed to `after`.
 fn complaint(before: Str, after: Str, example: Str = gearbox_json) -> Text {
@@ -43,6 +45,29 @@ test "a cell that can't exist is refused" {
   expect complaint("-125", "1") == `"base": has a plate that doesn't cover the shoulder's axis`
   expect complaint(`-100, "y": 50`, `50, "y": 50`) == `"base": has two bolts in one place`
   expect complaint("Feeder", " ") == `"stations[0].name": can't be blank`
+}
+
+test "a gripper is optional, and its diameter is a length" {
+  expect read(gearbox_json).arm.gripper is none
+  expect read(with_gripper("null")).arm.gripper is none
+  diameter = each(Mm(0.001), 120, 100_000)
+  expect read(with_gripper("\{\"diameter\": {diameter}}")).arm.gripper == Gripper { diameter }
+}
+
+test "any other gripper is refused by name" {
+  gripper = each(
+    `{}`,
+    `120`,
+    `{"diameter": 0}`,
+    `{"diameter": -120}`,
+    `{"diameter": 120.0001}`,
+    `{"diameter": 100000.001}`,
+    `{"diameter": null}`,
+    `{"diameter": "wide"}`,
+    `{"radius": 60}`,
+    `{"diameter": 120, "length": 80}`,
+  )
+  expect complaint(`"arm": {`, `"arm": { "gripper": ` + gripper + ",").starts_with(`"arm.gripper`)
 }
 
 fn route_complaint(before: Str, after: Str) -> Text { complaint(before, after, gearbox_route_json) }

@@ -2,7 +2,7 @@
 import json
 import server/scenarios { CommandResult, read_file, run_command, write_file }
 import ./cells { Cell }
-import ./samples { gearbox_json, gearbox_route_json, long_way_round, thin_wire }
+import ./samples { gearbox_json, gearbox_route_json, long_way_round, thin_wire, with_gripper }
 
 fn with_tool(scene: fn()) {
   scenarios.run(main, autostart: false, files: [("cell.json", gearbox_json)], scene)
@@ -295,6 +295,16 @@ test "a bad stop or tuck is named, and exits with 2" with scenarios {
     ] {
       refused = run_route_changed(before, after)
       expect refused.exit_code == 2 and refused.stdout == "" and refused.stderr.contains(name)
+    }
+  })
+}
+
+test "a gripper with no diameter, or one of 0, is named, and exits with 2" with scenarios {
+  with_tool(() => {
+    for gripper in [`{}`, `{"diameter": 0}`] {
+      write_file("changed.json", with_gripper(gripper))
+      refused = run_on("changed.json")
+      expect refused.exit_code == 2 and refused.stdout == "" and refused.stderr.contains("gripper")
     }
   })
 }

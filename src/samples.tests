@@ -14,6 +14,11 @@ pub const gearbox_route_json: Str = embed "../examples/gearbox_route.json"
 pub fn gearbox() -> Cell { cells.read(gearbox_json) }
 pub fn gearbox_route() -> Cell { cells.read(gearbox_route_json) }
 
+// The example's file, with this JSON as its arm's gripper.
+pub fn with_gripper(gripper: Str) -> Text {
+  gearbox_json.replace(`"arm": {`, `"arm": { "gripper": ` + gripper + ",")
+}
+
 // The shoulder can only be at (600, 600), and the wire is between the two stations.
 pub fn thin_wire() -> Cell {
   Cell {
