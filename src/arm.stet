@@ -98,6 +98,19 @@ pub spec fn Arm.keeps(self, pose: Pose, margin: Degrees) -> Bool {
 
 pub fn Arm.full_reach(self) -> F64 { F64(@upper_arm.length + @forearm.length) }
 
+// The gripper's radius, if it sticks out of the forearm's round end. No other can come nearer to
+// anything than the forearm does.
+pub fn Arm.jutting_radius(self) -> F64? {
+  gripper = try @gripper
+  if gripper.diameter > @forearm.width { F64(gripper.diameter) / 2.0 } else { none }
+}
+
+// How far the arm extends all round the tool point.
+fn Arm.tool_radius(self) -> F64 { @jutting_radius() else (F64(@forearm.width) / 2.0) }
+
+// No part of the arm is more than this beyond its full reach.
+pub fn Arm.overhang(self) -> F64 { max(F64(@upper_arm.width) / 2.0, @tool_radius()) }
+
 // Where the joints are on the table.
 pub data Joints { shoulder: Vec, elbow: Vec, tool: Vec }
 
@@ -112,11 +125,13 @@ pub fn Arm.joints_at(self, frame: Frame, shoulder_angle: F64, elbow_angle: F64) 
   Joints { shoulder: frame.origin, elbow, tool }
 }
 
-// The distance from the nearer link's edge to the obstacle.
+// The distance from the obstacle to the nearest edge of a link or the gripper.
 pub fn Arm.gap(self, joints: Joints, obstacle: Shape) -> F64 {
   upper_gap = obstacle.gap_to(Segment { from: joints.shoulder, to: joints.elbow })
   forearm_gap = obstacle.gap_to(Segment { from: joints.elbow, to: joints.tool })
-  min(upper_gap - F64(@upper_arm.width) / 2.0, forearm_gap - F64(@forearm.width) / 2.0)
+  link_gap = min(upper_gap - F64(@upper_arm.width) / 2.0, forearm_gap - F64(@forearm.width) / 2.0)
+  radius = @jutting_radius() else return link_gap
+  min(link_gap, obstacle.gap_to_point(joints.tool) - radius)
 }
 
 pub fn Arm.touches_any(self, frame: Frame, obstacles: [Shape], pose: Pose) -> Bool {
@@ -124,9 +139,10 @@ pub fn Arm.touches_any(self, frame: Frame, obstacles: [Shape], pose: Pose) -> Bo
   obstacles.any(obstacle => is_touching(@gap(joints, obstacle)))
 }
 
-// An obstacle that the forearm's end would touch at the target, in any pose and from any mount.
+// An obstacle that the forearm's end or the gripper would touch at the target, in any pose and from
+// any mount.
 pub fn Arm.obstacle_at(self, obstacles: [Shape], target: Vec) -> Int? {
-  tool = Shape.disc(target, F64(@forearm.width) / 2.0)
+  tool = Shape.disc(target, @tool_radius())
   obstacles.find_where(obstacle => tool.touches(obstacle))
 }
 

@@ -2,7 +2,9 @@
 import json
 import server/scenarios { CommandResult, read_file, run_command, write_file }
 import ./cells { Cell }
-import ./samples { gearbox_json, gearbox_route_json, long_way_round, thin_wire, with_gripper }
+import ./samples {
+  bench, gearbox_json, gearbox_route_json, gripping, long_way_round, post, thin_wire, with_gripper,
+}
 
 fn with_tool(scene: fn()) {
   scenarios.run(main, autostart: false, files: [("cell.json", gearbox_json)], scene)
@@ -306,5 +308,134 @@ test "a gripper with no diameter, or one of 0, is named, and exits with 2" with 
       refused = run_on("changed.json")
       expect refused.exit_code == 2 and refused.stdout == "" and refused.stderr.contains("gripper")
     }
+  })
+}
+
+test "a wide gripper comes nearer to the press, and a narrow one doesn't" with scenarios {
+  stdout = """
+    Gearbox cell, line 3
+    Mount the shoulder at x 700, y 400 mm, heading 90.000°.
+    At every station, both joints are at least 55.400° from their limits.
+    Mounts on the grid: 1,616. With room for the base: 1,062. Reaching every station: 95.
+
+    Bolt  Column  Row  x (mm)  y (mm)
+    B1        15    6     750     300
+    B2        15    9     750     450
+    B3        13    9     650     450
+    B4        13    6     650     300
+
+       Station     Elbow side  Shoulder     Elbow   Margin  Clearance
+    1  Feeder      right        33.617°   89.599°  55.400°    55.8 mm
+    2  Inspection  right       -44.455°   82.009°  62.991°    77.6 mm
+    3  Press nest  left        -22.427°  -88.990°  56.009°    30.0 mm
+    4  Outfeed     left        -72.759°  -86.006°  58.993°   154.6 mm
+
+    """
+  with_tool(() => {
+    write_file("wide.json", with_gripper(`{"diameter": 120}`))
+    expect run_on("wide.json") == CommandResult { stdout }
+    write_file("narrow.json", with_gripper(`{"diameter": 40}`))
+    expect run_on("narrow.json") == CommandResult { stdout: stdout.replace("30.0 mm", "37.5 mm") }
+  })
+}
+
+test "a direct move's clearance is the gripper's" with scenarios {
+  cell = gripping(bench([post("Post", 500, 600, 49.9)]), 100)
+  stdout = """
+    Bench
+    Mount the shoulder at x 500, y 100 mm, heading 90.000°.
+    At every station, both joints are at least 42.665° from their limits.
+    Mounts on the grid: 2. With room for the base: 2. Reaching every station: 2. Running the route: 2.
+
+    Bolt  Column  Row  x (mm)  y (mm)
+    B1         1    1     450     100
+    B2         2    1     550     100
+
+       Station  Elbow side  Shoulder     Elbow   Margin  Clearance
+    1  Tray     left         82.334°  -81.566°  42.665°   322.0 mm
+    2  Jig      left        -20.346°  -81.566°  68.433°   187.3 mm
+
+    From  To    Tuck  Clearance
+    Tray  Jig      -    40.8 mm
+    Jig   Tray     -    40.8 mm
+
+    """
+  with_tool(() => { expect run_cell(cell) == CommandResult { stdout } })
+}
+
+test "a tucked move's clearance is the gripper's" with scenarios {
+  var cell = gripping(bench([post("Post", 500, 500, 39.9), post("Lamp", 300, 440, 40)]), 140)
+  cell.route = cells.Route { stops: ["Tray", "Jig"], repeat: false, tuck: 140 }
+  stdout = """
+    Bench
+    Mount the shoulder at x 500, y 100 mm, heading 90.000°.
+    At every station, both joints are at least 42.665° from their limits.
+    Mounts on the grid: 2. With room for the base: 2. Reaching every station: 2. Running the route: 2.
+
+    Bolt  Column  Row  x (mm)  y (mm)
+    B1         1    1     450     100
+    B2         2    1     550     100
+
+       Station  Elbow side  Shoulder     Elbow   Margin  Clearance
+    1  Tray     left         82.334°  -81.566°  42.665°    51.4 mm
+    2  Jig      left        -20.346°  -81.566°  68.433°   108.0 mm
+
+    From  To        Tuck  Clearance
+    Tray  Jig  -140.000°    25.3 mm
+
+    """
+  with_tool(() => { expect run_cell(cell) == CommandResult { stdout } })
+}
+
+test "with no obstacles, a gripper has no clearance" with scenarios {
+  stdout = """
+    Bench
+    Mount the shoulder at x 500, y 100 mm, heading 90.000°.
+    At every station, both joints are at least 68.433° from their limits.
+    Mounts on the grid: 2. With room for the base: 2. Reaching every station: 2. Running the route: 2.
+
+    Bolt  Column  Row  x (mm)  y (mm)
+    B1         1    1     450     100
+    B2         2    1     550     100
+
+       Station  Elbow side  Shoulder     Elbow   Margin  Clearance
+    1  Tray     right        20.346°   81.566°  68.433°          -
+    2  Jig      left        -20.346°  -81.566°  68.433°          -
+
+    From  To    Tuck  Clearance
+    Tray  Jig      -          -
+    Jig   Tray     -          -
+
+    """
+  with_tool(() => {
+    expect run_cell(gripping(bench([]), 100)) == CommandResult { stdout }
+  })
+}
+
+test "a station where the gripper would touch is unreachable" with scenarios {
+  with_tool(() => {
+    // The press is 90 mm from its nest.
+    clear = run_cell(gripping(samples.gearbox(), 179.998))
+    expect clear.exit_code == 0 and clear.stdout.contains("56.009°    <0.1 mm")
+    touching = run_cell(gripping(samples.gearbox(), 180))
+    expect touching.exit_code == 1 and not touching.stdout.contains("B1")
+    expect touching.stdout.ends_with("\n\n3 Press nest: the arm would touch Press.\n")
+  })
+}
+
+test "a move on which only the gripper would touch is avoided, blocked or tucked" with scenarios {
+  var cell = gripping(bench([post("Post", 500, 600, 49.9)]), 200)
+  with_tool(() => {
+    expect run_cell(cell).stdout.contains("Mount the shoulder at x 500, y 100 mm, heading -90.000°")
+
+    // Now the arm can't go round by the front.
+    cell.arm.shoulder.min = -90
+    cell.arm.shoulder.max = 90
+    blocked = run_cell(cell)
+    expect blocked.exit_code == 1
+    expect blocked.stdout.contains("\n1 Tray to 2 Jig: the arm would touch Post.\n")
+    cell.route = cells.Route { stops: ["Tray", "Jig"], tuck: 140 }
+    tucked = run_cell(cell)
+    expect tucked.exit_code == 0 and tucked.stdout.contains("\nTray  Jig   140.000°")
   })
 }

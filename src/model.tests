@@ -136,10 +136,22 @@ pub data Posture { bend: Bend, shoulder: Joint, elbow: Joint, gaps: List<F64> }
 pub fn Posture.margin(self) -> Degrees { min(@shoulder.margin, @elbow.margin) }
 pub fn Posture.is_allowed(self) -> Bool { @margin() >= 0 and @gaps.all(each => each >= least_gap) }
 
+// The gripper, if there is one, however small it is.
+fn gripper_on(cell: Cell, tool: Vec) -> List<Solid> {
+  gripper = cell.arm.gripper else return []
+  [Solid { corners: [tool], radius: F64(gripper.diameter) / 2.0 }]
+}
+
+fn least_gaps(cell: Cell, parts: [Solid]) -> List<F64> {
+  cell.obstacles
+    .map(solid_of)
+    .map(each => parts.map(part => gap(part, each)).min() else F64.infinity())
+}
+
 fn arm_gaps(cell: Cell, axis: Vec, elbow: Vec, tool: Vec) -> List<F64> {
   upper_arm = Solid { corners: [axis, elbow], radius: F64(cell.arm.upper_arm.width) / 2.0 }
   forearm = Solid { corners: [elbow, tool], radius: F64(cell.arm.forearm.width) / 2.0 }
-  cell.obstacles.map(solid_of).map(each => min(gap(upper_arm, each), gap(forearm, each)))
+  least_gaps(cell, gripper_on(cell, tool) + [upper_arm, forearm])
 }
 
 // Finds the elbow where a circle about the shoulder crosses one about the target.
@@ -160,10 +172,11 @@ pub fn posture(cell: Cell, stand: Stand, target: Vec, bend: Bend) -> Posture? {
   }
 }
 
-// The forearm's round end is on the target in every pose. These are its gaps to the obstacles.
+// The forearm's round end and the gripper are on the target in every pose. These are their gaps to
+// the obstacles.
 pub fn tool_gaps(cell: Cell, target: Vec) -> List<F64> {
   tool = Solid { corners: [target], radius: F64(cell.arm.forearm.width) / 2.0 }
-  cell.obstacles.map(obstacle => gap(tool, solid_of(obstacle)))
+  least_gaps(cell, gripper_on(cell, target) + [tool])
 }
 
 pub fn best_posture(cell: Cell, stand: Stand, target: Vec) -> Posture? {

@@ -1,7 +1,7 @@
 import ./cells { Circle, Route }
 import ./geometry { vec }
 import ./model { Stand }
-import ./samples { gearbox, random_cell, random_routed_cell, thin_wire }
+import ./samples { gearbox, gripping, random_cell, random_routed_cell, thin_wire }
 import ./units { Point }
 
 const at_origin = Frame { origin: vec(0, 0), heading: 0 }
@@ -215,4 +215,15 @@ test "stops aren't rounded if a move would then touch" {
 
   expect elbows
     == ["blocked at 79.373°", "direct at 79.373458°", "direct at 79.373458°", "direct at 79.373°"]
+}
+
+test "a gripper that's no wider than the forearm changes no figure" (seed: u32) {
+  var bare = random_routed_cell(seed)
+  bare.arm.gripper = none
+  bare.arm.forearm.width = max(bare.arm.forearm.width, 0.001)
+  expected = text(bare, planning.plan(bare))
+  for diameter in [bare.arm.forearm.width, 0.001] {
+    cell = gripping(bare, diameter)
+    expect text(cell, planning.plan(cell)) == expected
+  }
 }

@@ -1,12 +1,12 @@
 // Cells for the other tests.
 import random { Rng }
-import ./arm { Arm, Limits, Link }
+import ./arm { Arm, Gripper, Limits, Link }
 import ./cells { Block, Cell, Circle, Obstacle, Polygon, Route, Station, Tuck }
 import ./geometry { direction, vec }
 import ./mounting { Base }
 import ./report { nearest_mm }
 import ./tables { Pitch, Table }
-import ./units { Degrees, Mm, Point, Rect }
+import ./units { Degrees, Length, Mm, Point, Rect }
 
 pub const gearbox_json: Str = embed "../examples/gearbox.json"
 pub const gearbox_route_json: Str = embed "../examples/gearbox_route.json"
@@ -17,6 +17,46 @@ pub fn gearbox_route() -> Cell { cells.read(gearbox_route_json) }
 // The example's file, with this JSON as its arm's gripper.
 pub fn with_gripper(gripper: Str) -> Text {
   gearbox_json.replace(`"arm": {`, `"arm": { "gripper": ` + gripper + ",")
+}
+
+pub fn gripping(take cell: Cell, diameter: Length) -> Cell {
+  Cell { ..cell, arm: Arm { ..cell.arm, gripper: Gripper { diameter } } }
+}
+
+pub fn post(name: Str, x: Mm, y: Mm, diameter: Length) -> Obstacle {
+  :circle(Circle { name, center: Point { x, y }, diameter })
+}
+
+// The shoulder can only be at (500, 100), and the route goes from one side of it to the other.
+pub fn bench(take obstacles: List<Obstacle>) -> Cell {
+  Cell {
+    title: "Bench",
+    arm: Arm {
+      upper_arm: Link { length: 300, width: 60 },
+      forearm: Link { length: 200, width: 40 },
+      shoulder: Limits { min: -120, max: 125 },
+      elbow: Limits { min: -150, max: 150 },
+    },
+    base: Base {
+      plate: Rect { from: Point { x: -70, y: -70 }, to: Point { x: 70, y: 70 } },
+      bolts: [Point { x: 0, y: 50 }, Point { x: 0, y: -50 }],
+    },
+    table: Table {
+      width: 1000,
+      depth: 800,
+      first_hole: Point { x: 450, y: 100 },
+      pitch: Pitch { x: 100, y: 100 },
+      columns: 2,
+      rows: 1,
+      hole_diameter: 10,
+    },
+    obstacles,
+    stations: [
+      Station { name: "Tray", at: Point { x: 200, y: 340 } },
+      Station { name: "Jig", at: Point { x: 800, y: 340 } },
+    ],
+    route: Route { stops: ["Tray", "Jig"] },
+  }
 }
 
 // The shoulder can only be at (600, 600), and the wire is between the two stations.
@@ -138,7 +178,7 @@ fn random_obstacle(edit rng: Rng, name: Str, center: Point) -> Obstacle {
 pub fn random_cell(seed: u32) -> Cell {
   var rng = random.new(seed)
   middle = Point { x: 150, y: 150 }
-  Cell {
+  var cell = Cell {
     arm: random_arm(edit rng),
     base: random_base(edit rng),
     table: random_table(edit rng),
@@ -151,6 +191,12 @@ pub fn random_cell(seed: u32) -> Cell {
       at: random_point(edit rng, middle, 400),
     }),
   }
+
+  if rng.chance(0.5) {
+    cell.arm.gripper = Gripper { diameter: random_mm(edit rng, 1, 250) }
+  }
+
+  cell
 }
 
 // A cell with a route and a few mounts. Its obstacles are out where a tuck may get past them.

@@ -52,23 +52,27 @@ fn Sweep.touches_between(
   doubt = straying * (end.time - start.time).powi(2)
   upper = F64(@arm.upper_arm.width) / 2.0 + padding
   fore = F64(@arm.forearm.width) / 2.0 + padding
+  gripper = @arm.jutting_radius().map(radius => radius + padding)
+  tool_path = Segment { from: start.forearm.to, to: end.forearm.to }
   may_touch = obstacle.meets_moving_bar(start.forearm, end.forearm, fore + doubt)
     or obstacle.meets_moving_bar(start.upper_arm, end.upper_arm, upper + doubt)
+    or (gripper is some(radius) and obstacle.meets_bar(tool_path, radius + doubt))
   if not may_touch { return false }
 
   middle = @at((start.time + end.time) / 2.0)
+  tool = Segment { from: middle.forearm.to, to: middle.forearm.to }
   doubt < least_doubt
     or obstacle.meets_bar(middle.forearm, fore)
     or obstacle.meets_bar(middle.upper_arm, upper)
+    or (gripper is some(radius) and obstacle.meets_bar(tool, radius))
     or @touches_between(obstacle, padding, straying, start, middle)
     or @touches_between(obstacle, padding, straying, middle, end)
 }
 
-// Whether either link touches the obstacle by the time `until`, if it's `padding` larger all round.
+// Whether the arm touches the obstacle by the time `until`, if it's `padding` larger all round.
 pub fn Sweep.touches(self, obstacle: Shape, padding: F64 = 0.0, until: F64 = 1.0) -> Bool {
   // Nothing beyond this can be touched. The last millimetre is to spare.
-  widest = F64(max(@arm.upper_arm.width, @arm.forearm.width))
-  range = @arm.full_reach() + widest / 2.0 + padding + 1.0
+  range = @arm.full_reach() + @arm.overhang() + padding + 1.0
   if obstacle.gap_to_point(@frame.origin) > range { return false }
 
   straying = @most_straying(range + obstacle.corner_radius())

@@ -1,5 +1,5 @@
 import random { Rng }
-import ./arm { Limits, Link }
+import ./arm { Gripper, Limits, Link }
 import ./geometry { direction, vec }
 import ./model { Stand }
 import ./samples { random_cell }
@@ -59,6 +59,37 @@ test "a micrometre is enough in passing, and none isn't" {
       expect sweep.touches(obstacle) == (gap < 0.001)
     }
   }
+}
+
+test "a speck is found wherever the gripper's rim passes over it" (seed: u32) {
+  var rng = random.new(seed)
+  var sweep = thin_sweep(random_pose(edit rng, 360), random_pose(edit rng, 360))
+  diameter = Mm.units(rng.between(1, [1_000, 300_000, 100_000_000][rng.below(3)]))
+  sweep.arm.gripper = Gripper { diameter }
+  time = rng.float()
+  outward = direction(rng.float() * 360.0)
+  spot = sweep.joints(time).tool + outward * F64(diameter) / 2.0
+  far_off = spot + outward * 100_000.0
+  needle = Shape.polygon([spot, far_off, far_off + vec(0.001, 0)])
+  grain = Shape.polygon([spot, spot + vec(0.001, 0), spot + vec(0, 0.001)])
+  for speck in [needle, grain, :disc(spot, 0.0005)] {
+    expect sweep.first_contact([speck]) is some(contact) and contact.time <= time + 1e-9
+  }
+}
+
+test "a micrometre is enough for the gripper too, even far beyond the links' reach" {
+  var sweep = thin_sweep(pose(-41, 0), pose(73, 0))
+  sweep.arm.gripper = Gripper { diameter: 900 }
+  for gap in [0.0, 0.0009, 0.001] {
+    x = 1000.0 + gap
+    wall = Shape.polygon([vec(x, -900), vec(x, 900), vec(1900, 0)])
+    corner = Shape.polygon([vec(x, 0), vec(1900, 50), vec(1900, -50)])
+    for obstacle in [wall, corner, :disc(vec(x + 5000.0, 0), 5000)] {
+      expect sweep.touches(obstacle) == (gap < 0.001)
+    }
+  }
+
+  expect sweep.clearance([:disc(vec(1030, 0), 10)]) == Mm(19.999)
 }
 
 test "the first obstacle is the one that's met first, or listed first in a tie" {
