@@ -90,9 +90,21 @@ fn clearance_text(clearance: Mm?) -> Text {
   if tenths == 0 { "<0.1 mm" } else { "{tenths / 10}.{tenths % 10} mm" }
 }
 
-fn stop_row(cell: Cell, shapes: [Shape], frame: Frame, stop: Stop) -> List<Text> {
+// In mm. Without it, a float's last digit could make a gap of exactly 30 mm read as 29.9 mm.
+const float_slack = 1e-9
+
+// The pose's angles are rounded to a millionth, which blurs its gaps, so they're taken to the
+// nearest micrometre. That may be up, so the gripper's is also measured from the station itself.
+fn stop_clearance(cell: Cell, shapes: [Shape], frame: Frame, stop: Stop) -> Mm? {
   joints = cell.arm.joints(frame, stop.pose)
-  gap = shapes.map(shape => cell.arm.gap(joints, shape)).min()
+  clearance = nearest_mm(try shapes.map(shape => cell.arm.gap(joints, shape)).min())
+  radius = cell.arm.jutting_radius() else return clearance
+  station = cell.stations[stop.station].at.vec()
+  gap = (try shapes.map(shape => shape.gap_to_point(station)).min()) - radius
+  min(clearance, Mm.from_float(gap + float_slack, :floor) else panic("a gap is finite"))
+}
+
+fn stop_row(cell: Cell, shapes: [Shape], frame: Frame, stop: Stop) -> List<Text> {
   [
     "{stop.station + 1}",
     cell.stations[stop.station].name,
@@ -100,7 +112,7 @@ fn stop_row(cell: Cell, shapes: [Shape], frame: Frame, stop: Stop) -> List<Text>
     exact_text(stop.shown.shoulder),
     exact_text(stop.shown.elbow),
     margin_text(cell.arm.margin(stop.pose)),
-    clearance_text(gap.map(nearest_mm)),
+    clearance_text(stop_clearance(cell, shapes, frame, stop)),
   ]
 }
 

@@ -1,3 +1,4 @@
+import random
 import ./cells { Circle, Route }
 import ./geometry { vec }
 import ./model { Stand }
@@ -63,6 +64,22 @@ test "clearance is to the nearest obstacle, and is rounded down" {
   expect station_rows(cell, at_origin)[1][6] == clearance
 }
 
+test "a gripper's gap at a station is never rounded up, and an exact one is kept" (seed: u32) {
+  var rng = random.new(seed)
+  (x, y) = (Mm.units(rng.between(500_000, 580_000)), Mm.units(rng.between(-100_000, 100_000)))
+  var cell = bare_cell(x, y)
+  cell.obstacles = [:circle(post("Post", x + 100, y))]
+  for (diameter, clearance) in [
+    (Mm(119.999), "30.0 mm"),
+    (120, "30.0 mm"),
+    (120.001, "29.9 mm"),
+    (179.8, "0.1 mm"),
+    (179.801, "<0.1 mm"),
+  ] {
+    expect station_rows(gripping(cell, diameter), at_origin)[1][6] == clearance
+  }
+}
+
 fn touch_reasons(gaps: [F64]) -> List<Text> {
   var reasons = List<Text>()
   for at, gap in gaps {
@@ -113,6 +130,12 @@ fn expect_row(row: [Text], posture: model.Posture) {
   }
 }
 
+fn expect_within_grippers_gap(words: Str, cell: Cell, station: Station) {
+  gripper = cell.arm.gripper else return
+  if gripper.diameter <= cell.arm.forearm.width or words == "<0.1 mm" { return }
+  for gap in model.tool_gaps(cell, model.spot(station.at)) { expect number_in(words) <= gap + 1e-9 }
+}
+
 test "each station gets the model's pose, or a true reason against each elbow" (
   seed: u32,
   turn: u8,
@@ -127,6 +150,7 @@ test "each station gets the model's pose, or a true reason against each elbow" (
     if model.best_posture(cell, stand, model.spot(station.at)) is some(posture) {
       expect_row(rows[at + 1], posture)
       expect lines.is_empty()
+      expect_within_grippers_gap(rows[at + 1][6], cell, station)
     } else {
       expect rows[at + 1][2..] == ["unreachable"]
       for bend in Bend.all {
