@@ -80,6 +80,16 @@ def check_poses(run):
         expect_near(pose, [run.axis, elbow, tool])
 
 
+def check_grippers(run):
+    plan, gripper = run.plan, run.cell["arm"].get("gripper")
+    expect_near(plan.centers("gripper"), [pose[2] for pose in plan.lines("pose") if gripper])
+    if gripper:
+        circles = plan.elements("gripper")
+        expect_near(list(map(plan.diameter, circles)), [gripper["diameter"]] * len(circles))
+        assert plan.all.index(circles[-1]) < plan.all.index(plan.elements("station")[0])
+        assert run.class_in_legend("Gripper") == "gripper"
+
+
 def along(axis, spot):
     return spot.real if axis == "x" else spot.imag
 
@@ -166,6 +176,8 @@ def check_plan_is_whole(run):
     low = complex(plan.measure(0, 0).real, legend.imag)
     high = complex(plan.position(side_column).real, plan.position(heading).imag)
     outlines = plan.lines("boundary") + plan.lines("table")
+    for center, circle in zip(plan.centers("gripper"), plan.elements("gripper")):
+        outlines.append([center + plan.diameter(circle) / 2 * side for side in (1, 1j, -1, -1j)])
     for spot in [corner for outline in outlines for corner in outline] + plan.centers("station"):
         assert low.real < spot.real < high.real and low.imag < spot.imag < high.imag, spot
 
@@ -178,6 +190,7 @@ for make_cell, heading in CELLS:
     check_surroundings(run)
     check_base(run, run.plan)
     check_poses(run)
+    check_grippers(run)
     check_words(run)
     check_names(run)
     check_plan_is_whole(run)
@@ -189,5 +202,6 @@ for make_cell, heading in CELLS:
     boundary = run.plan.lines("boundary")
     assert not is_inside(boundary, point(run.cell["obstacles"][0]["center"]))
 
-    # Only the miniature's links are equal, so only it can fold back to its own axis.
+    # Only the miniature's links are equal, so only it can fold back to its own axis. With the huge
+    # gripper, it would touch the pin there.
     assert is_inside(boundary, run.axis) == (make_cell.__name__ == "miniature")

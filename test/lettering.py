@@ -6,7 +6,9 @@ import re
 import string
 
 from measuring import Run
-from sample_cells import blocked, blocked_route, gearbox, gearbox_route
+from sample_cells import blocked, blocked_route, gearbox, gearbox_route, gripping
+
+SIDE_COLUMN_X = 290
 
 # Each letter's width, in thousandths of its size.
 ARIAL = {
@@ -49,9 +51,19 @@ def expect_inside(text, outline):
     assert min(across) < ends(text)[0] and ends(text)[1] < max(across), text.text
 
 
+def check_legend(run):
+    """Each key's words are clear of the footnote, and of the side column, which may come so low."""
+    footnote = next(each for each in run.root.iter() if (each.text or "").startswith("Scale "))
+    for key, words in itertools.pairwise(run.root.iter()):
+        if key.get("class", "").endswith(" key") and words.tag.endswith("}text"):
+            assert ends(words)[1] < SIDE_COLUMN_X, words.text
+            assert words.get("y") != footnote.get("y") or ends(footnote)[1] + 10 < ends(words)[0]
+
+
 def check(cell):
     run = Run(cell, "--detail", "10")
     check_tables(run)
+    check_legend(run)
     [border] = [each for each in run.root.iter() if each.get("class") == "border"]
     for before, element in itertools.pairwise(run.root.iter()):
         if element.tag.endswith("}text"):
@@ -87,6 +99,9 @@ cell["arm"]["shoulder"] = {"min": -359.9999, "max": -359.9991}
 cell["arm"]["elbow"] = {"min": -270.0009, "max": -270.0001}
 cell["stations"] = [{"name": "CONVEYOR INFEED", "at": {"x": 825, "y": 575.001}}]
 check(cell)
+
+# This has the longest legend.
+check(gripping(blocked_route(), 120))
 
 rng = random.Random(1)
 alphabets = [*ARIAL.values(), string.ascii_uppercase + " ", "検査治具", "①②→○", "ｺﾝﾍﾞｱ"]

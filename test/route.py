@@ -6,7 +6,7 @@ import math
 import re
 
 from measuring import Run, distance, gap, turn
-from sample_cells import blocked_route, gearbox_route, wide_route
+from sample_cells import blocked_route, gearbox_route, gripping, wide_route
 
 TOLERANCE_MM = 0.02
 
@@ -83,6 +83,21 @@ def check_blocked_route(run):
     assert run.class_in_legend("Blocked") == "blocked move"
 
 
+def check_grippers(run):
+    """Each pose has a gripper on its tool point, including one where a blocked move ends."""
+    for prefix in ("", "blocked "):
+        tools = [pose[2] for pose in run.plan.lines(prefix + "pose")]
+        assert are_near(run.plan.centers(prefix + "gripper"), tools)
+        sizes = map(run.plan.diameter, run.plan.elements(prefix + "gripper"))
+        assert are_near(sizes, [run.cell["arm"]["gripper"]["diameter"]] * len(tools))
+
+
 check_clear_route(Run(gearbox_route()))
 check_clear_route(Run(wide_route()))
 check_blocked_route(Run(blocked_route()))
+
+clear, stopped = Run(gripping(gearbox_route(), 120)), Run(gripping(blocked_route(), 120))
+check_clear_route(clear)
+check_grippers(clear)
+assert stopped.plan.lines("blocked pose")
+check_grippers(stopped)

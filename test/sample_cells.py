@@ -78,6 +78,22 @@ def blocked():
     return cell
 
 
+def gripping(cell, diameter):
+    cell["arm"]["gripper"] = {"diameter": diameter}
+    return cell
+
+
+def gripper():
+    return gripping(gearbox(), 120)
+
+
+# The gripper stands out far beyond the table and the working area.
+def huge_gripper():
+    cell = gripping(miniature(), 150)
+    cell["obstacles"] = [{"name": "Pin", "shape": "circle", "center": at(60, 20), "diameter": 5}]
+    return cell
+
+
 def gearbox_route():
     return json.loads(EXAMPLE.with_name("gearbox_route.json").read_text())
 
@@ -97,4 +113,12 @@ def wide_route():
     return cell
 
 
-CELLS = [(gearbox, 90), (tray, 126.87), (lopsided, 180), (miniature, 0), (blocked, 90)]
+CELLS = [
+    (gearbox, 90),
+    (tray, 126.87),
+    (lopsided, 180),
+    (miniature, 0),
+    (blocked, 90),
+    (gripper, 90),
+    (huge_gripper, 0),
+]

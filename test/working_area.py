@@ -26,6 +26,8 @@ def reaches(run, target, side):
     opening = math.acos((upper**2 + span**2 - fore**2) / (2 * upper * span))
     elbow = axis + (target - axis) / span * cmath.rect(upper, SIDES[side] * opening)
     links = [(axis, elbow, arm["upper_arm"]["width"]), (elbow, target, arm["forearm"]["width"])]
+    if "gripper" in arm:
+        links.append((target, target + 1e-9, arm["gripper"]["diameter"]))
     return (
         is_within(arm["shoulder"], (elbow - axis) / turn(run.heading))
         and is_within(arm["elbow"], (target - elbow) / (elbow - axis))
@@ -68,7 +70,8 @@ def check_area(run, meaning, sides, detail=300):
 
 def check_style(run):
     """Inner loops are unshaded, as `is_inside` takes them to be, and each elbow has its color."""
-    [style] = [each.text for each in run.root.iter() if each.tag.endswith("}style")]
+    style, *more = [each.text for each in run.root.iter() if each.tag.endswith("}style")]
+    assert len(more) == ("gripper" in run.cell["arm"])
     assert re.search(r"^\.area \{[^}]*fill-rule: evenodd", style, re.M)
     assert len(set(re.findall(r"^\.(?:right|left) \{ fill: (#\w+)", style, re.M))) == 2
 

@@ -28,8 +28,7 @@ pub fn fitting_view(cell: Cell, mount: Mount?, paper: Bounds) -> View {
   var points = table_top(cell).corners() + cell.stations.map(station => station.at.vec())
   for shape in cell.shapes() { points.append(bounds_of(shape).corners()) }
   if mount is some(found) {
-    overhang = F64(max(cell.arm.upper_arm.width, cell.arm.forearm.width)) / 2.0
-    sweep = Shape.disc(cell.base.frame(found).origin, cell.arm.full_reach() + overhang)
+    sweep = Shape.disc(cell.base.frame(found).origin, cell.arm.full_reach() + cell.arm.overhang())
     points.append(bounds_of(sweep).corners())
   }
 
@@ -88,6 +87,9 @@ pub fn draw_arm(edit out: List<Html>, view: View, arm: Arm, joints: Joints, pref
     svg.line("{prefix}pose", [shoulder, elbow, tool]),
     svg.circle("{prefix}joint", elbow, 0.9),
   ])
+  if arm.gripper is some(gripper) {
+    out.push(svg.circle("{prefix}gripper", tool, view.length(F64(gripper.diameter) / 2.0)))
+  }
 }
 
 fn draw_poses(edit out: List<Html>, view: View, cell: Cell, frame: Frame, stops: [Stop]) {
@@ -109,6 +111,8 @@ fn draw_poses(edit out: List<Html>, view: View, cell: Cell, frame: Frame, stops:
   out.push(svg.circle("joint", view.point(frame.origin), 1.3))
 }
 
+const gripper_style: Html = embed "gripper_style.html"
+
 pub fn draw(
   edit out: List<Html>,
   view: View,
@@ -117,6 +121,7 @@ pub fn draw(
   stops: [Stop],
   detail: reach.Detail,
 ) {
+  if cell.arm.gripper is not none { out.push(gripper_style) }
   out.push(svg.polygon("table", view.points(table_top(cell).corners())))
   if mount is some(found) {
     draw_working_area(edit out, view, cell, cell.base.frame(found), detail)

@@ -29,7 +29,7 @@ fn draw_heading(edit out: List<Html>, cell: Cell, plan: Plan) {
   out.push(svg.text("note", vec(left, 30.5), summary[2..].join(" ")))
 }
 
-fn draw_legend(edit out: List<Html>, view: View, moves: [Move]) {
+fn draw_legend(edit out: List<Html>, view: View, cell: Cell, moves: [Move]) {
   swatches: List<(Str, List<Str>)> = [
     ("Reach, elbow right", ["area right"]),
     ("Reach, elbow left", ["area left"]),
@@ -50,11 +50,18 @@ fn draw_legend(edit out: List<Html>, view: View, moves: [Move]) {
 
   out.append([svg.circle("station key", at, 1.3), svg.text("", at + vec(3, 0), "Station")])
   at.x += svg.text_width("Station") + 9.5
+  if cell.arm.gripper is not none {
+    out.append([svg.circle("gripper key", at, 1.75), svg.text("", at + vec(3, 0), "Gripper")])
+    at.x += svg.text_width("Gripper") + 9.5
+  }
+
+  next_row = at + vec(0, 6)  // The footnote ends before this.
   for (meaning, class, is_blocked) in [
     ("Tool path", "move", false),
     ("Blocked", "blocked move", true),
   ] {
     if not moves.any(move => (move.way is :blocked) == is_blocked) { continue }
+    if at.x + 4.5 + svg.text_width(meaning) > side_column.x { at = copy next_row }
     out.push(svg.line("{class} key", [at - vec(3, 0), at + vec(3, 0)]))
     out.push(svg.text("", at + vec(4.5, 0), meaning))
     at.x += svg.text_width(meaning) + 11.0
@@ -126,7 +133,7 @@ pub fn draw(cell: Cell, plan: Plan, detail: reach.Detail) -> Text {
   // Names keep clear of the heading, the side column and the position's dimensions.
   name_area = Bounds.around([view.front_left() + vec(-7, 4), side_column - vec(3, 6)])
   plan_view.draw_names(edit out, view, cell, mount, name_area)
-  draw_legend(edit out, view, itinerary.moves)
+  draw_legend(edit out, view, cell, itinerary.moves)
   size = vec(a3.x, max(a3.y, draw_side_column(edit out, cell, plan, itinerary) + border))
   out.push(
     svg.polygon("border", Bounds.centered(size / 2, size - vec(border, border) * 2).corners())

@@ -1,6 +1,6 @@
 import ../arm { Arm }
 import ../cells { Obstacle, Route, Station }
-import ../samples { gearbox, gearbox_route, random_routed_cell }
+import ../samples { gearbox, gearbox_route, gripping, random_routed_cell }
 import ../units { Point, Rect }
 
 fn sheet_of(cell: Cell) -> Text { draw(cell, planning.plan(cell), 10) }
@@ -98,4 +98,16 @@ test "if no mount reaches every station, a route doesn't change the sheet" {
 
 test "any route gets a sheet" (seed: u32) {
   expect not sheet_of(random_routed_cell(seed)).contains("NaN")
+}
+
+test "without a gripper, the sheet has no trace of one" {
+  sheet = sheet_of(each(gearbox(), gearbox_route()))
+  expect not sheet.lower_ascii().contains("gripper")
+}
+
+test "a gripper of any size is in the legend, and on every pose" (seed: u32) {
+  sheet = sheet_of(gripping(random_routed_cell(seed), each(0.001, 120)))
+  expect sheet.count(">Gripper<") == 1
+  expect sheet.count("class='gripper'") == sheet.count("class='pose'")
+  expect sheet.count("class='blocked gripper'") == sheet.count("class='blocked pose'")
 }
