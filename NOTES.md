@@ -63,6 +63,7 @@ With a gripper:
   gripper that's wider than the forearm is only rounded down, so 29.9996 mm is written as 29.9 mm.
 - It's drawn on every pose, including the one where a blocked move ends, and the scale leaves room
   for it. The legend lists it even if no arm is drawn.
+- A name's tag covers part of its circle only if there's no other free place for the name.
 
 With a route:
 - Travel is required only along the route. Stations off it must still be reached, in their usual

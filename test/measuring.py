@@ -119,6 +119,17 @@ class Run:
     def place(self, on_base):
         return self.axis + on_base * turn(self.heading)
 
+    def hides_a_gripper(self):
+        """Whether a name's tag covers any part of a gripper's circle."""
+        plan = self.plan
+        rims = [
+            center + plan.diameter(circle) / 2 * turn(degrees)
+            for name in ("gripper", "blocked gripper")
+            for center, circle in zip(plan.centers(name), plan.elements(name))
+            for degrees in range(360)
+        ]
+        return any(is_inside([tag], spot) for tag in plan.lines("tag") for spot in rims)
+
     def class_in_legend(self, meaning):
         label = next(each for each in self.plan.all if each.text == meaning)
         return self.plan.all[self.plan.all.index(label) - 1].get("class").removesuffix(" key")

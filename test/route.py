@@ -90,6 +90,7 @@ def check_grippers(run):
         assert are_near(run.plan.centers(prefix + "gripper"), tools)
         sizes = map(run.plan.diameter, run.plan.elements(prefix + "gripper"))
         assert are_near(sizes, [run.cell["arm"]["gripper"]["diameter"]] * len(tools))
+    assert not run.hides_a_gripper()
 
 
 check_clear_route(Run(gearbox_route()))

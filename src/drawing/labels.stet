@@ -5,7 +5,15 @@ import ../geometry { Vec, direction, vec }
 import ./svg
 import ./view { Bounds }
 
-pub data Labels { area: Bounds, taken: List<Bounds> }
+// The outline of a gripper. A name may be inside it or outside it, but shouldn't hide a part of it.
+pub data Rim { center: Vec, radius: F64 }
+
+fn Rim.crosses(self, box: Bounds) -> Bool {
+  (box.nearest_to(@center) - @center).length() < @radius + 0.5
+    and box.corners().any(corner => (corner - @center).length() > @radius - 0.5)
+}
+
+pub data Labels { area: Bounds, taken: List<Bounds>, rims: List<Rim> = [] }
 
 fn Labels.is_free(self, box: Bounds) -> Bool {
   @area.has(box.low) and @area.has(box.high) and not @taken.any(other => other.overlaps(box))
@@ -15,16 +23,19 @@ fn box_beside(anchor: Vec, toward: Vec, distance: F64, size: Vec) -> Bounds {
   Bounds.centered(anchor + toward * distance + toward / toward.max_abs_component() * size / 2, size)
 }
 
-// The nearest free place, trying the `preferred` bearing first.
+// The nearest free place, trying the `preferred` bearing first. It's on a rim only if all are.
 fn Labels.place(self, anchor: Vec, preferred: F64, size: Vec) -> Bounds? {
+  var on_rim: Bounds? = none
   for distance in 6..=42 by 6 {
     for turn in [0.0, 45.0, -45.0, 90.0, -90.0, 135.0, -135.0, 180.0] {
       box = box_beside(anchor, direction(preferred + turn), F64(distance), size)
-      if @is_free(box) { return box }
+      if not @is_free(box) { continue }
+      if not @rims.any(rim => rim.crosses(box)) { return box }
+      on_rim = on_rim else box
     }
   }
 
-  none
+  on_rim
 }
 
 // Letters the name on its anchor if `fits` accepts that, and otherwise beside it, with a leader.
@@ -64,4 +75,16 @@ test "names at one point by the edge stay apart, and on the paper" {
   for box in labels.taken {
     expect box.high.x <= 200.0 and labels.taken.count(other => other.overlaps(box)) == 1
   }
+}
+
+test "a name goes on a rim only if it would otherwise be left out" {
+  (center, size) = (vec(100, 100), vec(20, 4.5))
+  var labels = Labels { area: Bounds.centered(center, vec(200, 200)), taken: [] }
+  nearest = labels.place(center, 0, size)
+  labels.rims = [Rim { center, radius: 10 }]
+  expect labels.place(center, 0, size)?.low.x == 112.0
+  labels.rims = [Rim { center, radius: 60 }]
+  expect labels.place(center, 0, size) == nearest
+  labels.rims = List.filled_by(30, at => Rim { center, radius: F64(at) * 3.0 })
+  expect labels.place(center, 0, size) == nearest
 }

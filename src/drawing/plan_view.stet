@@ -8,7 +8,7 @@ import ../mounting { Mount }
 import ../reach
 import ../report { length_text, nearest_mm }
 import ./dimensions { Axis }
-import ./labels { Labels }
+import ./labels { Labels, Rim }
 import ./svg
 import ./view { Bounds, View }
 
@@ -178,9 +178,22 @@ fn label_anchor(shape: Shape) -> Vec {
 const most_named_stations = 8
 
 // Names the stations and obstacles. Names go on the side away from the base, to keep off the arm.
-pub fn draw_names(edit out: List<Html>, view: View, cell: Cell, mount: Mount?, area: Bounds) {
+// `stopped` has the tool point of each pose where a blocked move ends.
+pub fn draw_names(
+  edit out: List<Html>,
+  view: View,
+  cell: Cell,
+  mount: Mount?,
+  stopped: [Vec],
+  area: Bounds,
+) {
   spots = cell.stations.map(station => view.point(station.at.vec()))
   var labels = Labels { area, taken: spots.map(spot => Bounds.centered(spot, vec(5, 5))) }
+
+  if cell.arm.gripper is some(gripper) {
+    radius = view.length(F64(gripper.diameter) / 2.0)
+    labels.rims = (spots + view.points(stopped)).map(center => Rim { center, radius })
+  }
 
   // A name could hide a small obstacle altogether.
   outlines = cell.shapes().map(shape => bounds_of(view.shape(shape)))

@@ -1,6 +1,7 @@
 // The route, over the plan view: the path that the tool takes, and where a blocked move ends.
 import markup
 import ../cells { Cell }
+import ../geometry { Vec }
 import ../itineraries { Move }
 import ../sweeps { Sweep }
 import ./dimensions
@@ -28,8 +29,9 @@ fn draw_path(edit out: List<Html>, class: Str, view: View, sweep: Sweep, until: 
   ])
 }
 
-pub fn draw(edit out: List<Html>, view: View, cell: Cell, moves: [Move]) {
-  if moves.is_empty() { return }
+// Returns the tool point of each pose where a blocked move ends.
+pub fn draw(edit out: List<Html>, view: View, cell: Cell, moves: [Move]) -> List<Vec> {
+  if moves.is_empty() { return [] }
   out.push(style)
   shapes = cell.shapes()
   for move in moves {
@@ -38,9 +40,14 @@ pub fn draw(edit out: List<Html>, view: View, cell: Cell, moves: [Move]) {
   }
 
   // These come last, so that no clear move hides one.
+  var stopped = List<Vec>()
   for move in moves {
     contact = move.contact(shapes) else continue
     draw_path(edit out, "blocked move", view, move.sweeps[0], contact.time)
-    plan_view.draw_arm(edit out, view, cell.arm, move.sweeps[0].joints(contact.time), "blocked ")
+    joints = move.sweeps[0].joints(contact.time)
+    plan_view.draw_arm(edit out, view, cell.arm, joints, "blocked ")
+    stopped.push(joints.tool)
   }
+
+  stopped
 }

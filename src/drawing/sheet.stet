@@ -124,7 +124,7 @@ pub fn draw(cell: Cell, plan: Plan, detail: reach.Detail) -> Text {
   draw_heading(edit out, cell, plan)
   itinerary = Itinerary.of(cell, plan)
   plan_view.draw(edit out, view, cell, mount, itinerary.stops, detail)
-  route_view.draw(edit out, view, cell, itinerary.moves)
+  stopped = route_view.draw(edit out, view, cell, itinerary.moves)
   if plan.outcome is :chosen(chosen, _) {
     plan_view.draw_bolts(edit out, view, cell, chosen)
     plan_view.draw_position(edit out, view, cell.base.frame(chosen))
@@ -132,7 +132,7 @@ pub fn draw(cell: Cell, plan: Plan, detail: reach.Detail) -> Text {
 
   // Names keep clear of the heading, the side column and the position's dimensions.
   name_area = Bounds.around([view.front_left() + vec(-7, 4), side_column - vec(3, 6)])
-  plan_view.draw_names(edit out, view, cell, mount, name_area)
+  plan_view.draw_names(edit out, view, cell, mount, stopped, name_area)
   draw_legend(edit out, view, cell, itinerary.moves)
   size = vec(a3.x, max(a3.y, draw_side_column(edit out, cell, plan, itinerary) + border))
   out.push(
