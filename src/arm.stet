@@ -127,6 +127,11 @@ pub fn Arm.joints_at(self, frame: Frame, shoulder_angle: F64, elbow_angle: F64) 
 
 // The distance from the obstacle to the nearest edge of a link or the gripper.
 pub fn Arm.gap(self, joints: Joints, obstacle: Shape) -> F64 {
+  // Poses are judged by this, so it's never more than a wide gripper's own gap.
+  claim if @gripper is some(gripper) and gripper.diameter > @forearm.width {
+    not result > obstacle.gap_to_point(joints.tool) - F64(gripper.diameter) / 2.0
+  }
+
   upper_gap = obstacle.gap_to(Segment { from: joints.shoulder, to: joints.elbow })
   forearm_gap = obstacle.gap_to(Segment { from: joints.elbow, to: joints.tool })
   link_gap = min(upper_gap - F64(@upper_arm.width) / 2.0, forearm_gap - F64(@forearm.width) / 2.0)
