@@ -125,8 +125,9 @@ pub fn Arm.joints_at(self, frame: Frame, shoulder_angle: F64, elbow_angle: F64) 
   Joints { shoulder: frame.origin, elbow, tool }
 }
 
-// The distance from the obstacle to the nearest edge of a link or the gripper.
-pub fn Arm.gap(self, joints: Joints, obstacle: Shape) -> F64 {
+// The distance from the obstacle to the nearest edge of a link or the gripper. It's inline since a
+// large cell spends most of its time here.
+pub inline fn Arm.gap(self, joints: Joints, obstacle: Shape) -> F64 {
   // Poses are judged by this, so it's never more than a wide gripper's own gap.
   claim if @gripper is some(gripper) and gripper.diameter > @forearm.width {
     not result > obstacle.gap_to_point(joints.tool) - F64(gripper.diameter) / 2.0
