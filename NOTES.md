@@ -57,10 +57,12 @@
 With a gripper:
 - It's part of the arm wherever a touch matters: at stations, on moves and in the shaded area. A
   refusal says "the arm would touch", whichever part it is.
+- `"gripper": null` means that there's none.
 - It passes over the base, the links and other stations.
 - One that's no wider than the forearm is drawn, but changes no figure.
 - At a station, a link's gap is taken to the nearest 0.001 mm before it's rounded down. The gap of a
   gripper that's wider than the forearm is only rounded down, so 29.9996 mm is written as 29.9 mm.
+  That's its gap on the station itself, and not at the printed angles.
 - It's drawn on every pose, including the one where a blocked move ends, and the scale leaves room
   for it. The legend lists it even if no arm is drawn.
 - A name's tag covers part of its circle only if there's no other free place for the name.
