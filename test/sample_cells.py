@@ -113,6 +113,17 @@ def wide_route():
     return cell
 
 
+def box(name, x1, y1, x2, y2):
+    return {"name": name, "shape": "box", "from": at(x1, y1), "to": at(x2, y2)}
+
+
+# The backstop is just where the second station's name would go.
+def backstop():
+    cell = gearbox()
+    cell["obstacles"].append(box("Backstop", 725, 895, 805, 905))
+    return cell
+
+
 CELLS = [
     (gearbox, 90),
     (tray, 126.87),
