@@ -124,6 +124,37 @@ def backstop():
     return cell
 
 
+def circle(name, x, y, diameter):
+    return {"name": name, "shape": "circle", "center": at(x, y), "diameter": diameter}
+
+
+# Slats leave the second station's name no place off an outline, and pins leave the third's none.
+def hemmed_in():
+    cell = gearbox()
+    cell["stations"][1]["at"], cell["stations"][2]["at"] = at(100, 1500), at(1300, 1500)
+    rows = range(900, 2101, 50)
+    cell["obstacles"] = [box("Slat", -600, y, 650, y + 20) for y in rows]
+    cell["obstacles"] += [circle("Pin", x, y, 10) for x in range(700, 2001, 130) for y in rows]
+    return cell
+
+
+# Bars, posts and wedges lie around the stations and on each other, so there may be no mount.
+def cluttered(rng):
+    cell = gearbox()
+    for number in range(rng.randint(1, 12)):
+        near = rng.choice(cell["stations"])["at"]
+        x, y = (near[axis] + rng.choice([-1, 1]) * rng.randint(20, 200) for axis in "xy")
+        long, short, name = rng.randint(20, 200), rng.randint(1, 30), f"Fixture {number}"
+        wedge = [at(x, y), at(x + long, y + short), at(x + short, y + long)]
+        cell["obstacles"].insert(rng.randint(0, 3), rng.choice([
+            box(name, x, y, x + long, y + short),
+            box(name, x, y, x + short, y + long),
+            circle(name, x, y, rng.choice([long, short])),
+            {"name": name, "shape": "polygon", "corners": wedge},
+        ]))
+    return gripping(cell, rng.randint(30, 150)) if rng.random() < 0.5 else cell
+
+
 CELLS = [
     (gearbox, 90),
     (tray, 126.87),

@@ -1,9 +1,64 @@
 #!/usr/bin/env python3
 # Checks that what's measured from on the sheet can be seen there.
-from measuring import Run, is_inside
-from sample_cells import backstop
+import itertools
+import random
 
-run = Run(backstop())
+from measuring import Run, is_inside
+from painting import is_between, painted_plan
+from sample_cells import backstop, cluttered, hemmed_in
+
+LINES = ["obstacle", "outline", "gripper", "blocked gripper"]
+MARKS = ["station"]
+
+
+def check_lines(plan):
+    """Each outline shows all the way round."""
+    for figure in plan.named("obstacle"):
+        for spot in figure.outline():
+            assert plan.share(LINES + MARKS, spot) == 1, (figure.name, spot, plan.ink_at(spot))
+
+
+def tags_on_lines(plan):
+    spots = [spot for figure in plan.named(*LINES) for spot in figure.outline()]
+    return [tag for tag in plan.named("tag") if any(is_between(tag.low, s, tag.high) for s in spots)]
+
+
+def check_tags(plan):
+    """No tag is on a line if the table has a place for it nearby, with 5 mm to spare all round."""
+    [table] = plan.named("table")
+    others = plan.named(*LINES, "station", "tag", "fixture middle")
+    spots = [spot for figure in others for spot in figure.outline()]
+    for tag in tags_on_lines(plan):
+        anchor = plan.figures[plan.figures.index(tag) - 1].lines[0][0]
+        half = (tag.high - tag.low) / 2 + 5 + 5j
+        nearby = [spot for spot in spots if abs(spot - anchor) < 43 + abs(half)]
+        for x, y in itertools.product(range(-30, 31, 10), repeat=2):
+            low, high = anchor + complex(x, y) - half, anchor + complex(x, y) + half
+            assert (
+                not all(is_between(table.low, corner, table.high) for corner in (low, high))
+                or any(is_between(low - (p.high - p.low), p.low, high) for p in plan.named("plate"))
+                or any(is_between(low, spot, high) for spot in nearby)
+            ), f"the tag at {tag.low:.0f} is on a line, though there's room at {low:.0f}"
+
+
+def check(cell):
+    run = Run(cell, "--detail", "10")
+    plan = painted_plan(run)
+    check_lines(plan)
+    check_tags(plan)
+    return run, plan
+
+
+for seed in range(40):
+    print("seed", seed)
+    check(cluttered(random.Random(seed)))
+
+# With no place off an outline, a name is still kept.
+run, plan = check(hemmed_in())
+assert len(plan.named("bold middle")) == 4
+assert all(tag in tags_on_lines(plan) for tag in plan.named("tag")[1:3])
+
+run, plan = check(backstop())
 assert "62.991°    17.0 mm" in run.report
 assert "2 Inspection" in [label.text for label in run.plan.elements("bold middle")]
 for corner in run.plan.points(run.plan.elements("obstacle")[3].get("d")):
