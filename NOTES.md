@@ -1,10 +1,7 @@
 # Notes
 
 ## Open questions
-1. **Should a gripper that would touch an obstacle rule out the pose or the move?** Its ticket asks
-   only for figures and a drawing, but rules 2 and 7 forbid a touch, and no figure would be true of
-   an overlap. So it does, just as a link would. In the example, a 180 mm gripper makes the press
-   nest unreachable. On a route, a gripper can change the tuck, the poses or the mount.
+None.
 
 ## Rules that must always hold
 1. When I'm told that a station is reachable, the angles I'm given put the tool on it, and both are
@@ -20,7 +17,8 @@
    obstacle, however thin.
 8. The gripper is drawn at its true size, on the tool point.
 9. No clearance that I'm given is more than the gripper's true gap.
-10. A cell without a gripper gets the same report and sheet as it did before there were grippers.
+10. On the printed sheet, no tag or arm hides an obstacle's outline, a gripper's circle or a station's
+    mark.
 
 ## Other rules
 - A margin is the fewest degrees from either joint to a limit. Distance from obstacles plays no
@@ -53,6 +51,9 @@
 - The sheet grows longer than A3 if its tables need the room.
 - On the drawing, long names are shortened, more than eight stations are only numbered, and a label
   with no free place is left out. Grid holes under 1 mm apart on paper aren't drawn.
+- A tag keeps off obstacles' outlines and grippers' circles if it has another free place, which is
+  looked for every 2 mm and 15°, from 6 to 42 mm away on paper. If it has none, the name is kept, and
+  the line is drawn over it. An obstacle's outline shows inside another obstacle too.
 
 With a gripper:
 - It's part of the arm wherever a touch matters: at stations, on moves and in the shaded area. A
@@ -65,7 +66,6 @@ With a gripper:
   That's its gap on the station itself, and not at the printed angles.
 - It's drawn on every pose, including the one where a blocked move ends, and the scale leaves room
   for it. The legend lists it even if no arm is drawn.
-- A name's tag covers part of its circle only if there's no other free place for the name.
 
 With a route:
 - Travel is required only along the route. Stations off it must still be reached, in their usual

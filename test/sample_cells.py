@@ -131,10 +131,10 @@ def circle(name, x, y, diameter):
 # Slats leave the second station's name no place off an outline, and pins leave the third's none.
 def hemmed_in():
     cell = gearbox()
-    cell["stations"][1]["at"], cell["stations"][2]["at"] = at(100, 1500), at(1300, 1500)
-    rows = range(900, 2101, 50)
-    cell["obstacles"] = [box("Slat", -600, y, 650, y + 20) for y in rows]
-    cell["obstacles"] += [circle("Pin", x, y, 10) for x in range(700, 2001, 130) for y in rows]
+    cell["stations"][1]["at"], cell["stations"][2]["at"] = at(0, 1700), at(1300, 1700)
+    rows = range(900, 2501, 50)
+    cell["obstacles"] = [box("Slat", -900, y, 650, y + 20) for y in rows]
+    cell["obstacles"] += [circle("Pin", x, y, 10) for x in range(700, 2201, 250) for y in rows]
     return cell
 
 

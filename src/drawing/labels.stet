@@ -1,19 +1,31 @@
 // Finds a place for each name, where it covers no other. All points here are on the paper.
 import markup
 import unicode
-import ../geometry { Vec, direction, vec }
+import ../geometry { Segment, Shape, Vec, direction, vec }
 import ./svg
 import ./view { Bounds }
 
-// The outline of a gripper. A name may be inside it or outside it, but shouldn't hide a part of it.
-pub data Rim { center: Vec, radius: F64 }
+// The outline of an obstacle or a gripper. A name may be inside it or outside it, but keeps off it.
+pub type Rim { shape: Shape, bounds: Bounds }
 
-fn Rim.crosses(self, box: Bounds) -> Bool {
-  (box.nearest_to(@center) - @center).length() < @radius + 0.5
-    and box.corners().any(corner => (corner - @center).length() > @radius - 0.5)
+pub fn Rim.of(take shape: Shape) -> Rim { Rim { bounds: Bounds.of(shape), shape } }
+
+pub fn Rim.crosses(self, box: Bounds) -> Bool {
+  if not @bounds.overlaps(box) { return false }
+  corners = box.corners()
+  match @shape {
+    :disc(center, radius) => (box.nearest_to(center) - center).length() < radius
+      and corners.any(corner => (corner - center).length() > radius)
+    :polygon(outline) => box.has(outline[0])
+      or [(0, 1), (1, 2), (2, 3), (3, 0)].any(
+        ((from, to)) => @shape.meets_bar(Segment { from: corners[from], to: corners[to] }, 0)
+      )
+  }
 }
 
 pub data Labels { area: Bounds, taken: List<Bounds>, rims: List<Rim> = [] }
+
+fn Labels.is_on_rim(self, box: Bounds) -> Bool { @rims.any(rim => rim.crosses(box)) }
 
 fn Labels.is_free(self, box: Bounds) -> Bool {
   @area.has(box.low) and @area.has(box.high) and not @taken.any(other => other.overlaps(box))
@@ -23,19 +35,28 @@ fn box_beside(anchor: Vec, toward: Vec, distance: F64, size: Vec) -> Bounds {
   Bounds.centered(anchor + toward * distance + toward / toward.max_abs_component() * size / 2, size)
 }
 
-// The nearest free place, trying the `preferred` bearing first. It's on a rim only if all are.
-fn Labels.place(self, anchor: Vec, preferred: F64, size: Vec) -> Bounds? {
-  var on_rim: Bounds? = none
-  for distance in 6..=42 by 6 {
-    for turn in [0.0, 45.0, -45.0, 90.0, -90.0, 135.0, -135.0, 180.0] {
-      box = box_beside(anchor, direction(preferred + turn), F64(distance), size)
-      if not @is_free(box) { continue }
-      if not @rims.any(rim => rim.crosses(box)) { return box }
-      on_rim = on_rim else box
-    }
-  }
+// Places all round the anchor, from the nearest out, and from the `preferred` bearing to either
+// side. `fineness` divides the steps between them.
+fn places(anchor: Vec, preferred: F64, size: Vec, fineness: Int) -> List<Bounds> {
+  // These go 0, 1, -1, 2, -2 and so on.
+  steps = List.filled_by(8 * fineness, at => if at % 2 == 1 { (at + 1) / 2 } else { -at / 2 })
+  bearings = steps.map(step => direction(preferred + 45.0 * F64(step) / F64(fineness)))
+  distances = List.filled_by(6 * fineness + 1, at => 6.0 + 6.0 * F64(at) / F64(fineness))
+  distances.flat_map(distance => bearings.map(toward => box_beside(anchor, toward, distance, size)))
+}
 
-  on_rim
+// Whether the place is free, and half a millimetre from every rim.
+fn Labels.is_clear(self, box: Bounds) -> Bool {
+  @is_free(box) and not @is_on_rim(Bounds.centered(box.center(), box.extent() + vec(1, 1)))
+}
+
+// A free place near the anchor. It's on a rim only if a finer search finds no other.
+fn Labels.place(self, anchor: Vec, preferred: F64, size: Vec) -> Bounds? {
+  usual = places(anchor, preferred, size, 1)
+  nearest = try usual.first_where(box => @is_free(box))
+  if usual.first_where(box => @is_clear(box)) is some(box) { return box }
+  finer = places(anchor, preferred, size, 3)
+  finer.first_where(box => @is_clear(box)) else nearest
 }
 
 // Letters the name on its anchor if `fits` accepts that, and otherwise beside it, with a leader.
@@ -52,7 +73,7 @@ pub fn Labels.draw(
   words = unicode.truncate(name, 28)
   size = vec(svg.text_width(words) + 1.5, svg.font_size + 1.5)
   var box = Bounds.centered(anchor, size)
-  if not (fits(box) and @is_free(box)) {
+  if not (fits(box) and @is_free(box)) or @is_on_rim(box) {
     box = @place(anchor, preferred, size) else return
     out.append([
       svg.line("leader", [anchor, box.nearest_to(anchor)]),
@@ -81,10 +102,30 @@ test "a name goes on a rim only if it would otherwise be left out" {
   (center, size) = (vec(100, 100), vec(20, 4.5))
   var labels = Labels { area: Bounds.centered(center, vec(200, 200)), taken: [] }
   nearest = labels.place(center, 0, size)
-  labels.rims = [Rim { center, radius: 10 }]
+  labels.rims = [Rim.of(:disc(center, 10))]
   expect labels.place(center, 0, size)?.low.x == 112.0
-  labels.rims = [Rim { center, radius: 60 }]
+  labels.rims = [Rim.of(:disc(center, 60))]
   expect labels.place(center, 0, size) == nearest
-  labels.rims = List.filled_by(30, at => Rim { center, radius: F64(at) * 3.0 })
+  labels.rims = List.filled_by(30, at => Rim.of(:disc(center, F64(at) * 3.0)))
   expect labels.place(center, 0, size) == nearest
+}
+
+test "a name finds a narrow place between rims" {
+  center = vec(100, 100)
+  rims =
+    List.filled_by(30, at => Rim.of(:disc(center, F64(at) * 3.0 + if at > 2 { 7.0 } else { 2.0 })))
+  labels = Labels { area: Bounds.centered(center, vec(200, 200)), taken: [], rims }
+  expect labels.place(center, 0, vec(5, 4.5))?.low.x == 110.0
+}
+
+test "a rim crosses a box that it passes through or lies in, but not one that it surrounds" {
+  box = Bounds.centered(vec(0, 0), vec(20, 4))
+  for (size, crosses) in [
+    (vec(90, 0), true),
+    (vec(1, 90), true),
+    (vec(2, 2), true),
+    (vec(21, 5), false),
+  ] {
+    expect Rim.of(:polygon(Bounds.centered(vec(0, 0), size).corners())).crosses(box) == crosses
+  }
 }

@@ -16,20 +16,13 @@ fn table_top(cell: Cell) -> Bounds {
   Bounds { low: vec(0, 0), high: vec(F64(cell.table.width), F64(cell.table.depth)) }
 }
 
-fn bounds_of(shape: Shape) -> Bounds {
-  match shape {
-    :disc(center, radius) => Bounds.centered(center, vec(radius, radius) * 2)
-    :polygon(corners) => Bounds.around(corners)
-  }
-}
-
 // A view of the table, the obstacles, the stations and all that the arm could sweep.
 pub fn fitting_view(cell: Cell, mount: Mount?, paper: Bounds) -> View {
   var points = table_top(cell).corners() + cell.stations.map(station => station.at.vec())
-  for shape in cell.shapes() { points.append(bounds_of(shape).corners()) }
+  for shape in cell.shapes() { points.append(Bounds.of(shape).corners()) }
   if mount is some(found) {
     sweep = Shape.disc(cell.base.frame(found).origin, cell.arm.full_reach() + cell.arm.overhang())
-    points.append(bounds_of(sweep).corners())
+    points.append(Bounds.of(sweep).corners())
   }
 
   View.fitting(Bounds.around(points), paper)
@@ -139,6 +132,11 @@ pub fn draw(
   }
 }
 
+// What's measured from on the sheet. It's drawn last, so that no arm or name can hide it.
+pub fn draw_foreground(edit out: List<Html>, view: View, cell: Cell) {
+  for shape in cell.shapes() { out.push(draw_shape("outline", view, shape)) }
+}
+
 // Dimensions the shoulder's axis from the table's corner.
 pub fn draw_position(edit out: List<Html>, view: View, frame: Frame) {
   corner = view.point(vec(0, 0))
@@ -160,7 +158,7 @@ fn covers(shape: Shape, box: Bounds) -> Bool {
 
 // A point of a shape on the paper, near its middle, and with room for a short name if there's any.
 fn label_anchor(shape: Shape) -> Vec {
-  bounds = bounds_of(shape)
+  bounds = Bounds.of(shape)
   :polygon(corners) = shape else return bounds.center()
   spots = List
     .filled_by(81, at => bounds.low + bounds.extent() * vec(F64(at % 9 + 1), F64(at / 9 + 1)) / 10)
@@ -189,19 +187,15 @@ pub fn draw_names(
 ) {
   spots = cell.stations.map(station => view.point(station.at.vec()))
   var labels = Labels { area, taken: spots.map(spot => Bounds.centered(spot, vec(5, 5))) }
-
+  labels.rims = cell.shapes().map(shape => Rim.of(view.shape(shape)))
   if cell.arm.gripper is some(gripper) {
     radius = view.length(F64(gripper.diameter) / 2.0)
-    labels.rims = (spots + view.points(stopped)).map(center => Rim { center, radius })
+    labels.rims += (spots + view.points(stopped)).map(center => Rim.of(:disc(center, radius)))
   }
-
-  // A name could hide a small obstacle altogether.
-  outlines = cell.shapes().map(shape => bounds_of(view.shape(shape)))
-  labels.taken.append(outlines.filter(outline => outline.extent().max_abs_component() < 12.0))
 
   var hub = area.center()
   if mount is some(found) {
-    plate = bounds_of(view.shape(cell.base.footprint(cell.base.frame(found))))
+    plate = Bounds.of(view.shape(cell.base.footprint(cell.base.frame(found))))
     labels.taken.push(plate)
     hub = plate.center()
   }

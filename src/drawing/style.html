@@ -15,7 +15,8 @@ text { fill: #1c2530; font-family: Arial, "Noto Sans JP", "Yu Gothic", Meiryo, s
 .right { fill: #f5c211; fill-opacity: .3; stroke: #b8900a }
 .left { fill: #1fa0e0; fill-opacity: .22; stroke: #2a86b5 }
 .boundary { stroke: #12664f; stroke-width: .6 }
-.obstacle { fill: #d9a39b; stroke: #8c2f24; stroke-width: .35 }
+.obstacle { fill: #d9a39b }
+.obstacle, .outline { stroke: #8c2f24; stroke-width: .35 }
 .plate { fill: #b9c2cd; fill-opacity: .75; stroke: #1c2530; stroke-width: .35 }
 .bolt { fill: #1c2530 }
 .link { fill: white; fill-opacity: .55; stroke: #34465e; stroke-width: .25 }

@@ -20,6 +20,13 @@ pub fn Bounds.centered(center: Vec, size: Vec) -> Bounds {
   Bounds { low: center - size / 2, high: center + size / 2 }
 }
 
+pub fn Bounds.of(shape: Shape) -> Bounds {
+  match shape {
+    :disc(center, radius) => Bounds.centered(center, vec(radius, radius) * 2)
+    :polygon(corners) => Bounds.around(corners)
+  }
+}
+
 pub fn Bounds.extent(self) -> Vec { @high - @low }
 pub fn Bounds.center(self) -> Vec { @low.mix(@high, 0.5) }
 
