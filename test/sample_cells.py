@@ -1,5 +1,6 @@
 # Cells for the scripts that measure drawings, each with the heading that it should get.
 import json
+import math
 import pathlib
 
 EXAMPLE = pathlib.Path(__file__).parent.parent / "examples/gearbox.json"
@@ -128,6 +129,16 @@ def circle(name, x, y, diameter):
     return {"name": name, "shape": "circle", "center": at(x, y), "diameter": diameter}
 
 
+def polygon(name, points):
+    corners = [at(round(x, 3), round(y, 3)) for x, y in points]
+    return {"name": name, "shape": "polygon", "corners": corners}
+
+
+def arc(x, y, radius, degrees):
+    angles = map(math.radians, degrees)
+    return [(x + radius * math.cos(angle), y + radius * math.sin(angle)) for angle in angles]
+
+
 # Slats leave the second station's name no place off an outline, and pins leave the third's none.
 def hemmed_in():
     cell = gearbox()
@@ -145,12 +156,11 @@ def cluttered(rng):
         near = rng.choice(cell["stations"])["at"]
         x, y = (near[axis] + rng.choice([-1, 1]) * rng.randint(20, 200) for axis in "xy")
         long, short, name = rng.randint(20, 200), rng.randint(1, 30), f"Fixture {number}"
-        wedge = [at(x, y), at(x + long, y + short), at(x + short, y + long)]
         cell["obstacles"].insert(rng.randint(0, 3), rng.choice([
             box(name, x, y, x + long, y + short),
             box(name, x, y, x + short, y + long),
             circle(name, x, y, rng.choice([long, short])),
-            {"name": name, "shape": "polygon", "corners": wedge},
+            polygon(name, [(x, y), (x + long, y + short), (x + short, y + long)]),
         ]))
     return gripping(cell, rng.randint(30, 150)) if rng.random() < 0.5 else cell
 
