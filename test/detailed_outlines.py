@@ -1,9 +1,13 @@
 #!/usr/bin/env python3
 # Outlines with hundreds of corners, as CAD gives them, mustn't make a run slow.
+import itertools
+import math
+import os
+import random
 import time
 
 from measuring import Run
-from sample_cells import arc, gearbox, gearbox_route, gripping, polygon
+from sample_cells import arc, blocked_route, gearbox, gearbox_route, gripping, polygon
 
 
 def run_within(seconds, cell, *options):
@@ -13,6 +17,41 @@ def run_within(seconds, cell, *options):
     assert taken < seconds, f"it took {taken:.1f} s"
     return run
 
+
+def wavy(x, y, radius, degrees):
+    return [arc(x, y, radius + 2 * math.sin(math.radians(6 * at)), [at])[0] for at in degrees]
+
+
+def far_drum(rng, degrees):
+    return wavy(rng.randint(0, 1400), 1600, rng.randint(50, 200), degrees)
+
+
+def post_in_reach(rng, degrees):
+    return wavy(rng.randint(500, 580), rng.randint(760, 820), rng.randint(10, 40), degrees)
+
+
+# It curls round the arm, so no one bound on the whole of it would help.
+def fence(rng, degrees):
+    radius, bend = rng.randint(620, 680), [at * 0.9 for at in degrees[::2]]
+    return wavy(700, 450, radius, bend) + wavy(700, 450, radius + 20, bend[::-1])
+
+
+def processor_seconds(make_cell, outline, seed, corners):
+    rng = random.Random(seed)
+    cell = gripping(make_cell(), rng.choice([15, 120]))
+    degrees = [at * 360 / corners for at in range(corners)]
+    cell["obstacles"].insert(0, polygon("From CAD", outline(rng, degrees)))
+    started = os.times().children_user
+    assert "Running the route" in Run(cell).report or "route" not in cell
+    return os.times().children_user - started
+
+
+# Wherever an outline is, 60 times the corners take only a few times the work.
+kinds = itertools.product([gearbox, gearbox_route, blocked_route], [far_drum, post_in_reach, fence])
+for seed, (make_cell, outline) in enumerate(kinds):
+    coarse, fine = (processor_seconds(make_cell, outline, seed, corners) for corners in (24, 1440))
+    print(f"{make_cell.__name__}, {outline.__name__}: {coarse:.1f} s, and then {fine:.1f} s")
+    assert fine < 4 * coarse
 
 cell = gripping(gearbox_route(), 120)
 cell["route"]["stops"] = (cell["route"]["stops"] * 8)[:30]
