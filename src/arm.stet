@@ -1,6 +1,6 @@
 // The arm: where its joints must be to put the tool on a point, and whether it may stand that way.
 import json { Json }
-import ./geometry { Frame, Segment, Shape, Vec, bearing, direction, is_touching, vec }
+import ./geometry { Frame, Segment, Shape, Vec, bearing, direction, vec }
 import ./units { Degrees, Length, Width }
 
 // A link is a bar with round ends, which are centered on its two joints.
@@ -125,10 +125,9 @@ pub fn Arm.joints_at(self, frame: Frame, shoulder_angle: F64, elbow_angle: F64) 
   Joints { shoulder: frame.origin, elbow, tool }
 }
 
-// The distance from the obstacle to the nearest edge of a link or the gripper. It's inline since a
-// large cell spends most of its time here.
-pub inline fn Arm.gap(self, joints: Joints, obstacle: Shape) -> F64 {
-  // Poses are judged by this, so it's never more than a wide gripper's own gap.
+// The distance from the obstacle to the nearest edge of a link or the gripper.
+pub fn Arm.gap(self, joints: Joints, obstacle: Shape) -> F64 {
+  // Clearances are measured by this, so it's never more than a wide gripper's own gap.
   claim if @gripper is some(gripper) and gripper.diameter > @forearm.width {
     not result > obstacle.gap_to_point(joints.tool) - F64(gripper.diameter) / 2.0
   }
@@ -140,9 +139,26 @@ pub inline fn Arm.gap(self, joints: Joints, obstacle: Shape) -> F64 {
   min(link_gap, obstacle.gap_to_point(joints.tool) - radius)
 }
 
+// Whether that gap is a touch, if the arm is `padding` larger all round. It's inline since a large
+// cell spends most of its time here.
+pub inline fn Arm.touches(self, joints: Joints, obstacle: Shape, padding: F64 = 0.0) -> Bool {
+  // Poses are judged by this, so it's true whenever a wide gripper touches.
+  claim if @gripper is some(gripper) and gripper.diameter > @forearm.width {
+    result or not obstacle.touches_disc(joints.tool, F64(gripper.diameter) / 2.0 + padding)
+  }
+
+  upper_arm = Segment { from: joints.shoulder, to: joints.elbow }
+  forearm = Segment { from: joints.elbow, to: joints.tool }
+  obstacle.touches_bar(upper_arm, F64(@upper_arm.width) / 2.0 + padding)
+    or obstacle.touches_bar(forearm, F64(@forearm.width) / 2.0 + padding)
+    or (@jutting_radius() is some(radius) and obstacle.touches_disc(joints.tool, radius + padding))
+}
+
 pub fn Arm.touches_any(self, frame: Frame, obstacles: [Shape], pose: Pose) -> Bool {
+  claim @allows(frame, obstacles, pose) == (@keeps(pose, 0) and not result)
+
   joints = @joints(frame, pose)
-  obstacles.any(obstacle => is_touching(@gap(joints, obstacle)))
+  obstacles.any(obstacle => @touches(joints, obstacle))
 }
 
 // An obstacle that the forearm's end or the gripper would touch at the target, in any pose and from
@@ -198,7 +214,7 @@ fn Arm.solve(self, frame: Frame, target: Vec, bend: Bend) -> Pose? {
 pub spec fn Arm.allows(self, frame: Frame, obstacles: [Shape], pose: Pose) -> Bool {
   @shoulder.min <= pose.shoulder <= @shoulder.max
     and @elbow.min <= pose.elbow <= @elbow.max
-    and every obstacle in obstacles { not is_touching(@gap(@joints(frame, pose), obstacle)) }
+    and every obstacle in obstacles { not @touches(@joints(frame, pose), obstacle) }
 }
 
 // Tries to reach the target with the elbow on one side.
@@ -216,8 +232,7 @@ pub fn Arm.attempt(self, frame: Frame, obstacles: [Shape], target: Vec, bend: Be
       :past_shoulder_limit(needed) =>
         needed == pose.shoulder and not (@shoulder.min <= needed <= @shoulder.max)
       :past_elbow_limit(needed) => needed == pose.elbow and not (@elbow.min <= needed <= @elbow.max)
-      :blocked(at) =>
-        0 <= at < obstacles.size and is_touching(@gap(@joints(frame, pose), obstacles[at]))
+      :blocked(at) => 0 <= at < obstacles.size and @touches(@joints(frame, pose), obstacles[at])
     }
   }
 
@@ -228,7 +243,7 @@ pub fn Arm.attempt(self, frame: Frame, obstacles: [Shape], target: Vec, bend: Be
   if @elbow.margin(pose.elbow) < 0 { return :past_elbow_limit(pose.elbow) }
   if @shoulder.margin(pose.shoulder) < 0 { return :past_shoulder_limit(pose.shoulder) }
   joints = @joints(frame, pose)
-  if obstacles.find_where(obstacle => is_touching(@gap(joints, obstacle))) is some(at) {
+  if obstacles.find_where(obstacle => @touches(joints, obstacle)) is some(at) {
     return :blocked(at)
   }
 
@@ -262,6 +277,8 @@ pub fn Arm.best_pose(self, frame: Frame, obstacles: [Shape], target: Vec) -> Pos
 
 // Whether the pose is allowed, and is one that reaches the target, give or take whole turns.
 pub spec fn Arm.reaches(self, frame: Frame, obstacles: [Shape], target: Vec, pose: Pose) -> Bool {
+  opaque
+
   @solve(frame, target, pose.bend) is some(usual)
     and @allows(frame, obstacles, usual)
     and is_turn_of(usual, pose)
@@ -299,6 +316,8 @@ fn Arm.poses_with(self, frame: Frame, obstacles: [Shape], target: Vec, bend: Ben
   claim every pose in result { @reaches(frame, obstacles, target, pose) }
   claim every pose: Pose {
     if pose.bend == bend and @reaches(frame, obstacles, target, pose) { result.has(pose) }
+  } by {
+    unfold @reaches(frame, obstacles, target, pose)
   }
 
   // Floats put each turn in a slightly different place, so each is tested.

@@ -1,5 +1,7 @@
 import random
+import ./geometry { Outline }
 import ./units { Mm }
+import ./samples
 
 const sample = Arm {
   upper_arm: Link { length: 400, width: 60 },
@@ -108,7 +110,7 @@ test "a micrometre between the tool and an obstacle is always enough, and none n
   frame = Frame { origin: target - outward, heading: rng.float() * 360.0 }
   for gap in [Mm(0), 0.001] {
     edge = vec(F64(x + gap) + F64(link.width) / 2.0, y)
-    wall = Shape.polygon([edge - vec(0, 50), edge + vec(50, 0), edge + vec(0, 50)])
+    wall = Shape.polygon(Outline([edge - vec(0, 50), edge + vec(50, 0), edge + vec(0, 50)]))
     for obstacle in [wall, :disc(edge + vec(10, 0), 10)] {
       expect (arm.best_pose(frame, [obstacle], target) is none) == (gap == 0)
       expect (arm.obstacle_at([obstacle], target) is none) == (gap > 0)
@@ -146,4 +148,15 @@ test "every turn within the limits is a pose, with either elbow" {
   right_only = wide.all_poses(at_origin, [:disc(vec(112, 384), 10)], vec(400, 300))
   expect right_only.map(pose => (pose.shoulder, pose.elbow))
     == [(360, 90), (360, -270), (0, 90), (0, -270), (-360, 90), (-360, -270)]
+}
+
+test "the arm touches an obstacle just when it has grown by its gap" (seed: u32, angles: [i16; 2]) {
+  cell = samples.random_cell(seed)
+  joints =
+    cell.arm.joints_at(Frame { origin: vec(150, 150), heading: 0 }, F64(angles[0]), F64(angles[1]))
+  for shape in cell.shapes() {
+    gap = cell.arm.gap(joints, shape)
+    expect cell.arm.touches(joints, shape, max(gap - 0.0009, 0.0))
+    expect gap < 0.001 or not cell.arm.touches(joints, shape, gap - 0.001)
+  }
 }

@@ -1,7 +1,7 @@
 // A work cell, as the user describes it in JSON.
 import json { Json }
 import ./arm { Arm }
-import ./geometry { Shape }
+import ./geometry { Outline, Shape }
 import ./mounting { Base }
 import ./tables { Table }
 import ./units { Degrees, Length, Point, Rect }
@@ -28,8 +28,8 @@ pub fn Obstacle.name(self) -> Str {
 pub fn Obstacle.shape(self) -> Shape {
   match self {
     :circle(circle) => :disc(circle.center.vec(), F64(circle.diameter) / 2.0)
-    :box(box) => :polygon(Rect { from: box.from, to: box.to }.corners())
-    :polygon(polygon) => :polygon(polygon.corners.map(corner => corner.vec()))
+    :box(box) => :polygon(Outline(Rect { from: box.from, to: box.to }.corners()))
+    :polygon(polygon) => :polygon(Outline(polygon.corners.map(corner => corner.vec())))
   }
 }
 

@@ -1,10 +1,11 @@
+import arrays
 import random
 
 fn segment(x1: F64, y1: F64, x2: F64, y2: F64) -> Segment {
   Segment { from: vec(x1, y1), to: vec(x2, y2) }
 }
 
-fn polygon(corners: [(F64, F64)]) -> Shape { :polygon(corners.map(((x, y)) => vec(x, y))) }
+fn polygon(corners: [(F64, F64)]) -> Shape { :polygon(Outline(corners.map(((x, y)) => vec(x, y)))) }
 
 fn box(x1: F64, y1: F64, x2: F64, y2: F64) -> Shape {
   polygon([(x1, y1), (x2, y1), (x2, y2), (x1, y2)])
@@ -34,7 +35,7 @@ test "a segment can enter a notch" {
 }
 
 test "the middle of a star that's drawn in one stroke is solid" {
-  star = Shape.polygon(List.filled_by(5, i => direction(F64(i) * 144.0) * 100.0))
+  star = Shape.polygon(Outline(List.filled_by(5, i => direction(F64(i) * 144.0) * 100.0)))
   expect star.gap_to_point(vec(0, 0)) == 0.0
 }
 
@@ -86,4 +87,68 @@ test "the gap to a box is what a walk along the segment finds" (seed: u32) {
 
   // The walk's steps are under 0.5 mm, so it stops within 0.25 mm of the nearest point.
   expect nearest - 0.25 <= box(0, 0, 100, 60).gap_to(line) <= nearest + 1e-9
+}
+
+fn random_point(edit rng: random.Rng, spread: F64) -> Vec {
+  vec(rng.float() - 0.5, rng.float() - 0.5) * 2.0 * spread
+}
+
+// It may be smooth or jagged, and go part of the way round, or round twice and so cross itself.
+fn random_outline(edit rng: random.Rng) -> Outline {
+  count = rng.between(3, 300)
+  degrees = F64(rng.between(-800, 800))
+  roughness = [0.0, 2.0, 60.0][rng.below(3)]
+  Outline(List.filled_by(count, at => {
+    direction(degrees * F64(at) / F64(count)) * 100.0 + random_point(edit rng, roughness)
+  }))
+}
+
+test "a detailed outline encloses just the points that it turns round" (seed: u32) {
+  var rng = random.new(seed)
+  outline = random_outline(edit rng)
+  sides = List.filled_by(outline.corners.size, at => edge(outline.corners, at))
+  for _ in 0..20 {
+    point = random_point(edit rng, 130)
+    turned = sides.sum(side => {
+      (from, to) = (side.from - point, side.to - point)
+      bearing(vec(from.dot(to), from.cross(to)))
+    })
+
+    expect outline.encloses(point) == (turned.abs() > 180.0)
+  }
+}
+
+test "a bar touches a detailed outline just when its gap to the nearest edge says so" (seed: u32) {
+  var rng = random.new(seed)
+  shape = Shape.polygon(random_outline(edit rng))
+  for _ in 0..20 {
+    from = random_point(edit rng, 200)
+    bar = Segment { from, to: from + random_point(edit rng, [0.0, 20.0, 300.0][seed % 3]) }
+    gap = shape.gap_to(bar)
+    expect shape.touches_bar(bar, max(gap - 0.0009, 0.0))
+    expect gap < 0.001 or not shape.touches_bar(bar, gap - 0.001)
+  }
+}
+
+test "a moving bar meets a detailed outline just when some edge or corner says so" (seed: u32) {
+  var rng = random.new(seed)
+  outline = random_outline(edit rng)
+  shape = Shape.polygon(outline)
+  for _ in 0..20 {
+    [start, end] = arrays.map([200.0, 300.0], spread => {
+      from = random_point(edit rng, spread)
+      Segment { from, to: from + direction(rng.float() * 360.0) * 150.0 }
+    })
+
+    var gap = F64.infinity()
+    for at, corner in outline.corners {
+      gap = min(gap, start.gap_to(seen_from_bar(start, end, corner)))
+      for (from, to) in [(start.from, end.from), (start.to, end.to)] {
+        gap = min(gap, edge(outline.corners, at).gap_to(Segment { from, to }))
+      }
+    }
+
+    expect shape.meets_moving_bar(start, end, max(gap - 0.0009, 0.0))
+    expect gap < 0.001 or not shape.meets_moving_bar(start, end, gap - 0.001)
+  }
 }

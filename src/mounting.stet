@@ -2,7 +2,7 @@
 part proofs/mounting
 
 import json { Json }
-import ./geometry { Frame, Shape, bearing, direction, vec }
+import ./geometry { Frame, Outline, Shape, bearing, direction, vec }
 import ./tables { Table }
 import ./units { Micrometres, Point, Rect, Span }
 
@@ -26,7 +26,7 @@ pub fn Base.frame(self, mount: Mount) -> Frame {
 }
 
 pub fn Base.footprint(self, frame: Frame) -> Shape {
-  :polygon(@plate.corners().map(corner => frame.place(corner)))
+  :polygon(Outline(@plate.corners().map(corner => frame.place(corner))))
 }
 
 // The room that a bolt takes up, which is as wide as its hole.

@@ -1,10 +1,10 @@
 import random
-import ./geometry { Segment, Vec, encloses }
+import ./geometry { Outline, Segment, Vec }
 import ./model { Stand }
 import ./samples { gearbox, random_cell }
 
 fn is_shaded(loops: [Loop], point: Vec) -> Bool {
-  loops.count(line => encloses(line, point)) % 2 == 1
+  loops.count(line => Outline(line).encloses(point)) % 2 == 1
 }
 
 fn distance_to_outline(loops: [Loop], point: Vec) -> F64 {

@@ -4,7 +4,7 @@
 // straight lines, less the most that the true curves can stray from them. If that leaves a doubt,
 // the part is halved, which quarters the straying.
 import ./arm { Arm, Joints, Pose }
-import ./geometry { Frame, Segment, Shape, is_touching }
+import ./geometry { Frame, Segment, Shape }
 import ./units { Mm }
 
 pub data Sweep { arm: Arm, frame: Frame, from: Pose, to: Pose }
@@ -73,10 +73,10 @@ fn Sweep.touches_between(
 pub fn Sweep.touches(self, obstacle: Shape, padding: F64 = 0.0, until: F64 = 1.0) -> Bool {
   // Nothing beyond this can be touched. The last millimetre is to spare.
   range = @arm.full_reach() + @arm.overhang() + padding + 1.0
-  if obstacle.gap_to_point(@frame.origin) > range { return false }
+  if not obstacle.touches_disc(@frame.origin, range) { return false }
 
   straying = @most_straying(range + obstacle.corner_radius())
-  is_touching(@arm.gap(@joints(0), obstacle) - padding)
+  @arm.touches(@joints(0), obstacle, padding)
     or @touches_between(obstacle, padding, straying, @at(0), @at(until))
 }
 

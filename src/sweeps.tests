@@ -1,6 +1,6 @@
 import random { Rng }
 import ./arm { Gripper, Limits, Link }
-import ./geometry { direction, vec }
+import ./geometry { Outline, direction, vec }
 import ./model { Stand }
 import ./samples { random_cell }
 import ./units { Degrees }
@@ -40,8 +40,8 @@ test "a speck is found wherever any part of a link passes over it" (seed: u32) {
   Joints { shoulder, elbow, tool } = sweep.joints(time)
   for spot in [shoulder.mix(elbow, rng.float()), elbow, elbow.mix(tool, rng.float()), tool] {
     far_off = spot + direction(rng.float() * 360.0) * 100_000.0
-    needle = Shape.polygon([spot, far_off, far_off + vec(0.001, 0)])
-    grain = Shape.polygon([spot, spot + vec(0.001, 0), spot + vec(0, 0.001)])
+    needle = Shape.polygon(Outline([spot, far_off, far_off + vec(0.001, 0)]))
+    grain = Shape.polygon(Outline([spot, spot + vec(0.001, 0), spot + vec(0, 0.001)]))
     for speck in [needle, grain, :disc(spot, 0.0005)] {
       expect sweep.first_contact([speck]) is some(contact) and contact.time <= time + 1e-9
     }
@@ -52,8 +52,8 @@ test "a micrometre is enough in passing, and none isn't" {
   sweep = thin_sweep(pose(-41, 0), pose(73, 0))
   for gap in [0.0, 0.0009, 0.001] {
     x = 550.0 + gap
-    wall = Shape.polygon([vec(x, -900), vec(x, 900), vec(900, 0)])
-    corner = Shape.polygon([vec(x, 0), vec(900, 50), vec(900, -50)])
+    wall = Shape.polygon(Outline([vec(x, -900), vec(x, 900), vec(900, 0)]))
+    corner = Shape.polygon(Outline([vec(x, 0), vec(900, 50), vec(900, -50)]))
     behind_the_shoulder = Shape.disc(vec(-10.0 - gap, 0), 10)
     for obstacle in [wall, corner, behind_the_shoulder, :disc(vec(x + 5000.0, 0), 5000)] {
       expect sweep.touches(obstacle) == (gap < 0.001)
@@ -70,8 +70,8 @@ test "a speck is found wherever the gripper's rim passes over it" (seed: u32) {
   outward = direction(rng.float() * 360.0)
   spot = sweep.joints(time).tool + outward * F64(diameter) / 2.0
   far_off = spot + outward * 100_000.0
-  needle = Shape.polygon([spot, far_off, far_off + vec(0.001, 0)])
-  grain = Shape.polygon([spot, spot + vec(0.001, 0), spot + vec(0, 0.001)])
+  needle = Shape.polygon(Outline([spot, far_off, far_off + vec(0.001, 0)]))
+  grain = Shape.polygon(Outline([spot, spot + vec(0.001, 0), spot + vec(0, 0.001)]))
   for speck in [needle, grain, :disc(spot, 0.0005)] {
     expect sweep.first_contact([speck]) is some(contact) and contact.time <= time + 1e-9
   }
@@ -82,8 +82,8 @@ test "a micrometre is enough for the gripper too, even far beyond the links' rea
   sweep.arm.gripper = Gripper { diameter: 900 }
   for gap in [0.0, 0.0009, 0.001] {
     x = 1000.0 + gap
-    wall = Shape.polygon([vec(x, -900), vec(x, 900), vec(1900, 0)])
-    corner = Shape.polygon([vec(x, 0), vec(1900, 50), vec(1900, -50)])
+    wall = Shape.polygon(Outline([vec(x, -900), vec(x, 900), vec(1900, 0)]))
+    corner = Shape.polygon(Outline([vec(x, 0), vec(1900, 50), vec(1900, -50)]))
     for obstacle in [wall, corner, :disc(vec(x + 5000.0, 0), 5000)] {
       expect sweep.touches(obstacle) == (gap < 0.001)
     }

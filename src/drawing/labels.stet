@@ -16,10 +16,10 @@ pub fn Rim.crosses(self, box: Bounds) -> Bool {
   match @shape {
     :disc(center, radius) => (box.nearest_to(center) - center).length() < radius
       and corners.any(corner => (corner - center).length() > radius)
-    :polygon(outline) => box.has(outline[0])
-      or [(0, 1), (1, 2), (2, 3), (3, 0)].any(
-        ((from, to)) => @shape.meets_bar(Segment { from: corners[from], to: corners[to] }, 0)
-      )
+    :polygon(outline) => {
+      sides = List.filled_by(4, at => Segment { from: corners[at], to: corners[(at + 1) % 4] })
+      box.has(outline.corners[0]) or sides.any(side => @shape.meets_bar(side, 0))
+    }
   }
 }
 
@@ -126,6 +126,7 @@ test "a rim crosses a box that it passes through or lies in, but not one that it
     (vec(2, 2), true),
     (vec(21, 5), false),
   ] {
-    expect Rim.of(:polygon(Bounds.centered(vec(0, 0), size).corners())).crosses(box) == crosses
+    outline = geometry.Outline(Bounds.centered(vec(0, 0), size).corners())
+    expect Rim.of(:polygon(outline)).crosses(box) == crosses
   }
 }

@@ -31,7 +31,7 @@ pub fn fitting_view(cell: Cell, mount: Mount?, paper: Bounds) -> View {
 pub fn draw_shape(class: Str, view: View, shape: Shape) -> Html {
   match view.shape(shape) {
     :disc(center, radius) => svg.circle(class, center, radius)
-    :polygon(corners) => svg.polygon(class, corners)
+    :polygon(outline) => svg.polygon(class, outline.corners)
   }
 }
 
@@ -159,7 +159,7 @@ fn covers(shape: Shape, box: Bounds) -> Bool {
 // A point of a shape on the paper, near its middle, and with room for a short name if there's any.
 fn label_anchor(shape: Shape) -> Vec {
   bounds = Bounds.of(shape)
-  :polygon(corners) = shape else return bounds.center()
+  :polygon(outline) = shape else return bounds.center()
   spots = List
     .filled_by(81, at => bounds.low + bounds.extent() * vec(F64(at % 9 + 1), F64(at / 9 + 1)) / 10)
     .sorted_by(spot => (spot - bounds.center()).length())
@@ -169,7 +169,7 @@ fn label_anchor(shape: Shape) -> Vec {
     }
   }
 
-  corners[0]
+  outline.corners[0]
 }
 
 // With more stations than this, each gets only its number, which the sheet's table explains.

@@ -1,6 +1,6 @@
 // Fits a part of the cell on a part of the paper, at a round scale. Paper is measured in
 // millimetres from its top left corner, so y points down there.
-import ../geometry { Shape, Vec, vec }
+import ../geometry { Outline, Shape, Vec, vec }
 
 pub data Bounds { low: Vec, high: Vec }
 
@@ -23,7 +23,7 @@ pub fn Bounds.centered(center: Vec, size: Vec) -> Bounds {
 pub fn Bounds.of(shape: Shape) -> Bounds {
   match shape {
     :disc(center, radius) => Bounds.centered(center, vec(radius, radius) * 2)
-    :polygon(corners) => Bounds.around(corners)
+    :polygon(outline) => Bounds.around(outline.corners)
   }
 }
 
@@ -89,6 +89,6 @@ pub fn View.points(self, real: [Vec]) -> List<Vec> { real.map(point => @point(po
 pub fn View.shape(self, real: Shape) -> Shape {
   match real {
     :disc(center, radius) => :disc(@point(center), @length(radius))
-    :polygon(corners) => :polygon(@points(corners))
+    :polygon(outline) => :polygon(Outline(@points(outline.corners)))
   }
 }
