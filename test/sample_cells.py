@@ -125,6 +125,18 @@ def backstop():
     return cell
 
 
+def station(name, x, y):
+    return {"name": name, "at": at(x, y)}
+
+
+# All the tray's arms pass over the fifth station.
+def crossed_gripper():
+    cell = gripper()
+    pockets = [station("Tray", x, y) for x in range(400, 476, 25) for y in range(250, 376, 25)]
+    cell["stations"] += [station("Spare", 660, 560), *pockets]
+    return cell
+
+
 def circle(name, x, y, diameter):
     return {"name": name, "shape": "circle", "center": at(x, y), "diameter": diameter}
 

@@ -5,7 +5,7 @@ import random
 
 from measuring import Run, is_inside
 from painting import is_between, painted_plan
-from sample_cells import backstop, cluttered, hemmed_in
+from sample_cells import backstop, cluttered, crossed_gripper, hemmed_in
 
 LINES = ["obstacle", "outline", "gripper", "blocked gripper"]
 MARKS = ["station"]
@@ -63,3 +63,8 @@ assert "62.991°    17.0 mm" in run.report
 assert "2 Inspection" in [label.text for label in run.plan.elements("bold middle")]
 for corner in run.plan.points(run.plan.elements("obstacle")[3].get("d")):
     assert not any(is_inside([tag], corner) for tag in run.plan.lines("tag")), corner
+
+run, plan = check(crossed_gripper())
+assert "x 800, y 300 mm" in run.report
+rim = plan.named("gripper")[4].outline()
+assert all(plan.share(["gripper"], spot) == 1 for spot in rim)
