@@ -177,6 +177,17 @@ def cluttered(rng):
     return gripping(cell, rng.randint(30, 150)) if rng.random() < 0.5 else cell
 
 
+# A tray and some strays, in any order, so that arms and circles cross the other stations.
+def crowded(rng, diameter):
+    cell, pitch = gripping(gearbox(), diameter), rng.choice([5, 15, 25, 40])
+    x, y = rng.randint(350, 900), rng.randint(250, 550)
+    spots = [(x + pitch * (n // 4), y + pitch * (n % 4)) for n in range(rng.randint(2, 16))]
+    spots += [(rng.randint(400, 950), rng.randint(250, 650)) for _ in range(4)]
+    cell["stations"] += [station(f"Spot {n}", *spot) for n, spot in enumerate(spots)]
+    rng.shuffle(cell["stations"])
+    return cell
+
+
 CELLS = [
     (gearbox, 90),
     (tray, 126.87),

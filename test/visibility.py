@@ -5,15 +5,15 @@ import random
 
 from measuring import Run, is_inside
 from painting import is_between, painted_plan
-from sample_cells import backstop, cluttered, crossed_gripper, hemmed_in
+from sample_cells import backstop, cluttered, crossed_gripper, crowded, hemmed_in
 
 LINES = ["obstacle", "outline", "gripper", "blocked gripper"]
 MARKS = ["station"]
 
 
 def check_lines(plan):
-    """Each outline shows all the way round."""
-    for figure in plan.named("obstacle"):
+    """Each outline and each gripper's circle shows all the way round."""
+    for figure in plan.named(*LINES):
         for spot in figure.outline():
             assert plan.share(LINES + MARKS, spot) == 1, (figure.name, spot, plan.ink_at(spot))
 
@@ -50,8 +50,13 @@ def check(cell):
 
 
 for seed in range(40):
-    print("seed", seed)
+    print("cluttered, seed", seed)
     check(cluttered(random.Random(seed)))
+
+for seed in range(12):
+    print("crowded, seed", seed)
+    rng = random.Random(seed)
+    check(crowded(rng, rng.randint(30, 170)))
 
 # With no place off an outline, a name is still kept.
 run, plan = check(hemmed_in())
