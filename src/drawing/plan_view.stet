@@ -70,7 +70,7 @@ pub fn draw_bolts(edit out: List<Html>, view: View, cell: Cell, mount: Mount) {
   for hole in mount.holes { out.push(svg.circle("bolt", view.point(hole.vec()), radius)) }
 }
 
-// `prefix` goes before each part's class.
+// `prefix` goes before each part's class. The gripper is left to `foreground`.
 pub fn draw_arm(edit out: List<Html>, view: View, arm: Arm, joints: Joints, prefix: Str = "") {
   (shoulder, elbow, tool) =
     (view.point(joints.shoulder), view.point(joints.elbow), view.point(joints.tool))
@@ -80,13 +80,17 @@ pub fn draw_arm(edit out: List<Html>, view: View, arm: Arm, joints: Joints, pref
     svg.line("{prefix}pose", [shoulder, elbow, tool]),
     svg.circle("{prefix}joint", elbow, 0.9),
   ])
-  if arm.gripper is some(gripper) {
-    out.push(svg.circle("{prefix}gripper", tool, view.length(F64(gripper.diameter) / 2.0)))
-  }
 }
 
-fn draw_poses(edit out: List<Html>, view: View, cell: Cell, frame: Frame, stops: [Stop]) {
+fn draw_poses(
+  edit out: List<Html>,
+  view: View,
+  cell: Cell,
+  frame: Frame,
+  stops: [Stop],
+) -> List<Vec> {
   shapes = cell.shapes()
+  var tools = List<Vec>()
   for at, station in cell.stations {
     var poses = Set.of(stops.filter(stop => stop.station == at).map(stop => stop.pose))
     if poses.is_empty() {
@@ -97,15 +101,17 @@ fn draw_poses(edit out: List<Html>, view: View, cell: Cell, frame: Frame, stops:
     }
 
     for pose in poses {
-      draw_arm(edit out, view, cell.arm, cell.arm.joints(frame, pose))
+      joints = cell.arm.joints(frame, pose)
+      draw_arm(edit out, view, cell.arm, joints)
+      tools.push(joints.tool)
     }
   }
 
   out.push(svg.circle("joint", view.point(frame.origin), 1.3))
+  tools
 }
 
-const gripper_style: Html = embed "gripper_style.html"
-
+// Returns the tool point of each pose.
 pub fn draw(
   edit out: List<Html>,
   view: View,
@@ -113,8 +119,7 @@ pub fn draw(
   mount: Mount?,
   stops: [Stop],
   detail: reach.Detail,
-) {
-  if cell.arm.gripper is not none { out.push(gripper_style) }
+) -> List<Vec> {
   out.push(svg.polygon("table", view.points(table_top(cell).corners())))
   if mount is some(found) {
     draw_working_area(edit out, view, cell, cell.base.frame(found), detail)
@@ -122,19 +127,9 @@ pub fn draw(
 
   draw_holes(edit out, view, cell, table_top(cell))
   for shape in cell.shapes() { out.push(draw_shape("obstacle", view, shape)) }
-  if mount is some(found) {
-    out.push(draw_shape("plate", view, cell.base.footprint(cell.base.frame(found))))
-    draw_poses(edit out, view, cell, cell.base.frame(found), stops)
-  }
-
-  for station in cell.stations {
-    out.push(svg.circle("station", view.point(station.at.vec()), 1.3))
-  }
-}
-
-// What's measured from on the sheet. It's drawn last, so that no arm or name can hide it.
-pub fn draw_foreground(edit out: List<Html>, view: View, cell: Cell) {
-  for shape in cell.shapes() { out.push(draw_shape("outline", view, shape)) }
+  frame = cell.base.frame(mount else return [])
+  out.push(draw_shape("plate", view, cell.base.footprint(frame)))
+  draw_poses(edit out, view, cell, frame, stops)
 }
 
 // Dimensions the shoulder's axis from the table's corner.

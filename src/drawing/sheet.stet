@@ -7,6 +7,7 @@ import ../planning { Plan }
 import ../reach
 import ../report
 import ./bolt_view
+import ./foreground
 import ./plan_view
 import ./route_view
 import ./schedule
@@ -123,7 +124,7 @@ pub fn draw(cell: Cell, plan: Plan, detail: reach.Detail) -> Text {
   view = plan_view.fitting_view(cell, mount, plan_paper)
   draw_heading(edit out, cell, plan)
   itinerary = Itinerary.of(cell, plan)
-  plan_view.draw(edit out, view, cell, mount, itinerary.stops, detail)
+  tools = plan_view.draw(edit out, view, cell, mount, itinerary.stops, detail)
   stopped = route_view.draw(edit out, view, cell, itinerary.moves)
   if plan.outcome is :chosen(chosen, _) {
     plan_view.draw_bolts(edit out, view, cell, chosen)
@@ -133,7 +134,7 @@ pub fn draw(cell: Cell, plan: Plan, detail: reach.Detail) -> Text {
   // Names keep clear of the heading, the side column and the position's dimensions.
   name_area = Bounds.around([view.front_left() + vec(-7, 4), side_column - vec(3, 6)])
   plan_view.draw_names(edit out, view, cell, mount, stopped, name_area)
-  plan_view.draw_foreground(edit out, view, cell)
+  foreground.draw(edit out, view, cell, tools, stopped)
   draw_legend(edit out, view, cell, itinerary.moves)
   size = vec(a3.x, max(a3.y, draw_side_column(edit out, cell, plan, itinerary) + border))
   out.push(
