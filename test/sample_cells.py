@@ -137,6 +137,14 @@ def crossed_gripper():
     return cell
 
 
+# Two moves are blocked seven times each, with the arm over the fifth station.
+def repeated_block():
+    cell = gripping(blocked_route(), 120)
+    cell["route"]["stops"] *= 7
+    cell["stations"].append(station("Spare", 530, 640))
+    return cell
+
+
 def circle(name, x, y, diameter):
     return {"name": name, "shape": "circle", "center": at(x, y), "diameter": diameter}
 

@@ -5,7 +5,7 @@ import random
 
 from measuring import Run, is_inside
 from painting import is_between, painted_plan
-from sample_cells import backstop, cluttered, crossed_gripper, crowded, hemmed_in
+from sample_cells import backstop, cluttered, crossed_gripper, crowded, hemmed_in, repeated_block
 
 LINES = ["obstacle", "outline", "gripper", "blocked gripper"]
 MARKS = ["station"]
@@ -73,3 +73,9 @@ run, plan = check(crossed_gripper())
 assert "x 800, y 300 mm" in run.report
 rim = plan.named("gripper")[4].outline()
 assert all(plan.share(["gripper"], spot) == 1 for spot in rim)
+
+run, plan = check(repeated_block())
+assert run.report.count("the arm would touch Camera post.") == 14
+assert [element.text for element in run.root].count("blocked") == 14
+for name in ("blocked move", "blocked pose", "blocked gripper"):
+    assert len(plan.named(name)) == 2, (name, len(plan.named(name)))
