@@ -100,7 +100,7 @@ class Group:
 
     def share(self, names, spot):
         ink = self.ink_at(spot)
-        return sum(ink[name] for name in names)
+        return round(sum(ink[name] for name in names), 9)
 
 
 def painted_plan(run):

@@ -196,6 +196,18 @@ def crowded(rng, diameter):
     return cell
 
 
+# The only mount is in front of the post, which blocks every move between the two trays.
+def many_blocks(rng, diameter):
+    cell = gripping(gearbox(), diameter)
+    cell["table"].update(first_hole=at(650, 200), columns=3, rows=4)
+    cell["arm"]["shoulder"] = {"min": -100, "max": 100}
+    cell["obstacles"] = [circle("Post", 700, rng.choice([550, 720]), rng.choice([0.1, 40]))]
+    spots = [(700 + side * rng.randint(110, 250), rng.randint(650, 800)) for side in [-1, 1] * 12]
+    cell["stations"] = [station(f"Spot {n}", *spot) for n, spot in enumerate(spots)]
+    cell["route"] = {"stops": [each["name"] for each in cell["stations"]] * 2}
+    return cell
+
+
 CELLS = [
     (gearbox, 90),
     (tray, 126.87),

@@ -3,12 +3,15 @@
 import itertools
 import random
 
-from measuring import Run, is_inside
+from measuring import Run, is_inside, turn
 from painting import is_between, painted_plan
-from sample_cells import backstop, cluttered, crossed_gripper, crowded, hemmed_in, repeated_block
+from sample_cells import (
+    backstop, cluttered, crossed_gripper, crowded, hemmed_in, many_blocks, repeated_block,
+)
 
 LINES = ["obstacle", "outline", "gripper", "blocked gripper"]
 MARKS = ["station"]
+BLOCKED_ARM = ["blocked link", "blocked pose", "blocked joint"]
 
 
 def check_lines(plan):
@@ -16,6 +19,26 @@ def check_lines(plan):
     for figure in plan.named(*LINES):
         for spot in figure.outline():
             assert plan.share(LINES + MARKS, spot) == 1, (figure.name, spot, plan.ink_at(spot))
+
+
+def face(circle):
+    """Points that are spread evenly over it."""
+    return [circle.center + circle.radius * (n / 40) ** 0.5 * turn(137.5 * n) for n in range(40)]
+
+
+def check_marks(plan):
+    """No arm, path or name is seen on a station's mark, a missed one's ring or the axis."""
+    for mark in plan.named("station", "missed") + plan.named("joint")[-1:]:
+        for spot in mark.outline() if mark.name == "missed" else face(mark):
+            assert plan.share({mark.name, *LINES, *MARKS}, spot) == 1, (mark.name, plan.ink_at(spot))
+
+
+def check_blocked_moves(plan):
+    """None is drawn twice, and their arms are never so red that a red line is lost on them."""
+    paths = [tuple(path.lines[0]) for path in plan.named("blocked move")]
+    assert len(set(paths)) == len(paths)
+    for pose in plan.named("blocked pose"):
+        assert all(plan.share(BLOCKED_ARM, spot) <= 0.5 for spot in pose.outline()[::5])
 
 
 def tags_on_lines(plan):
@@ -45,6 +68,8 @@ def check(cell):
     run = Run(cell, "--detail", "10")
     plan = painted_plan(run)
     check_lines(plan)
+    check_marks(plan)
+    check_blocked_moves(plan)
     check_tags(plan)
     return run, plan
 
@@ -57,6 +82,12 @@ for seed in range(12):
     print("crowded, seed", seed)
     rng = random.Random(seed)
     check(crowded(rng, rng.randint(30, 170)))
+
+for seed in range(6):
+    print("blocked, seed", seed)
+    rng = random.Random(seed)
+    run, plan = check(many_blocks(rng, rng.randint(30, 170)))
+    assert len(plan.named("blocked pose")) >= 20
 
 # With no place off an outline, a name is still kept.
 run, plan = check(hemmed_in())
