@@ -87,3 +87,5 @@ With a route:
   first if it meets two at once.
 - On the sheet, a blocked move's clearance reads "blocked", a pose that's used twice is drawn once,
   and a move that stays in one pose has no path.
+- A blocked move that repeats between the same poses is drawn once, but listed every time. Blocked
+  arms are never more than half red, and the stations' marks and the shoulder's axis go over them.

@@ -196,7 +196,7 @@ def crowded(rng, diameter):
     return cell
 
 
-# The only mount is in front of the post, which blocks every move between the two trays.
+# The only mount is in front of the post, which blocks many moves between the two trays.
 def many_blocks(rng, diameter):
     cell = gripping(gearbox(), diameter)
     cell["table"].update(first_hole=at(650, 200), columns=3, rows=4)

@@ -87,7 +87,8 @@ for seed in range(6):
     print("blocked, seed", seed)
     rng = random.Random(seed)
     run, plan = check(many_blocks(rng, rng.randint(30, 170)))
-    assert len(plan.named("blocked pose")) >= 20
+    blockages = {line for line in run.report.splitlines() if "would touch" in line}
+    assert len(plan.named("blocked pose")) >= len(blockages) >= 8
 
 # With no place off an outline, a name is still kept.
 run, plan = check(hemmed_in())

@@ -2,7 +2,7 @@
 import markup
 import ../cells { Cell }
 import ../geometry { Shape, Vec }
-import ./plan_view { draw_shape }
+import ./plan_view { Posed, draw_shape }
 import ./view { View }
 import ./svg
 
@@ -13,14 +13,16 @@ fn grippers_at(cell: Cell, tools: [Vec]) -> List<Shape> {
   tools.map(tool => Shape.disc(tool, F64(gripper.diameter) / 2.0))
 }
 
-// `tools` has the tool point of each pose at a station, and `stopped` of each that's blocked.
-pub fn draw(edit out: List<Html>, view: View, cell: Cell, tools: [Vec], stopped: [Vec]) {
+// `stopped` has the tool point of each pose where a blocked move ends.
+pub fn draw(edit out: List<Html>, view: View, cell: Cell, posed: Posed, stopped: [Vec]) {
   if cell.arm.gripper is not none { out.push(gripper_style) }
+  if posed.axis is some(axis) { out.push(svg.circle("joint", view.point(axis), 1.3)) }
+  for spot in view.points(posed.missed) { out.push(svg.circle("missed", spot, 2.6)) }
 
   // Obstacles come after grippers, since the line of one that touches a wire would cover it.
   for (class, shapes) in [
     ("blocked gripper", grippers_at(cell, stopped)),
-    ("gripper", grippers_at(cell, tools)),
+    ("gripper", grippers_at(cell, posed.tools)),
     ("outline", cell.shapes()),
   ] {
     for shape in shapes { out.push(draw_shape(class, view, shape)) }

@@ -82,36 +82,31 @@ pub fn draw_arm(edit out: List<Html>, view: View, arm: Arm, joints: Joints, pref
   ])
 }
 
-fn draw_poses(
-  edit out: List<Html>,
-  view: View,
-  cell: Cell,
-  frame: Frame,
-  stops: [Stop],
-) -> List<Vec> {
+// Where the arm that's drawn has its shoulder and its tool, and the stations that it can't reach.
+pub data Posed { axis: Vec? = none, tools: List<Vec> = [], missed: List<Vec> = [] }
+
+fn draw_poses(edit out: List<Html>, view: View, cell: Cell, frame: Frame, stops: [Stop]) -> Posed {
   shapes = cell.shapes()
-  var tools = List<Vec>()
+  var posed = Posed { axis: frame.origin }
   for at, station in cell.stations {
     var poses = Set.of(stops.filter(stop => stop.station == at).map(stop => stop.pose))
     if poses.is_empty() {
       match cell.arm.best_pose(frame, shapes, station.at.vec()) {
         some(usual) => poses.add(usual)
-        none => out.push(svg.circle("missed", view.point(station.at.vec()), 2.6))
+        none => posed.missed.push(station.at.vec())
       }
     }
 
     for pose in poses {
       joints = cell.arm.joints(frame, pose)
       draw_arm(edit out, view, cell.arm, joints)
-      tools.push(joints.tool)
+      posed.tools.push(joints.tool)
     }
   }
 
-  out.push(svg.circle("joint", view.point(frame.origin), 1.3))
-  tools
+  posed
 }
 
-// Returns the tool point of each pose.
 pub fn draw(
   edit out: List<Html>,
   view: View,
@@ -119,7 +114,7 @@ pub fn draw(
   mount: Mount?,
   stops: [Stop],
   detail: reach.Detail,
-) -> List<Vec> {
+) -> Posed {
   out.push(svg.polygon("table", view.points(table_top(cell).corners())))
   if mount is some(found) {
     draw_working_area(edit out, view, cell, cell.base.frame(found), detail)
@@ -127,7 +122,7 @@ pub fn draw(
 
   draw_holes(edit out, view, cell, table_top(cell))
   for shape in cell.shapes() { out.push(draw_shape("obstacle", view, shape)) }
-  frame = cell.base.frame(mount else return [])
+  frame = cell.base.frame(mount else return Posed {})
   out.push(draw_shape("plate", view, cell.base.footprint(frame)))
   draw_poses(edit out, view, cell, frame, stops)
 }
@@ -191,7 +186,8 @@ pub fn draw_names(
   var hub = area.center()
   if mount is some(found) {
     plate = Bounds.of(view.shape(cell.base.footprint(cell.base.frame(found))))
-    labels.taken.push(plate)
+    axis = Bounds.centered(view.point(cell.base.frame(found).origin), vec(3, 3))
+    labels.taken.append([plate, axis])
     hub = plate.center()
   }
 

@@ -1,5 +1,6 @@
 // The route, over the plan view: the path that the tool takes, and where a blocked move ends.
 import markup
+import ../arm { Pose }
 import ../cells { Cell }
 import ../geometry { Vec }
 import ../itineraries { Move }
@@ -40,14 +41,19 @@ pub fn draw(edit out: List<Html>, view: View, cell: Cell, moves: [Move]) -> List
   }
 
   // These come last, so that no clear move hides one.
-  var stopped = List<Vec>()
+  var stopped = List<Vec>(), arms = List<Html>(), drawn = Set<(Pose, Pose)>()
   for move in moves {
+    sweep = move.sweeps[0]
+    if drawn.has((sweep.from, sweep.to)) { continue }
     contact = move.contact(shapes) else continue
-    draw_path(edit out, "blocked move", view, move.sweeps[0], contact.time)
-    joints = move.sweeps[0].joints(contact.time)
-    plan_view.draw_arm(edit out, view, cell.arm, joints, "blocked ")
+    drawn.add((sweep.from, sweep.to))
+    draw_path(edit out, "blocked move", view, sweep, contact.time)
+    joints = sweep.joints(contact.time)
+    plan_view.draw_arm(edit arms, view, cell.arm, joints, "blocked ")
     stopped.push(joints.tool)
   }
 
+  // However many arms cross, they stay pale enough for a red path or circle to show on them.
+  if not arms.is_empty() { out.push(svg.group("translucent", arms)) }
   stopped
 }

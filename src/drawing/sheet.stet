@@ -124,7 +124,7 @@ pub fn draw(cell: Cell, plan: Plan, detail: reach.Detail) -> Text {
   view = plan_view.fitting_view(cell, mount, plan_paper)
   draw_heading(edit out, cell, plan)
   itinerary = Itinerary.of(cell, plan)
-  tools = plan_view.draw(edit out, view, cell, mount, itinerary.stops, detail)
+  posed = plan_view.draw(edit out, view, cell, mount, itinerary.stops, detail)
   stopped = route_view.draw(edit out, view, cell, itinerary.moves)
   if plan.outcome is :chosen(chosen, _) {
     plan_view.draw_bolts(edit out, view, cell, chosen)
@@ -134,7 +134,7 @@ pub fn draw(cell: Cell, plan: Plan, detail: reach.Detail) -> Text {
   // Names keep clear of the heading, the side column and the position's dimensions.
   name_area = Bounds.around([view.front_left() + vec(-7, 4), side_column - vec(3, 6)])
   plan_view.draw_names(edit out, view, cell, mount, stopped, name_area)
-  foreground.draw(edit out, view, cell, tools, stopped)
+  foreground.draw(edit out, view, cell, posed, stopped)
   draw_legend(edit out, view, cell, itinerary.moves)
   size = vec(a3.x, max(a3.y, draw_side_column(edit out, cell, plan, itinerary) + border))
   out.push(

@@ -31,4 +31,5 @@ text { fill: #1c2530; font-family: Arial, "Noto Sans JP", "Yu Gothic", Meiryo, s
 .leader { stroke: #1c2530; stroke-width: .2 }
 .tag { fill: white; fill-opacity: .9; stroke: #8793a1; stroke-width: .13 }
 .fixture { fill: #6b1d14 }
+.translucent { opacity: .5 }
 </style>

@@ -34,6 +34,9 @@ pub fn capsule(class: Str, from: Vec, to: Vec, radius: F64) -> Html {
 
 fn arc_to(end: Vec, radius: F64) -> Text { "A{number(radius)} {number(radius)} 0 0 1 {pair(end)}" }
 
+// A group's opacity applies to it as a whole, so it doesn't build up where its parts overlap.
+pub fn group(class: Str, parts: [Html]) -> Html { "<g class='{class}'>\n{parts}</g>\n" }
+
 // The height of ordinary lettering.
 pub const font_size = 3.0
 
