@@ -6,7 +6,8 @@ import random
 from measuring import Run, is_inside, turn
 from painting import is_between, painted_plan
 from sample_cells import (
-    backstop, cluttered, crossed_gripper, crowded, hemmed_in, many_blocks, repeated_block,
+    backstop, cluttered, crossed_gripper, crowded, gearbox, gripping, hemmed_in, many_blocks,
+    repeated_block,
 )
 
 LINES = ["obstacle", "outline", "gripper", "blocked gripper"]
@@ -111,3 +112,8 @@ assert run.report.count("the arm would touch Camera post.") == 14
 assert [element.text for element in run.root].count("blocked") == 14
 for name in ("blocked move", "blocked pose", "blocked gripper"):
     assert len(plan.named(name)) == 2, (name, len(plan.named(name)))
+
+run, plan = check(gripping(gearbox(), 15))
+for cup, mark in zip(plan.named("gripper"), plan.named("station"), strict=True):
+    assert cup.radius == 1.25 and plan.share(["station"], mark.center) == 1
+    assert all(plan.share(["gripper"], spot) == 1 for spot in cup.outline())
