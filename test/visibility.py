@@ -2,6 +2,7 @@
 # Checks that what's measured from on the sheet can be seen there.
 import itertools
 import random
+import statistics
 
 from measuring import Run, is_inside, turn
 from painting import is_between, painted_plan
@@ -11,15 +12,16 @@ from sample_cells import (
 )
 
 LINES = ["obstacle", "outline", "gripper", "blocked gripper"]
-MARKS = ["station"]
+MARKS = ["station", "station again", "joint again"]
 BLOCKED_ARM = ["blocked link", "blocked pose", "blocked joint"]
 
 
 def check_lines(plan):
-    """Each outline and each gripper's circle shows all the way round."""
+    """Each outline and each gripper's circle shows all the way round, even through a mark."""
     for figure in plan.named(*LINES):
         for spot in figure.outline():
             assert plan.share(LINES + MARKS, spot) == 1, (figure.name, spot, plan.ink_at(spot))
+            assert plan.share(LINES, spot) >= 0.5, (figure.name, spot, plan.ink_at(spot))
 
 
 def face(circle):
@@ -32,6 +34,11 @@ def check_marks(plan):
     for mark in plan.named("station", "missed") + plan.named("joint")[-1:]:
         for spot in mark.outline() if mark.name == "missed" else face(mark):
             assert plan.share({mark.name, *LINES, *MARKS}, spot) == 1, (mark.name, plan.ink_at(spot))
+
+    # Nor is a mark lost under the circles and outlines.
+    for mark in plan.named("station") + plan.named("joint")[-1:]:
+        seen = statistics.mean(plan.share({mark.name, *MARKS}, spot) for spot in face(mark))
+        assert seen >= 0.5, (mark.name, mark.center, seen)
 
 
 def check_blocked_moves(plan):
@@ -90,6 +97,13 @@ for seed in range(6):
     run, plan = check(many_blocks(rng, rng.randint(30, 170)))
     blockages = {line for line in run.report.splitlines() if "would touch" in line}
     assert len(plan.named("blocked pose")) >= len(blockages) >= 8
+
+# These run from a speck to a little more than the mark.
+for seed, diameter in enumerate([0.001, 2, 5, 9, 12, 15, 18, 21, 24]):
+    print("small gripper, seed", seed)
+    check(gripping(gearbox(), diameter))
+    check(crowded(random.Random(seed), diameter))
+    check(many_blocks(random.Random(seed), diameter))
 
 # With no place off an outline, a name is still kept.
 run, plan = check(hemmed_in())
