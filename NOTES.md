@@ -54,6 +54,8 @@ None.
 - A tag keeps off obstacles' outlines and grippers' circles if it has another free place, which is
   looked for every 2 mm and 15°, from 6 to 42 mm away on paper. If it has none, the name is kept, and
   the line is drawn over it. An obstacle's outline shows inside another obstacle too.
+- Where an outline or another pose's circle crosses a station's mark or the shoulder's axis, the mark
+  and the lines on it each show at half strength.
 
 With a gripper:
 - It's part of the arm wherever a touch matters: at stations, on moves and in the shaded area. A
@@ -66,6 +68,7 @@ With a gripper:
   That's its gap on the station itself, and not at the printed angles.
 - It's drawn on every pose, including the one where a blocked move ends, and the scale leaves room
   for it. The legend lists it even if no arm is drawn.
+- A circle that's no bigger than its station's mark is drawn on the mark.
 
 With a route:
 - Travel is required only along the route. Stations off it must still be reached, in their usual

@@ -86,7 +86,6 @@ def check_grippers(run):
     if gripper:
         circles = plan.elements("gripper")
         expect_near(list(map(plan.diameter, circles)), [gripper["diameter"]] * len(circles))
-        assert plan.all.index(circles[-1]) < plan.all.index(plan.elements("station")[0])
         assert run.class_in_legend("Gripper") == "gripper" and not run.hides_a_gripper()
 
 

@@ -55,7 +55,7 @@ class Figure:
 
     def is_stroked_at(self, spot):
         if self.radius is not None:
-            return abs(abs(spot - self.center) - self.radius) < self.half_width
+            return self.radius > 0 and abs(abs(spot - self.center) - self.radius) < self.half_width
         gaps = (abs(spot - a) if a == b else distance(spot, a, b) for a, b in self.sides)
         return any(gap < self.half_width for gap in gaps)
 

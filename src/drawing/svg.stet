@@ -19,7 +19,8 @@ pub fn region(class: Str, outlines: [List<Vec>]) -> Html {
 pub fn polygon(class: Str, corners: [Vec]) -> Html { region(class, [copy corners]) }
 
 pub fn circle(class: Str, center: Vec, radius: F64) -> Html {
-  "<circle class='{class}' cx='{number(center.x)}' cy='{number(center.y)}' r='{number(radius)}'/>\n"
+  size = number(max(radius, 0.001))  // One that's rounded to 0 wouldn't be drawn at all.
+  "<circle class='{class}' cx='{number(center.x)}' cy='{number(center.y)}' r='{size}'/>\n"
 }
 
 // A bar with round ends, which are centered on `from` and `to`.
