@@ -30,5 +30,11 @@ expect_text out 'No mount reaches every station'
 expect_exit 2 "$PROGRAM" missing -o plan.svg
 expect_text err 'no such file or folder'
 
+ln -s loop.svg loop.svg
+for unusable in loop.svg "$(printf '%0300d' 0 | tr 0 a).svg"; do
+  expect_exit 3 "$PROGRAM" cell.json -o "$unusable"
+  expect_text err "the drawing wasn't saved"
+done
+
 expect_exit 0 "$PROGRAM" --help
 expect_text out usage
