@@ -22,13 +22,13 @@ Options is cli.Cli { cell as "CELL", out as "-o --out SVG" }
 
 type Failure = bad_input(Text) | lost_output(Text)
 
+fn not_saved(cause: io.Error) -> Failure { :lost_output("the drawing wasn't saved: {cause}") }
+
 // Returns whether a mount was chosen.
 fn run(options: Options) -> Bool {
   source = io.read(options.cell.path()) catch e { fail Failure.bad_input("{e}") }
   cell = cells.read(source) catch e { fail Failure.bad_input(e.message) }
-  is_same = io.is_same_file(options.cell.path(), options.out.path()) catch e {
-    fail Failure.bad_input("{e}")
-  }
+  is_same = io.is_same_file(options.cell.path(), options.out.path()) catch e { fail not_saved(e) }
 
   if is_same {
     fail Failure.bad_input("the drawing would overwrite the cell")
@@ -36,9 +36,7 @@ fn run(options: Options) -> Bool {
 
   // The drawing is saved even if there's no mount, so that an earlier one isn't taken for this one.
   plan = planning.plan(cell)
-  io.save(options.out.path(), sheet.draw(cell, plan, options.detail)) catch e {
-    fail Failure.lost_output("the drawing wasn't saved: {e}")
-  }
+  io.save(options.out.path(), sheet.draw(cell, plan, options.detail)) catch e { fail not_saved(e) }
 
   io.write_stdout(report.text(cell, plan)) catch e {
     fail Failure.lost_output("the report is incomplete: {e}")
