@@ -45,9 +45,18 @@ fn places(anchor: Vec, preferred: F64, size: Vec, fineness: Int) -> List<Bounds>
   distances.flat_map(distance => bearings.map(toward => box_beside(anchor, toward, distance, size)))
 }
 
-// Whether the place is free, and half a millimetre from every rim.
-fn Labels.is_clear(self, box: Bounds) -> Bool {
-  @is_free(box) and not @is_on_rim(Bounds.centered(box.center(), box.extent() + vec(1, 1)))
+// A tag keeps half a millimetre from a rim.
+fn with_margin(box: Bounds) -> Bounds { Bounds.centered(box.center(), box.extent() + vec(1, 1)) }
+
+fn Labels.is_clear(self, box: Bounds) -> Bool { @is_free(box) and not @is_on_rim(with_margin(box)) }
+
+// Only what could be in the way of a tag in this region, which makes a search there quicker.
+fn Labels.around(self, region: Bounds) -> Labels {
+  Labels {
+    area: @area,
+    taken: @taken.filter(box => box.overlaps(region)),
+    rims: @rims.filter(rim => rim.bounds.overlaps(with_margin(region))),
+  }
 }
 
 // A free place near the anchor. It's on a rim only if a finer search finds no other.
@@ -56,7 +65,8 @@ fn Labels.place(self, anchor: Vec, preferred: F64, size: Vec) -> Bounds? {
   nearest = try usual.first_where(box => @is_free(box))
   if usual.first_where(box => @is_clear(box)) is some(box) { return box }
   finer = places(anchor, preferred, size, 3)
-  finer.first_where(box => @is_clear(box)) else nearest
+  nearby = @around(Bounds.around(finer.map(box => box.low) + finer.map(box => box.high)))
+  finer.first_where(box => nearby.is_clear(box)) else nearest
 }
 
 // Letters the name on its anchor if `fits` accepts that, and otherwise beside it, with a leader.

@@ -166,13 +166,13 @@ fn label_anchor(shape: Shape) -> Vec {
 const most_named_stations = 8
 
 // Names the stations and obstacles. Names go on the side away from the base, to keep off the arm.
-// `stopped` has the tool point of each pose where a blocked move ends.
+// `tools` has the tool point of each pose that's drawn.
 pub fn draw_names(
   edit out: List<Html>,
   view: View,
   cell: Cell,
   mount: Mount?,
-  stopped: [Vec],
+  tools: [Vec],
   area: Bounds,
 ) {
   spots = cell.stations.map(station => view.point(station.at.vec()))
@@ -180,7 +180,7 @@ pub fn draw_names(
   labels.rims = cell.shapes().map(shape => Rim.of(view.shape(shape)))
   if cell.arm.gripper is some(gripper) {
     radius = view.length(F64(gripper.diameter) / 2.0)
-    labels.rims += (spots + view.points(stopped)).map(center => Rim.of(:disc(center, radius)))
+    labels.rims += view.points(tools).map(center => Rim.of(:disc(center, radius)))
   }
 
   var hub = area.center()

@@ -133,7 +133,7 @@ pub fn draw(cell: Cell, plan: Plan, detail: reach.Detail) -> Text {
 
   // Names keep clear of the heading, the side column and the position's dimensions.
   name_area = Bounds.around([view.front_left() + vec(-7, 4), side_column - vec(3, 6)])
-  plan_view.draw_names(edit out, view, cell, mount, stopped, name_area)
+  plan_view.draw_names(edit out, view, cell, mount, posed.tools + stopped, name_area)
   foreground.draw(edit out, view, cell, posed, stopped)
   draw_legend(edit out, view, cell, itinerary.moves)
   size = vec(a3.x, max(a3.y, draw_side_column(edit out, cell, plan, itinerary) + border))
