@@ -4,8 +4,8 @@ import ../cells { Cell }
 import ../geometry { Shape, Vec }
 import ./labels { Rim }
 import ./plan_view { Posed, draw_shape }
-import ./view { Bounds, View }
 import ./svg
+import ./view { Bounds, View }
 
 const gripper_style: Html = embed "gripper_style.html"
 
