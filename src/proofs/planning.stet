@@ -48,6 +48,8 @@ proof fn run_is_best(cell: Cell, route: Route, workable: [Mount], run: Run) {
     }
   } by {
     if workable.find(other) is some(at) {
+      // This is known of the list's own item, and then carried over to the mount that equals it.
+      prove routing.is_unbeaten(cell, route, site_of(cell, route, workable[at]), run.tour.merit)
       prove identical(workable[at], other)
       prove identical(site_of(cell, route, workable[at]), site_of(cell, route, other))
     }
