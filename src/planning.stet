@@ -80,6 +80,7 @@ fn poses(cell: Cell, shapes: [Shape], frame: Frame) -> List<Pose> {
   var found = List<Pose>()
   found.reserve(cell.stations.size)
   for at, station in cell.stations {
+    // So far, there's a pose for each station that's reached.
     invariant found.size == cell.stations[..at].count(done => is_reached(cell, shapes, frame, done))
     invariant every margin: Degrees {
       (found.size == at and every pose in found { cell.arm.margin(pose) >= margin })
@@ -90,9 +91,6 @@ fn poses(cell: Cell, shapes: [Shape], frame: Frame) -> List<Pose> {
     }
 
     if cell.arm.best_pose(frame, shapes, station.at.vec()) is some(pose) { found.push(pose) }
-    prove cell.stations[..at + 1].count(done => is_reached(cell, shapes, frame, done))
-      == cell.stations[..at].count(done => is_reached(cell, shapes, frame, done))
-        + Int(is_reached(cell, shapes, frame, station))
   }
 
   found
