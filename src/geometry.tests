@@ -1,4 +1,3 @@
-import arrays
 import random
 
 fn segment(x1: F64, y1: F64, x2: F64, y2: F64) -> Segment {
@@ -130,16 +129,18 @@ test "a bar touches a detailed outline just when its gap to the nearest edge say
   }
 }
 
+fn random_bar(edit rng: random.Rng, spread: F64) -> Segment {
+  from = random_point(edit rng, spread)
+  Segment { from, to: from + direction(rng.float() * 360.0) * 150.0 }
+}
+
 test "a moving bar meets a detailed outline just when some edge or corner says so" (seed: u32) {
   var rng = random.new(seed)
   outline = random_outline(edit rng)
   shape = Shape.polygon(outline)
   for _ in 0..20 {
-    [start, end] = arrays.map([200.0, 300.0], spread => {
-      from = random_point(edit rng, spread)
-      Segment { from, to: from + direction(rng.float() * 360.0) * 150.0 }
-    })
-
+    start = random_bar(edit rng, 200)
+    end = random_bar(edit rng, 300)
     var gap = F64.infinity()
     for at, corner in outline.corners {
       gap = min(gap, start.gap_to(seen_from_bar(start, end, corner)))
