@@ -6,19 +6,17 @@ import ./samples {
   bench, gearbox_json, gearbox_route_json, gripping, long_way_round, post, thin_wire, with_gripper,
 }
 
-fn with_tool(scene: fn()) {
-  scenarios.run(main, autostart: false, files: [("cell.json", gearbox_json)], scene)
+fn with_tool(scene: fn()) { scenarios.run(main, autostart: false, scene) }
+
+// Saves `source` as cell.json, and runs the tool on it.
+fn run_json(source: Str, out: Str = "plan.svg") -> CommandResult {
+  write_file("cell.json", source)
+  run_command("cell.json -o {out} --detail 10")
 }
 
-fn run_on(cell: Str) -> CommandResult { run_command("{cell} -o plan.svg --detail 10") }
+fn run_cell(cell: Cell) -> CommandResult { run_json(json.encode(cell)) }
 
 fn drawing() -> Text { read_file("plan.svg") else panic("no drawing was saved") }
-
-// Runs the example with `before` changed to `after`.
-fn run_changed(before: Str, after: Str, example: Str = gearbox_json) -> CommandResult {
-  write_file("changed.json", example.replace(before, after))
-  run_on("changed.json")
-}
 
 test "the example's report" with scenarios {
   stdout = """
@@ -40,45 +38,46 @@ test "the example's report" with scenarios {
     4  Outfeed     left        -72.759°  -86.006°  58.993°   154.6 mm
 
     """
-  with_tool(() => { expect run_on("cell.json") == CommandResult { stdout } })
+  with_tool(() => { expect run_json(gearbox_json) == CommandResult { stdout } })
 }
 
 test "with no mount, it says why, names no bolts and exits with 1" with scenarios {
   with_tool(() => {
-    in_post = run_changed(`"x": 760, "y": 850`, `"x": 560, "y": 790`)
+    in_post = run_json(gearbox_json.replace(`"x": 760, "y": 850`, `"x": 560, "y": 790`))
     expect in_post.exit_code == 1 and not in_post.stdout.contains("B1")
     expect in_post.stdout.ends_with("\n\n2 Inspection: the arm would touch Camera post.\n")
 
-    stiff = run_changed("145", "20")
+    stiff = run_json(gearbox_json.replace("145", "20"))
     expect stiff.stdout.contains("1 Feeder, elbow left: the elbow would need -137.720°.")
 
-    misfit = run_changed("-100", "-101")
+    misfit = run_json(gearbox_json.replace("-100", "-101"))
     expect misfit.exit_code == 1 and misfit.stdout.contains("bolts don't match the table's holes")
 
-    covered = run_changed(`"diameter": 60`, `"diameter": 6000`)
+    covered = run_json(gearbox_json.replace(`"diameter": 60`, `"diameter": 6000`))
     expect covered.exit_code == 1 and covered.stdout.contains("the base is on an obstacle")
   })
 }
 
 test "a station inside a fixture is blamed on it, however far off the mount is" with scenarios {
   with_tool(() => {
-    in_press = run_changed(`"x": 1080, "y": 600`, `"x": 1300, "y": 900`)
+    in_press = run_json(gearbox_json.replace(`"x": 1080, "y": 600`, `"x": 1300, "y": 900`))
     expect in_press.stdout.lines().last() == "3 Press nest: the arm would touch Press."
   })
 }
 
 test "Japanese names line up, and control characters aren't printed" with scenarios {
   with_tool(() => {
-    expect run_changed("Feeder", "供給").stdout.contains("\n1  供給        right")
-    expect not run_changed("Gearbox", `\u001b[2J`).stdout.contains("\u{1b}")
+    expect run_json(gearbox_json.replace("Feeder", "供給")).stdout
+      .contains("\n1  供給        right")
+    expect not run_json(gearbox_json.replace("Gearbox", `\u001b[2J`)).stdout.contains("\u{1b}")
   })
 }
 
 test "bad input exits with 2" with scenarios {
   with_tool(() => {
-    expect run_on("x")
+    expect run_command("x -o plan.svg")
       == CommandResult { exit_code: 2, stderr: "reachplan: \"x\": no such file or folder\n" }
-    expect run_changed("-132", "133") == CommandResult {
+    expect run_json(gearbox_json.replace("-132", "133")) == CommandResult {
       exit_code: 2,
       stderr: "reachplan: \"arm.shoulder\": has its min above its max\n",
     }
@@ -89,7 +88,7 @@ test "bad input exits with 2" with scenarios {
 
 test "the drawing has the boundary, a pose for each station and the bolts" with scenarios {
   with_tool(() => {
-    expect run_on("cell.json").exit_code == 0
+    expect run_json(gearbox_json).exit_code == 0
     expect drawing().contains("Scale 1:6 ")
     for (class, count) in [
       ("boundary", 1),
@@ -106,8 +105,8 @@ test "the drawing has the boundary, a pose for each station and the bolts" with 
 test "with no mount, an earlier drawing is replaced by one with no bolts" with scenarios {
   with_tool(() => {
     for (before, after, missed) in [(`"x": 290`, `"x": -2900`, 1), ("-100", "-101", 0)] {
-      expect run_on("cell.json").exit_code == 0
-      expect run_changed(before, after).exit_code == 1
+      expect run_json(gearbox_json).exit_code == 0
+      expect run_json(gearbox_json.replace(before, after)).exit_code == 1
       expect drawing().contains("No mount reaches") and not drawing().contains("class='bolt'")
       expect drawing().count("class='missed'") == missed
     }
@@ -116,16 +115,16 @@ test "with no mount, an earlier drawing is replaced by one with no bolts" with s
 
 test "a cell that's refused leaves the earlier drawing alone" with scenarios {
   with_tool(() => {
-    expect run_on("cell.json").exit_code == 0
+    expect run_json(gearbox_json).exit_code == 0
     earlier = drawing()
-    expect run_changed("-132", "133").exit_code == 2
+    expect run_json(gearbox_json.replace("-132", "133")).exit_code == 2
     expect drawing() == earlier
   })
 }
 
 test "the drawing never overwrites the cell" with scenarios {
   with_tool(() => {
-    expect run_command("cell.json -o ./cell.json")
+    expect run_json(gearbox_json, out: "./cell.json")
       == CommandResult { exit_code: 2, stderr: "reachplan: the drawing would overwrite the cell\n" }
     expect read_file("cell.json") == gearbox_json
   })
@@ -133,17 +132,8 @@ test "the drawing never overwrites the cell" with scenarios {
 
 test "a drawing that can't be saved exits with 3" with scenarios {
   with_tool(() => {
-    expect run_command("cell.json -o nowhere/plan.svg --detail 10").exit_code == 3
+    expect run_json(gearbox_json, out: "nowhere/plan.svg").exit_code == 3
   })
-}
-
-fn run_route_changed(before: Str, after: Str) -> CommandResult {
-  run_changed(before, after, gearbox_route_json)
-}
-
-fn run_cell(cell: Cell) -> CommandResult {
-  write_file("changed.json", json.encode(cell))
-  run_on("changed.json")
 }
 
 test "the report of the example with a route" with scenarios {
@@ -188,7 +178,8 @@ test "if no mount runs the route, it lists what's blocked and exits with 1" with
 
     """
   with_tool(() => {
-    expect run_route_changed(`, "tuck": 140`, "") == CommandResult { exit_code: 1, stdout }
+    expect run_json(gearbox_route_json.replace(`, "tuck": 140`, ""))
+      == CommandResult { exit_code: 1, stdout }
   })
 }
 
@@ -284,7 +275,7 @@ test "if no mount reaches every station, the route plays no part" with scenarios
 
     """
   with_tool(() => {
-    expect run_route_changed(`1080, "y": 600`, `1100, "y": 750`)
+    expect run_json(gearbox_route_json.replace(`1080, "y": 600`, `1100, "y": 750`))
       == CommandResult { exit_code: 1, stdout }
   })
 }
@@ -295,7 +286,7 @@ test "a bad stop or tuck is named, and exits with 2" with scenarios {
       (`, "Inspection"`, `, "Inspektion"`, "Inspektion"),
       ("140 }", "150 }", "tuck"),
     ] {
-      refused = run_route_changed(before, after)
+      refused = run_json(gearbox_route_json.replace(before, after))
       expect refused.exit_code == 2 and refused.stdout == "" and refused.stderr.contains(name)
     }
   })
@@ -304,8 +295,7 @@ test "a bad stop or tuck is named, and exits with 2" with scenarios {
 test "a gripper with no diameter, or one of 0, is named, and exits with 2" with scenarios {
   with_tool(() => {
     for gripper in [`{}`, `{"diameter": 0}`] {
-      write_file("changed.json", with_gripper(gripper))
-      refused = run_on("changed.json")
+      refused = run_json(with_gripper(gripper))
       expect refused.exit_code == 2 and refused.stdout == "" and refused.stderr.contains("gripper")
     }
   })
@@ -332,10 +322,9 @@ test "a wide gripper comes nearer to the press, and a narrow one doesn't" with s
 
     """
   with_tool(() => {
-    write_file("wide.json", with_gripper(`{"diameter": 120}`))
-    expect run_on("wide.json") == CommandResult { stdout }
-    write_file("narrow.json", with_gripper(`{"diameter": 40}`))
-    expect run_on("narrow.json") == CommandResult { stdout: stdout.replace("30.0 mm", "37.5 mm") }
+    expect run_json(with_gripper(`{"diameter": 120}`)) == CommandResult { stdout }
+    expect run_json(with_gripper(`{"diameter": 40}`))
+      == CommandResult { stdout: stdout.replace("30.0 mm", "37.5 mm") }
   })
 }
 
