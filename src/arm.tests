@@ -152,8 +152,8 @@ test "every turn within the limits is a pose, with either elbow" {
 
 test "the arm touches an obstacle just when it has grown by its gap" (seed: u32, angles: [i16; 2]) {
   cell = samples.random_cell(seed)
-  joints =
-    cell.arm.joints_at(Frame { origin: vec(150, 150), heading: 0 }, F64(angles[0]), F64(angles[1]))
+  (frame, _) = samples.base_in_middle(0)
+  joints = cell.arm.joints_at(frame, F64(angles[0]), F64(angles[1]))
   for shape in cell.shapes() {
     gap = cell.arm.gap(joints, shape)
     expect cell.arm.touches(joints, shape, max(gap - 0.0009, 0.0))

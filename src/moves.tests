@@ -1,8 +1,8 @@
 import random
 import ./cells { Cell }
-import ./geometry { direction, vec }
-import ./model { Stand }
-import ./samples { gearbox, random_cell }
+import ./geometry { vec }
+import ./model
+import ./samples { base_in_middle, gearbox, random_cell }
 
 // Swings the example's arm, at full stretch, from its right to its left.
 fn way_past(posts: [(F64, F64)], tuck: Tuck?, elbow_max: Degrees = 145) -> Way {
@@ -35,8 +35,7 @@ test "a tuck may be at a limit, but not past it" {
 test "a move is made as the model makes it" (seed: u32) {
   var rng = random.new(seed)
   cell = random_cell(seed)
-  frame = Frame { origin: vec(150, 150), heading: rng.float() * 360.0 }
-  stand = Stand { axis: frame.origin, facing: direction(frame.heading) }
+  (frame, stand) = base_in_middle(rng.float() * 360.0)
   poses = List.filled_by(2, _ => Pose {
     bend: :right,
     shoulder: Degrees(rng.between(-60, 60)),

@@ -1,8 +1,8 @@
 import random
 import ./arm { Limits }
-import ./cells { Block, Circle }
+import ./cells { Block }
 import ./model
-import ./samples { gearbox, random_cell }
+import ./samples { gearbox, post, random_cell }
 import ./units { Mm, Point, Rect }
 
 fn station(x: Mm, y: Mm) -> Station { Station { name: "station", at: Point { x, y } } }
@@ -38,9 +38,9 @@ test "a bolt that's outside the plate needs room too" {
   cell.table.rows = 3
 
   // Both mounts use the hole at (50, 50), which is 10 mm wide.
-  cell.obstacles = [:circle(Circle { name: "post", center: Point { x: 35, y: 50 }, diameter: 20 })]
+  cell.obstacles = [post("post", 35, 50, 20)]
   expect plan(cell).outcome == :no_room
-  cell.obstacles = [:circle(Circle { name: "post", center: Point { x: 35, y: 50 }, diameter: 19 })]
+  cell.obstacles = [post("post", 35, 50, 19)]
   expect plan(cell).with_room_count == 2
   cell.stations = [station(50, 50)]
   expect plan(cell).outcome == :no_room
@@ -100,8 +100,7 @@ fn square_base_among_posts(seed: u32) -> Cell {
   })
 
   cell.stations = points[..rng.between(1, 3)].map(point => station(point.x, point.y))
-  posts = points[rng.between(3, 6)..].map(center => Circle { name: "post", center, diameter: 70 })
-  cell.obstacles = posts.map(post => :circle(post))
+  cell.obstacles = points[rng.between(3, 6)..].map(point => post("post", point.x, point.y, 70))
   cell
 }
 

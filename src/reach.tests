@@ -1,7 +1,7 @@
 import random
 import ./geometry { Outline, Segment, Vec }
-import ./model { Stand }
-import ./samples { gearbox, random_cell }
+import ./model
+import ./samples { base_in_middle, gearbox, random_cell }
 
 fn is_shaded(loops: [Loop], point: Vec) -> Bool {
   loops.count(line => Outline(line).encloses(point)) % 2 == 1
@@ -49,8 +49,7 @@ test "where the model says the same of four samples, so does the shading between
   bend: Bend,
 ) {
   cell = random_cell(seed)
-  frame = Frame { origin: vec(150, 150), heading: F64(turn) * 1.5 }
-  stand = Stand { axis: frame.origin, facing: geometry.direction(frame.heading) }
+  (frame, stand) = base_in_middle(F64(turn) * 1.5)
   loops = working_area(cell.arm, frame, cell.shapes(), [bend], 10)
   spacing = F64(cell.arm.upper_arm.length + cell.arm.forearm.length) / 10.0
   for x in -11..=11 {

@@ -1,8 +1,10 @@
 import random
-import ./cells { Circle, Route }
+import ./cells { Route }
 import ./geometry { vec }
 import ./model { Stand }
-import ./samples { gearbox, gripping, random_cell, random_routed_cell, thin_wire }
+import ./samples {
+  base_in_middle, gearbox, gripping, post, random_cell, random_routed_cell, thin_wire,
+}
 import ./units { Point }
 
 const at_origin = Frame { origin: vec(0, 0), heading: 0 }
@@ -35,12 +37,13 @@ test "a pose isn't printed past a limit, and a refusal isn't printed at one" {
   expect refusals(cell, at_origin)[0] == "1 Nest, elbow right: the shoulder would need -0.001°."
 }
 
-fn post(name: Str, x: Mm, y: Mm) -> Circle { Circle { name, center: Point { x, y }, diameter: 20 } }
-
 test "each elbow's refusal names the obstacle that's in its way" {
   var cell = bare_cell(400, 0)
-  posts = [post("Far post", -500, 0), post("Back post", 240, 220), post("Front post", 240, -220)]
-  cell.obstacles = posts.map(each => :circle(each))
+  cell.obstacles = [
+    post("Far post", -500, 0, 20),
+    post("Back post", 240, 220, 20),
+    post("Front post", 240, -220, 20),
+  ]
   expect refusals(cell, at_origin) == [
     "1 Nest, elbow right: the arm would touch Front post.",
     "1 Nest, elbow left: the arm would touch Back post.",
@@ -50,7 +53,7 @@ test "each elbow's refusal names the obstacle that's in its way" {
 test "a pose isn't rounded into an obstacle" {
   // The tool clears the post by 0.002 mm, but at 93.397° and -63.860° it would be inside it.
   var cell = bare_cell(290, 520)
-  cell.obstacles = [:circle(post("Post", 290, 558.002))]
+  cell.obstacles = [post("Post", 290, 558.002, 20)]
   expect station_rows(cell, Frame { origin: vec(750, 300), heading: 90 })[1][2..5]
     == ["left", "93.397464°", "-63.860419°"]
 }
@@ -60,7 +63,7 @@ test "clearance is to the nearest obstacle, and is rounded down" {
   var cell = bare_cell(600, 0)
   expect station_rows(cell, at_origin)[1][6] == "-"
   (y, clearance) = each((Mm(62.39), "12.3 mm"), (Mm(50.09), "<0.1 mm"))
-  cell.obstacles = [:circle(post("Far post", -500, 0)), :circle(post("Near post", 100, y))]
+  cell.obstacles = [post("Far post", -500, 0, 20), post("Near post", 100, y, 20)]
   expect station_rows(cell, at_origin)[1][6] == clearance
 }
 
@@ -68,7 +71,7 @@ test "a gripper's gap at a station is never rounded up, and an exact one is kept
   var rng = random.new(seed)
   (x, y) = (Mm.units(rng.between(500_000, 580_000)), Mm.units(rng.between(-100_000, 100_000)))
   var cell = bare_cell(x, y)
-  cell.obstacles = [:circle(post("Post", x + 100, y))]
+  cell.obstacles = [post("Post", x + 100, y, 20)]
   for (diameter, clearance) in [
     (Mm(119.999), "30.0 mm"),
     (120, "30.0 mm"),
@@ -141,8 +144,7 @@ test "each station gets the model's pose, or a true reason against each elbow" (
   turn: u8,
 ) {
   cell = random_cell(seed)
-  frame = Frame { origin: vec(150, 150), heading: F64(turn) * 1.5 }
-  stand = Stand { axis: frame.origin, facing: geometry.direction(frame.heading) }
+  (frame, stand) = base_in_middle(F64(turn) * 1.5)
   rows = station_rows(cell, frame)
   expect rows.size == cell.stations.size + 1
   for at, station in cell.stations {
@@ -230,8 +232,7 @@ test "stops aren't rounded if a move would then touch" {
   cell.arm.shoulder = Limits { min: -90, max: 90 }
   cell.arm.elbow.min = 0
   for step in 0..4 {
-    center = Point { x: 1024.504 + Mm.units(step), y: 600 }
-    cell.obstacles = [:circle(Circle { name: "Wire", center, diameter: 0.1 })]
+    cell.obstacles = [post("Wire", 1024.504 + Mm.units(step), 600, 0.1)]
     expect_the_models_moves(cell)
     itinerary = Itinerary.of(cell, planning.plan(cell))
     elbows.push("{itinerary.moves[0].way} at {exact_text(itinerary.stops[0].shown.elbow)}")

@@ -2,7 +2,8 @@
 import random { Rng }
 import ./arm { Arm, Gripper, Limits, Link }
 import ./cells { Block, Cell, Circle, Obstacle, Polygon, Route, Station, Tuck }
-import ./geometry { direction, vec }
+import ./geometry { Frame, direction, vec }
+import ./model { Stand }
 import ./mounting { Base }
 import ./report { nearest_mm }
 import ./tables { Pitch, Table }
@@ -82,9 +83,7 @@ pub fn thin_wire() -> Cell {
       rows: 2,
       hole_diameter: 10,
     },
-    obstacles: [
-      :circle(Circle { name: "Wire", center: Point { x: 1003.05, y: 611 }, diameter: 0.1 }),
-    ],
+    obstacles: [post("Wire", 1003.05, 611, 0.1)],
     stations: [
       Station { name: "Load", at: Point { x: 880, y: 920 } },
       Station { name: "Unload", at: Point { x: 900, y: 310 } },
@@ -101,9 +100,7 @@ pub fn long_way_round() -> Cell {
   cell.arm.forearm.width = 40
   cell.arm.shoulder = Limits { min: -250, max: 290 }
   cell.base.plate.from.x = -200
-  cell.obstacles = [
-    :circle(Circle { name: "Post", center: Point { x: 790, y: 610 }, diameter: 30 }),
-  ]
+  cell.obstacles = [post("Post", 790, 610, 30)]
   cell.stations[0].at = Point { x: 700, y: 1000 }
   cell.stations[1].at = Point { x: 730, y: 230 }
   cell.route = Route { stops: ["Load", "Unload"] }
@@ -174,21 +171,29 @@ fn random_obstacle(edit rng: Rng, name: Str, center: Point) -> Obstacle {
   }
 }
 
+// A random cell's obstacles and stations are scattered around this point.
+const cell_middle = Point { x: 150, y: 150 }
+
+// A base in the middle of a random cell, as the program sees it and as the model does.
+pub fn base_in_middle(heading: F64) -> (Frame, Stand) {
+  origin = cell_middle.vec()
+  (Frame { origin, heading }, Stand { axis: origin, facing: direction(heading) })
+}
+
 // A small cell with any kind of arm, base, grid and obstacles.
 pub fn random_cell(seed: u32) -> Cell {
   var rng = random.new(seed)
-  middle = Point { x: 150, y: 150 }
   var cell = Cell {
     arm: random_arm(edit rng),
     base: random_base(edit rng),
     table: random_table(edit rng),
     obstacles: List.filled_by(rng.between(0, 4), at => {
-      center = random_point(edit rng, middle, 400)
+      center = random_point(edit rng, cell_middle, 400)
       random_obstacle(edit rng, "fixture {at + 1}", center)
     }),
     stations: List.filled_by(rng.between(1, 4), _ => Station {
       name: "station",
-      at: random_point(edit rng, middle, 400),
+      at: random_point(edit rng, cell_middle, 400),
     }),
   }
 

@@ -1,8 +1,8 @@
 import random { Rng }
 import ./arm { Gripper, Limits, Link }
 import ./geometry { Outline, direction, vec }
-import ./model { Stand }
-import ./samples { random_cell }
+import ./model
+import ./samples { base_in_middle, random_cell }
 import ./units { Degrees }
 
 fn pose(shoulder: Degrees, elbow: Degrees) -> Pose { Pose { bend: :right, shoulder, elbow } }
@@ -107,8 +107,7 @@ test "a clearance is never long, and there's none without obstacles" {
 test "the first contact, or else the clearance, is the model's" (seed: u32) {
   var rng = random.new(seed)
   cell = random_cell(seed)
-  frame = Frame { origin: vec(150, 150), heading: rng.float() * 360.0 }
-  stand = Stand { axis: frame.origin, facing: direction(frame.heading) }
+  (frame, stand) = base_in_middle(rng.float() * 360.0)
   spread = [30, 120, 360][rng.below(3)]
   (from, to) = (random_pose(edit rng, spread), random_pose(edit rng, spread))
   sweep = Sweep { arm: cell.arm, frame, from, to }
