@@ -1,6 +1,6 @@
 import random { Rng }
 import ./arm { Gripper, Limits, Link }
-import ./geometry { Outline, direction, vec }
+import ./geometry { Outline, Vec, direction, vec }
 import ./model
 import ./samples { base_in_middle, random_cell }
 import ./units { Degrees }
@@ -30,45 +30,13 @@ test "angles never wrap" {
   expect sweep.touches(:disc(vec(400, 0), 5)) and not sweep.touches(:disc(vec(-400, 0), 5))
 }
 
-test "a speck is found wherever any part of a link passes over it" (seed: u32) {
-  var rng = random.new(seed)
-  var sweep = thin_sweep(random_pose(edit rng, 360), random_pose(edit rng, 360))
-  longest = [1_000_000, 100_000_000][rng.below(2)]
-  sweep.arm.upper_arm.length = Mm.units(rng.between(10_000, longest))
-  sweep.arm.forearm.length = Mm.units(rng.between(10_000, longest))
-  time = rng.float()
-  Joints { shoulder, elbow, tool } = sweep.joints(time)
-  for spot in [shoulder.mix(elbow, rng.float()), elbow, elbow.mix(tool, rng.float()), tool] {
-    far_off = spot + direction(rng.float() * 360.0) * 100_000.0
-    needle = Shape.polygon(Outline([spot, far_off, far_off + vec(0.001, 0)]))
-    grain = Shape.polygon(Outline([spot, spot + vec(0.001, 0), spot + vec(0, 0.001)]))
-    for speck in [needle, grain, :disc(spot, 0.0005)] {
-      expect sweep.first_contact([speck]) is some(contact) and contact.time <= time + 1e-9
-    }
-  }
+fn random_thin_sweep(edit rng: Rng) -> Sweep {
+  thin_sweep(random_pose(edit rng, 360), random_pose(edit rng, 360))
 }
 
-test "a micrometre is enough in passing, and none isn't" {
-  sweep = thin_sweep(pose(-41, 0), pose(73, 0))
-  for gap in [0.0, 0.0009, 0.001] {
-    x = 550.0 + gap
-    wall = Shape.polygon(Outline([vec(x, -900), vec(x, 900), vec(900, 0)]))
-    corner = Shape.polygon(Outline([vec(x, 0), vec(900, 50), vec(900, -50)]))
-    behind_the_shoulder = Shape.disc(vec(-10.0 - gap, 0), 10)
-    for obstacle in [wall, corner, behind_the_shoulder, :disc(vec(x + 5000.0, 0), 5000)] {
-      expect sweep.touches(obstacle) == (gap < 0.001)
-    }
-  }
-}
-
-test "a speck is found wherever the gripper's rim passes over it" (seed: u32) {
-  var rng = random.new(seed)
-  var sweep = thin_sweep(random_pose(edit rng, 360), random_pose(edit rng, 360))
-  diameter = Mm.units(rng.between(1, [1_000, 300_000, 100_000_000][rng.below(3)]))
-  sweep.arm.gripper = Gripper { diameter }
-  time = rng.float()
-  outward = direction(rng.float() * 360.0)
-  spot = sweep.joints(time).tool + outward * F64(diameter) / 2.0
+// Tries three kinds of speck at a spot that the arm is on at `time`. One is the tip of a needle,
+// whose shaft runs off along `outward`.
+fn expect_specks_met_by(sweep: Sweep, time: F64, spot: Vec, outward: Vec) {
   far_off = spot + outward * 100_000.0
   needle = Shape.polygon(Outline([spot, far_off, far_off + vec(0.001, 0)]))
   grain = Shape.polygon(Outline([spot, spot + vec(0.001, 0), spot + vec(0, 0.001)]))
@@ -77,18 +45,57 @@ test "a speck is found wherever the gripper's rim passes over it" (seed: u32) {
   }
 }
 
+test "a speck is found wherever any part of a link passes over it" (seed: u32) {
+  var rng = random.new(seed)
+  var sweep = random_thin_sweep(edit rng)
+  longest = [1_000_000, 100_000_000][rng.below(2)]
+  sweep.arm.upper_arm.length = Mm.units(rng.between(10_000, longest))
+  sweep.arm.forearm.length = Mm.units(rng.between(10_000, longest))
+  time = rng.float()
+  Joints { shoulder, elbow, tool } = sweep.joints(time)
+  for spot in [shoulder.mix(elbow, rng.float()), elbow, elbow.mix(tool, rng.float()), tool] {
+    expect_specks_met_by(sweep, time, spot, direction(rng.float() * 360.0))
+  }
+}
+
+test "a speck is found wherever the gripper's rim passes over it" (seed: u32) {
+  var rng = random.new(seed)
+  var sweep = random_thin_sweep(edit rng)
+  diameter = Mm.units(rng.between(1, [1_000, 300_000, 100_000_000][rng.below(3)]))
+  sweep.arm.gripper = Gripper { diameter }
+  time = rng.float()
+  outward = direction(rng.float() * 360.0)
+  spot = sweep.joints(time).tool + outward * F64(diameter) / 2.0
+  expect_specks_met_by(sweep, time, spot, outward)
+}
+
+// A wall, a corner and a huge drum, which each lie beyond (x, 0) and come nearest to the shoulder
+// there. The first two go back as far as `far_x`.
+fn obstacles_beyond(x: F64, far_x: F64) -> List<Shape> {
+  wall = Shape.polygon(Outline([vec(x, -900), vec(x, 900), vec(far_x, 0)]))
+  corner = Shape.polygon(Outline([vec(x, 0), vec(far_x, 50), vec(far_x, -50)]))
+  [wall, corner, :disc(vec(x + 5000.0, 0), 5000)]
+}
+
+// `obstacles_at` places obstacles so that the sweep passes them with a given gap.
+fn expect_a_micrometre_is_enough(sweep: Sweep, obstacles_at: fn(F64) -> List<Shape>) {
+  for gap in [0.0, 0.0009, 0.001] {
+    for obstacle in obstacles_at(gap) { expect sweep.touches(obstacle) == (gap < 0.001) }
+  }
+}
+
+test "a micrometre is enough in passing, and none isn't" {
+  sweep = thin_sweep(pose(-41, 0), pose(73, 0))
+  expect_a_micrometre_is_enough(sweep, gap => {
+    behind_the_shoulder = Shape.disc(vec(-10.0 - gap, 0), 10)
+    obstacles_beyond(550.0 + gap, 900) + [behind_the_shoulder]
+  })
+}
+
 test "a micrometre is enough for the gripper too, even far beyond the links' reach" {
   var sweep = thin_sweep(pose(-41, 0), pose(73, 0))
   sweep.arm.gripper = Gripper { diameter: 900 }
-  for gap in [0.0, 0.0009, 0.001] {
-    x = 1000.0 + gap
-    wall = Shape.polygon(Outline([vec(x, -900), vec(x, 900), vec(1900, 0)]))
-    corner = Shape.polygon(Outline([vec(x, 0), vec(1900, 50), vec(1900, -50)]))
-    for obstacle in [wall, corner, :disc(vec(x + 5000.0, 0), 5000)] {
-      expect sweep.touches(obstacle) == (gap < 0.001)
-    }
-  }
-
+  expect_a_micrometre_is_enough(sweep, gap => obstacles_beyond(1000.0 + gap, 1900))
   expect sweep.clearance([:disc(vec(1030, 0), 10)]) == Mm(19.999)
 }
 
