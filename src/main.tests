@@ -1,10 +1,14 @@
 // These tests run the real main on a simulated machine.
 import json
 import server/scenarios { CommandResult, read_file, run_command, write_file }
+import ./arm { Limits }
 import ./cells { Cell }
 import ./samples {
-  bench, gearbox_json, gearbox_route_json, gripping, long_way_round, post, thin_wire, with_gripper,
+  bench, gearbox_json, gearbox_route_json, gripping, long_way_round, post, station, thin_wire,
+  with_gripper,
 }
+import ./tables { Pitch, Table }
+import ./units { Point, Rect }
 
 fn with_tool(scene: fn()) { scenarios.run(main, autostart: false, scene) }
 
@@ -426,5 +430,195 @@ test "a move on which only the gripper would touch is avoided, blocked or tucked
     cell.route = cells.Route { stops: ["Tray", "Jig"], tuck: 140 }
     tucked = run_cell(cell)
     expect tucked.exit_code == 0 and tucked.stdout.contains("\nTray  Jig   140.000°")
+  })
+}
+
+test "a gripper's gap that's half a micrometre short of 30 mm is rounded down" with scenarios {
+  cell = gripping(samples.gearbox(), 120.001)
+  stdout = """
+    Gearbox cell, line 3
+    Mount the shoulder at x 700, y 400 mm, heading 90.000°.
+    At every station, both joints are at least 55.400° from their limits.
+    Mounts on the grid: 1,616. With room for the base: 1,062. Reaching every station: 95.
+
+    Bolt  Column  Row  x (mm)  y (mm)
+    B1        15    6     750     300
+    B2        15    9     750     450
+    B3        13    9     650     450
+    B4        13    6     650     300
+
+       Station     Elbow side  Shoulder     Elbow   Margin  Clearance
+    1  Feeder      right        33.617°   89.599°  55.400°    55.8 mm
+    2  Inspection  right       -44.455°   82.009°  62.991°    77.6 mm
+    3  Press nest  left        -22.427°  -88.990°  56.009°    29.9 mm
+    4  Outfeed     left        -72.759°  -86.006°  58.993°   154.6 mm
+
+    """
+  with_tool(() => { expect run_cell(cell) == CommandResult { stdout } })
+}
+
+test "the report of a slanted mount, with Japanese names" with scenarios {
+  var cell = samples.gearbox()
+  cell.title = "減速機セル"
+  cell.arm.shoulder = Limits { min: -80, max: 80 }
+  cell.base.bolts = [
+    Point { x: -70, y: -50 },
+    Point { x: -70, y: 50 },
+    Point { x: 30, y: -50 },
+    Point { x: 30, y: 50 },
+  ]
+  cell.table = Table {
+    ..cell.table,
+    first_hole: Point { x: 600, y: 300 },
+    pitch: Pitch { x: 20, y: 20 },
+    columns: 11,
+    rows: 11,
+  }
+
+  cell.stations = [
+    station("供給トレイ", 340, 540),
+    station("検査", 760, 850),
+    station("Nest 3", 300, 420),
+  ]
+  stdout = """
+    減速機セル
+    Mount the shoulder at x 718, y 386 mm, heading 126.870°.
+    At every station, both joints are at least 50.298° from their limits.
+    Mounts on the grid: 272. With room for the base: 272. Reaching every station: 65.
+
+    Bolt  Column  Row  x (mm)  y (mm)
+    B1        11    4     800     360
+    B2         7    1     720     300
+    B3         8    8     740     440
+    B4         4    5     660     380
+
+       Station     Elbow side  Shoulder     Elbow   Margin  Clearance
+    1  供給トレイ  right       -11.217°   94.701°  50.298°    42.3 mm
+    2  検査        left         -6.711°  -78.443°  66.556°    30.2 mm
+    3  Nest 3      right         7.527°   91.722°  53.278°   115.2 mm
+
+    """
+  with_tool(() => { expect run_cell(cell) == CommandResult { stdout } })
+}
+
+// The example on a table of four holes, which its base fits in just two ways.
+fn four_holes() -> Cell {
+  var cell = samples.gearbox()
+  cell.table = Table {
+    ..cell.table,
+    first_hole: Point { x: 700, y: 200 },
+    pitch: Pitch { x: 100, y: 150 },
+    columns: 2,
+    rows: 2,
+  }
+
+  cell
+}
+
+test "each kind of refusal has its words, for each elbow if they differ" with scenarios {
+  var cell = four_holes()
+  cell.obstacles = [post("Left post", 525, 530, 20), post("Right post", 975, 530, 20)]
+  cell.stations = [
+    station("Feeder", 750, 870),
+    station("Far", 750, 1000),
+    station("Close", 750, 465),
+    station("Behind", 760, -280),
+    station("Between", 750, 700),
+    station("Jig", 770, 880),
+    station("Gauge", 730, 880),
+  ]
+  stdout = """
+    Gearbox cell, line 3
+    No mount reaches every station.
+    None reaches more than the one at x 750, y 300 mm, heading 90.000°.
+    Mounts on the grid: 2. With room for the base: 2. Reaching every station: 0.
+
+    2 Far: it's too far from the shoulder.
+    3 Close, elbow right: the elbow would need 149.506°.
+    3 Close, elbow left: the elbow would need -149.506°.
+    4 Behind, elbow right: the shoulder would need 167.398°.
+    4 Behind, elbow left: the shoulder would need -165.423°.
+    5 Between, elbow right: the arm would touch Right post.
+    5 Between, elbow left: the arm would touch Left post.
+
+    """
+  with_tool(() => {
+    expect run_cell(cell) == CommandResult { exit_code: 1, stdout }
+  })
+}
+
+test "only the pose that would be rounded into a post keeps six places" with scenarios {
+  var cell = four_holes()
+  cell.arm.elbow.max = 0
+  cell.obstacles = [post("Post", 290, 558.002, 20)]
+  cell.stations = [station("Feeder", 290, 520), station("Inspection", 760, 850)]
+  stdout = """
+    Gearbox cell, line 3
+    Mount the shoulder at x 750, y 300 mm, heading 90.000°.
+    At every station, both joints are at least 38.602° from their limits.
+    Mounts on the grid: 2. With room for the base: 2. Reaching every station: 1.
+
+    Bolt  Column  Row  x (mm)  y (mm)
+    B1         2    1     800     200
+    B2         2    2     800     350
+    B3         1    2     700     350
+    B4         1    1     700     200
+
+       Station     Elbow side    Shoulder        Elbow   Margin  Clearance
+    1  Feeder      left        93.397464°  -63.860419°  38.602°    <0.1 mm
+    2  Inspection  left           20.493°     -47.244°  47.243°   299.3 mm
+
+    """
+  with_tool(() => { expect run_cell(cell) == CommandResult { stdout } })
+}
+
+test "the report when the gripper blocks both moves" with scenarios {
+  var cell = gripping(four_holes(), 200)
+  cell.arm.shoulder = Limits { min: -100, max: 105 }
+  cell.obstacles = [post("Post", 750, 850, 40)]
+  cell.stations = [station("Tray", 400, 600), station("Jig", 1090, 590)]
+  cell.route = cells.Route { stops: ["Tray", "Jig"] }
+  stdout = """
+    Gearbox cell, line 3
+    No mount runs the route.
+    None has fewer blocked moves than the one at x 750, y 300 mm, heading 90.000°.
+    Mounts on the grid: 2. With room for the base: 2. Reaching every station: 1. Running the route: 0.
+
+    1 Tray to 2 Jig: the arm would touch Post.
+    2 Jig to 1 Tray: the arm would touch Post.
+
+    """
+  with_tool(() => {
+    expect run_cell(cell) == CommandResult { exit_code: 1, stdout }
+  })
+}
+
+test "the report when a clamp leaves a bolt no room" with scenarios {
+  var cell = four_holes()
+  cell.base.plate = Rect { from: Point { x: -20, y: -20 }, to: Point { x: 20, y: 20 } }
+  cell.obstacles = [post("Clamp", 690, 200, 12)]
+  stdout = """
+    Gearbox cell, line 3
+    No mount reaches every station.
+    Wherever the bolts fit, the base is on an obstacle or a station.
+    Mounts on the grid: 2. With room for the base: 0. Reaching every station: 0.
+
+    """
+  with_tool(() => {
+    expect run_cell(cell) == CommandResult { exit_code: 1, stdout }
+  })
+}
+
+test "the report when one bolt is a micrometre off the grid" with scenarios {
+  var cell = samples.gearbox()
+  cell.base.bolts[2].x = 50.001
+  stdout = """
+    Gearbox cell, line 3
+    No mount reaches every station.
+    The base's bolts don't match the table's holes at any heading.
+
+    """
+  with_tool(() => {
+    expect run_cell(cell) == CommandResult { exit_code: 1, stdout }
   })
 }

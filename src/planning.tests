@@ -2,14 +2,12 @@ import random
 import ./arm { Limits }
 import ./cells { Block }
 import ./model
-import ./samples { gearbox, post, random_cell }
+import ./samples { gearbox, post, random_cell, station }
 import ./units { Mm, Point, Rect }
-
-fn station(x: Mm, y: Mm) -> Station { Station { name: "station", at: Point { x, y } } }
 
 test "a station that's out of reach leaves only a closest mount" {
   var cell = gearbox()
-  cell.stations.push(station(5000, 0))
+  cell.stations.push(station("Nest", 5000, 0))
   expect plan(cell).outcome is :falls_short(_)
   expect plan(cell).workable_count == 0
 }
@@ -27,7 +25,7 @@ test "the base isn't put on top of a station" {
   cell.table.columns = 4
   cell.table.rows = 3
   cell.obstacles = []
-  cell.stations = [station(125, 100)]
+  cell.stations = [station("Nest", 125, 100)]
   expect plan(cell).outcome == :no_room
 }
 
@@ -42,7 +40,7 @@ test "a bolt that's outside the plate needs room too" {
   expect plan(cell).outcome == :no_room
   cell.obstacles = [post("post", 35, 50, 19)]
   expect plan(cell).with_room_count == 2
-  cell.stations = [station(50, 50)]
+  cell.stations = [station("Nest", 50, 50)]
   expect plan(cell).outcome == :no_room
 }
 
@@ -99,7 +97,7 @@ fn square_base_among_posts(seed: u32) -> Cell {
     y: Mm.units(rng.between(-200_000, 600_000)),
   })
 
-  cell.stations = points[..rng.between(1, 3)].map(point => station(point.x, point.y))
+  cell.stations = points[..rng.between(1, 3)].map(point => station("Nest", point.x, point.y))
   cell.obstacles = points[rng.between(3, 6)..].map(point => post("post", point.x, point.y, 70))
   cell
 }
@@ -144,13 +142,13 @@ test "both joints count toward a tie between two places" {
   // The shoulder can be at x 100 or 150. The first station is as near to one as to the other, and
   // sets the margin, so the second one decides.
   for x in -300..=500 by 50 {
-    cell.stations = [station(125, 280), station(Mm(x), 350)]
+    cell.stations = [station("Nest", 125, 280), station("Nest", Mm(x), 350)]
     expect plan(cell).workable_count >= 2
     expect_the_models_choice(cell)
   }
 
   // Here the shoulder's margins alone would favor x 100.
-  cell.stations[1] = station(-100, 250)
+  cell.stations[1] = station("Nest", -100, 250)
   expect plan(cell).outcome is :chosen(mount, _)
     and cell.base.frame(mount).origin.x.round() == 150.0
 }

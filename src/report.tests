@@ -10,7 +10,7 @@ import ./units { Point }
 const at_origin = Frame { origin: vec(0, 0), heading: 0 }
 
 fn bare_cell(x: Mm, y: Mm) -> Cell {
-  Cell { ..gearbox(), obstacles: [], stations: [Station { name: "Nest", at: Point { x, y } }] }
+  Cell { ..gearbox(), obstacles: [], stations: [samples.station("Nest", x, y)] }
 }
 
 test joint_text {

@@ -28,6 +28,8 @@ pub fn post(name: Str, x: Mm, y: Mm, diameter: Length) -> Obstacle {
   :circle(Circle { name, center: Point { x, y }, diameter })
 }
 
+pub fn station(name: Str, x: Mm, y: Mm) -> Station { Station { name, at: Point { x, y } } }
+
 // The shoulder can only be at (500, 100), and the route goes from one side of it to the other.
 pub fn bench(take obstacles: List<Obstacle>) -> Cell {
   Cell {
@@ -52,10 +54,7 @@ pub fn bench(take obstacles: List<Obstacle>) -> Cell {
       hole_diameter: 10,
     },
     obstacles,
-    stations: [
-      Station { name: "Tray", at: Point { x: 200, y: 340 } },
-      Station { name: "Jig", at: Point { x: 800, y: 340 } },
-    ],
+    stations: [station("Tray", 200, 340), station("Jig", 800, 340)],
     route: Route { stops: ["Tray", "Jig"] },
   }
 }
@@ -84,10 +83,7 @@ pub fn thin_wire() -> Cell {
       hole_diameter: 10,
     },
     obstacles: [post("Wire", 1003.05, 611, 0.1)],
-    stations: [
-      Station { name: "Load", at: Point { x: 880, y: 920 } },
-      Station { name: "Unload", at: Point { x: 900, y: 310 } },
-    ],
+    stations: [station("Load", 880, 920), station("Unload", 900, 310)],
     route: Route { stops: ["Load", "Unload"], tuck: 122.5 },
   }
 }
