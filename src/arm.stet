@@ -1,6 +1,7 @@
 // The arm: where its joints must be to put the tool on a point, and whether it may stand that way.
 import json { Json }
-import ./geometry { Frame, Segment, Shape, Vec, bearing, direction, vec }
+import ./geometry { Frame, Segment, Vec, bearing, direction, vec }
+import ./shapes { Shape }
 import ./units { Degrees, Length, Width }
 
 // A link is a bar with round ends, which are centered on its two joints.

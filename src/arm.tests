@@ -1,7 +1,7 @@
 import random
-import ./geometry { Outline }
-import ./units { Mm }
+import ./outlines { Outline }
 import ./samples
+import ./units { Mm }
 
 const sample = Arm {
   upper_arm: Link { length: 400, width: 60 },

@@ -1,8 +1,9 @@
 // A work cell, as the user describes it in JSON.
 import json { Json }
 import ./arm { Arm }
-import ./geometry { Outline, Shape }
 import ./mounting { Base }
+import ./outlines { Outline }
+import ./shapes { Shape }
 import ./tables { Table }
 import ./units { Degrees, Length, Point, Rect }
 

@@ -1,10 +1,11 @@
 // A plan's stops and moves, at the angles that are printed.
 import ./arm { Arm, Limits, Pose }
 import ./cells { Cell }
-import ./geometry { Frame, Shape }
+import ./geometry { Frame }
 import ./moves { Site, Way }
 import ./planning { Plan }
 import ./routing
+import ./shapes { Shape }
 import ./sweeps { Contact, Sweep }
 import ./tours
 import ./units { Degrees, Mm }

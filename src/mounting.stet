@@ -2,7 +2,9 @@
 part proofs/mounting
 
 import json { Json }
-import ./geometry { Frame, Outline, Shape, bearing, direction, vec }
+import ./geometry { Frame, bearing, direction, vec }
+import ./outlines { Outline }
+import ./shapes { Shape }
 import ./tables { Table }
 import ./units { Micrometres, Point, Rect, Span }
 

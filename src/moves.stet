@@ -1,7 +1,8 @@
 // How the arm gets from one pose to the next: directly, with its elbow tucked, or not at all.
 import ./arm { Arm, Pose }
 import ./cells { Tuck }
-import ./geometry { Frame, Shape }
+import ./geometry { Frame }
+import ./shapes { Shape }
 import ./sweeps { Sweep }
 import ./units { Degrees }
 

@@ -4,9 +4,10 @@ part proofs/planning
 
 import ./arm { Arm, Pose }
 import ./cells { Cell, Route, Station }
-import ./geometry { Frame, Shape, is_touching }
+import ./geometry { Frame, is_touching }
 import ./mounting { Mount, bolt_footprint }
 import ./routing { Run, site_of }
+import ./shapes { Shape }
 import ./units { Degrees }
 
 fn is_clear(cell: Cell, shapes: [Shape], footprint: Shape) -> Bool {

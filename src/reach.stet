@@ -1,7 +1,8 @@
 // The arm's working area, traced with the same test that decides whether a station is reachable.
 import ./arm { Arm, Bend }
 import ./contour { Lattice, Loop }
-import ./geometry { Frame, Shape, vec }
+import ./geometry { Frame, vec }
+import ./shapes { Shape }
 
 // The outline of where the tool can go with the elbow on any of these sides. It's sampled at
 // `detail` points along the arm's full reach.

@@ -1,6 +1,7 @@
 import random
-import ./geometry { Outline, Segment, Vec }
+import ./geometry { Segment, Vec }
 import ./model
+import ./outlines { Outline }
 import ./samples { base_in_middle, gearbox, random_cell }
 
 fn is_shaded(loops: [Loop], point: Vec) -> Bool {

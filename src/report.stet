@@ -2,10 +2,11 @@
 import unicode { Align }
 import ./arm { Arm, Bend, Limits, Pose }
 import ./cells { Cell, Station }
-import ./geometry { Frame, Shape }
+import ./geometry { Frame }
 import ./itineraries { Itinerary, Move, Stop, shown_angle, shown_pose }
 import ./mounting { Mount }
 import ./planning { Plan }
+import ./shapes { Shape }
 import ./units { Degrees, Mm }
 
 pub fn length_text(length: Mm) -> Text { length.text().without_trailing_zeros() }

@@ -2,9 +2,10 @@
 import random { Rng }
 import ./arm { Arm, Gripper, Limits, Link }
 import ./cells { Block, Cell, Circle, Obstacle, Polygon, Route, Station, Tuck }
-import ./geometry { Frame, direction, vec }
+import ./geometry { Frame, Vec, direction, vec }
 import ./model { Stand }
 import ./mounting { Base }
+import ./outlines { Outline }
 import ./report { nearest_mm }
 import ./tables { Pitch, Table }
 import ./units { Degrees, Length, Mm, Point, Rect }
@@ -227,4 +228,18 @@ pub fn random_routed_cell(seed: u32) -> Cell {
 fn random_spot_at(edit rng: Rng, distance: F64) -> Point {
   spot = vec(125, 100) + direction(rng.float() * 360.0) * distance
   Point { x: nearest_mm(spot.x), y: nearest_mm(spot.y) }
+}
+
+pub fn random_vec(edit rng: Rng, spread: F64) -> Vec {
+  vec(rng.float() - 0.5, rng.float() - 0.5) * 2.0 * spread
+}
+
+// It may be smooth or jagged, and go part of the way round, or round twice and so cross itself.
+pub fn random_outline(edit rng: Rng) -> Outline {
+  count = rng.between(3, 300)
+  degrees = F64(rng.between(-800, 800))
+  roughness = [0.0, 2.0, 60.0][rng.below(3)]
+  Outline(List.filled_by(count, at => {
+    direction(degrees * F64(at) / F64(count)) * 100.0 + random_vec(edit rng, roughness)
+  }))
 }

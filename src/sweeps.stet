@@ -4,7 +4,8 @@
 // straight lines, less the most that the true curves can stray from them. If that leaves a doubt,
 // the part is halved, which quarters the straying.
 import ./arm { Arm, Joints, Pose }
-import ./geometry { Frame, Segment, Shape }
+import ./geometry { Frame, Segment }
+import ./shapes { Shape }
 import ./units { Mm }
 
 pub data Sweep { arm: Arm, frame: Frame, from: Pose, to: Pose }

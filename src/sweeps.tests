@@ -1,7 +1,8 @@
 import random { Rng }
 import ./arm { Gripper, Limits, Link }
-import ./geometry { Outline, Vec, direction, vec }
+import ./geometry { Vec, direction, vec }
 import ./model
+import ./outlines { Outline }
 import ./samples { base_in_middle, random_cell }
 import ./units { Degrees }
 

@@ -1,8 +1,9 @@
 import random
 import ./arm { Bend, Limits }
-import ./geometry { Frame, Shape, direction, vec }
+import ./geometry { Frame, direction, vec }
 import ./model
 import ./samples { gearbox }
+import ./shapes { Shape }
 
 // The angles are coarse and the limits are even, so that many tours tie.
 test "the best tour is the one that trying them all finds" (seed: u32, repeat: Bool) {

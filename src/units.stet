@@ -1,7 +1,8 @@
 // Exact lengths and angles. Whether a bolt meets a hole or a joint is within its limits is decided
 // in these, and never in floats.
 import json { Json }
-import ./geometry { Corners, Vec, vec }
+import ./geometry { Vec, vec }
+import ./outlines { Corners }
 
 pub type Mm = Decimal(3)
 pub type Degrees = Decimal(6)

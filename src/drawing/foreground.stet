@@ -1,7 +1,8 @@
 // What's measured from on the plan. It's drawn last, so that no arm or name can hide it.
 import markup
 import ../cells { Cell }
-import ../geometry { Shape, Vec }
+import ../geometry { Vec }
+import ../shapes { Shape }
 import ./labels { Rim }
 import ./plan_view { Posed, draw_shape }
 import ./svg

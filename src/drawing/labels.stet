@@ -1,7 +1,9 @@
 // Finds a place for each name, where it covers no other. All points here are on the paper.
 import markup
 import unicode
-import ../geometry { Segment, Shape, Vec, direction, vec }
+import ../geometry { Segment, Vec, direction, vec }
+import ../outlines { Outline }
+import ../shapes { Shape }
 import ./svg
 import ./view { Bounds }
 
@@ -136,7 +138,7 @@ test "a rim crosses a box that it passes through or lies in, but not one that it
     (vec(2, 2), true),
     (vec(21, 5), false),
   ] {
-    outline = geometry.Outline(Bounds.centered(vec(0, 0), size).corners())
+    outline = Outline(Bounds.centered(vec(0, 0), size).corners())
     expect Rim.of(:polygon(outline)).crosses(box) == crosses
   }
 }

@@ -2,11 +2,12 @@
 import markup
 import ../arm { Arm, Bend, Joints }
 import ../cells { Cell }
-import ../geometry { Frame, Shape, Vec, bearing, vec }
+import ../geometry { Frame, Vec, bearing, vec }
 import ../itineraries { Stop }
 import ../mounting { Mount }
 import ../reach
 import ../report { length_text, nearest_mm }
+import ../shapes { Shape }
 import ./dimensions { Axis }
 import ./labels { Labels, Rim }
 import ./svg

@@ -1,6 +1,8 @@
 // Fits a part of the cell on a part of the paper, at a round scale. Paper is measured in
 // millimetres from its top left corner, so y points down there.
-import ../geometry { Outline, Shape, Vec, vec }
+import ../geometry { Vec, vec }
+import ../outlines { Outline }
+import ../shapes { Shape }
 
 pub data Bounds { low: Vec, high: Vec }
 
