@@ -63,7 +63,7 @@ pub fn Segment.winding(self, point: Vec) -> Int {
 
 // Whether they'd touch if one were `padding` thicker all round. Most pairs are far apart, and
 // their bounds show that much more quickly than their gap does.
-pub fn Segment.is_near(self, other: Segment, padding: F64) -> Bool {
+pub fn Segment.touches(self, other: Segment, padding: F64) -> Bool {
   ahead = other.from.min(other.to) - @from.max(@to)
   behind = @from.min(@to) - other.from.max(other.to)
   far = padding + touching_gap

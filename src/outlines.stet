@@ -31,8 +31,13 @@ fn Stretch.of(corners: Corners, first: Size, end: Size) -> Stretch {
   Stretch { first, end, center, radius: farthest * 1.000001 + 0.001 }
 }
 
-// It may be concave, and its corners may run either way round. Its first stretch is the whole of
-// it, and the rest halve that again and again, so that a test visits only the edges near it.
+// It may be concave, and its corners may run either way round.
+//
+// `stretches` is a binary tree, which is stored a level at a time. Stretch 0 is the whole outline,
+// and the halves of stretch n are at 2n + 1 and 2n + 2. With 24 edges, that's:
+//
+//   place   0       1       2        3      4       5        6
+//   edges   0..24   0..12   12..24   0..6   6..12   12..18   18..24
 pub type Outline { pub readonly corners: Corners, stretches: List<Stretch> }
   claim @stretches.size > 0 and are_within(@stretches, @corners)
 
@@ -47,6 +52,9 @@ const few_edges = 8
 
 pub fn Outline.new(take corners: Corners) -> Outline {
   var stretches: List<Stretch> = [Stretch.of(corners, 0, corners.size)]
+
+  // Each pass halves stretch `at` and appends both halves. The list starts with one stretch and
+  // grows by two a pass, so they land at 2 * at + 1 and 2 * at + 2, where `halves` looks for them.
   for at in 0..corners.size / few_edges {
     invariant stretches.size == 2 * at + 1 and are_within(stretches, corners)
 
@@ -58,7 +66,8 @@ pub fn Outline.new(take corners: Corners) -> Outline {
   Outline { corners, stretches }
 }
 
-// Where a stretch's halves are in `stretches`, if it has any.
+// Where a stretch's halves are in `stretches`. If `Outline.new` stopped before it came to this
+// stretch, their places are past the end, and it has none.
 fn Outline.halves(self, stretch: Int) -> (Int, Int)? {
   if 2 * stretch + 2 < @stretches.size { (2 * stretch + 1, 2 * stretch + 2) } else { none }
 }

@@ -1,4 +1,8 @@
-// Solid shapes, and whether a bar, a disc or another shape touches one.
+// Solid shapes, and whether a bar, a disc or another shape touches one. A bar is a segment that's
+// `padding` thick all round, as a link is.
+//
+// `gap_to` measures every edge. The tests for a touch skip the edges that are far off, and
+// shapes.tests holds them to it.
 import ./geometry { Segment, Vec, is_touching, vec }
 import ./outlines { Outline, edge }
 
@@ -30,20 +34,22 @@ pub fn Shape.corner_radius(self) -> F64 {
   }
 }
 
-// Whether a bar that's this thick all round touches the shape. It mustn't be wholly inside it.
-pub fn Shape.meets_bar(self, bar: Segment, padding: F64) -> Bool {
+// Whether a bar that's at least partly outside the shape touches it. This tests only a polygon's
+// edges, so it's quicker than `touches_bar`, but it misses a bar that's wholly inside one.
+pub fn Shape.touches_bar_from_outside(self, bar: Segment, padding: F64) -> Bool {
   match self {
     :disc(center, radius) => is_touching(bar.distance_to(center) - radius - padding)
     :polygon(outline) => outline.any_edge(
       (center, radius) => is_touching(bar.distance_to(center) - radius - padding),
-      side => side.is_near(bar, padding),
+      side => side.touches(bar, padding),
     )
   }
 }
 
-// The same, for a bar that may be anywhere.
+// Whether a bar touches the shape, which it also does if it's wholly inside.
 pub fn Shape.touches_bar(self, bar: Segment, padding: F64) -> Bool {
-  (self is :polygon(outline) and outline.encloses(bar.from)) or @meets_bar(bar, padding)
+  (self is :polygon(outline) and outline.encloses(bar.from))
+    or @touches_bar_from_outside(bar, padding)
 }
 
 pub fn Shape.touches_disc(self, center: Vec, radius: F64) -> Bool {
@@ -54,13 +60,13 @@ pub fn Shape.touches_disc(self, center: Vec, radius: F64) -> Bool {
 // would first meet at an end of the bar, or at a corner of the shape. This takes each end's path to
 // be straight, and each corner's too, as it's seen from the bar.
 pub fn Shape.meets_moving_bar(self, start: Segment, end: Segment, padding: F64) -> Bool {
-  if @meets_bar(Segment { from: start.to, to: end.to }, padding) { return true }
-  if @meets_bar(Segment { from: start.from, to: end.from }, padding) { return true }
+  if @touches_bar_from_outside(Segment { from: start.to, to: end.to }, padding) { return true }
+  if @touches_bar_from_outside(Segment { from: start.from, to: end.from }, padding) { return true }
   match self {
-    :disc(center, radius) => start.is_near(seen_from_bar(start, end, center), padding + radius)
+    :disc(center, radius) => start.touches(seen_from_bar(start, end, center), padding + radius)
     :polygon(outline) => outline.any_edge(
-      (center, radius) => start.is_near(seen_from_bar(start, end, center), padding + radius),
-      side => start.is_near(seen_from_bar(start, end, side.from), padding),
+      (center, radius) => start.touches(seen_from_bar(start, end, center), padding + radius),
+      side => start.touches(seen_from_bar(start, end, side.from), padding),
     )
   }
 }

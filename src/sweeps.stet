@@ -57,15 +57,15 @@ fn Sweep.touches_between(
   tool_path = Segment { from: start.forearm.to, to: end.forearm.to }
   may_touch = obstacle.meets_moving_bar(start.forearm, end.forearm, fore + doubt)
     or obstacle.meets_moving_bar(start.upper_arm, end.upper_arm, upper + doubt)
-    or (gripper is some(radius) and obstacle.meets_bar(tool_path, radius + doubt))
+    or (gripper is some(radius) and obstacle.touches_bar_from_outside(tool_path, radius + doubt))
   if not may_touch { return false }
 
   middle = @at((start.time + end.time) / 2.0)
   tool = Segment { from: middle.forearm.to, to: middle.forearm.to }
   doubt < least_doubt
-    or obstacle.meets_bar(middle.forearm, fore)
-    or obstacle.meets_bar(middle.upper_arm, upper)
-    or (gripper is some(radius) and obstacle.meets_bar(tool, radius))
+    or obstacle.touches_bar_from_outside(middle.forearm, fore)
+    or obstacle.touches_bar_from_outside(middle.upper_arm, upper)
+    or (gripper is some(radius) and obstacle.touches_bar_from_outside(tool, radius))
     or @touches_between(obstacle, padding, straying, start, middle)
     or @touches_between(obstacle, padding, straying, middle, end)
 }

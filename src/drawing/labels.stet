@@ -20,7 +20,7 @@ pub fn Rim.crosses(self, box: Bounds) -> Bool {
       and corners.any(corner => (corner - center).length() > radius)
     :polygon(outline) => {
       sides = List.filled_by(4, at => Segment { from: corners[at], to: corners[(at + 1) % 4] })
-      box.has(outline.corners[0]) or sides.any(side => @shape.meets_bar(side, 0))
+      box.has(outline.corners[0]) or sides.any(side => @shape.touches_bar_from_outside(side, 0))
     }
   }
 }
