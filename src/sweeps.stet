@@ -27,15 +27,36 @@ fn Sweep.most_straying(self, range: F64) -> F64 {
   max(range * upper, range * forearm + F64(@arm.upper_arm.length) * max(upper, elbow)) / 8.0
 }
 
-data Instant { time: F64, upper_arm: Segment, forearm: Segment }
+// The joints are kept with their time, so that two neighboring parts of the way can share them.
+data Instant { time: F64, joints: Joints }
 
-fn Sweep.at(self, time: F64) -> Instant {
-  Joints { shoulder, elbow, tool } = @joints(time)
-  Instant {
-    time,
-    upper_arm: Segment { from: shoulder, to: elbow },
-    forearm: Segment { from: elbow, to: tool },
+fn Sweep.at(self, time: F64) -> Instant { Instant { time, joints: @joints(time) } }
+
+// Each part of the arm is a bar. The gripper's has no length, which makes it a disc.
+type Part = forearm | upper_arm | gripper
+
+fn Part.bar(self, joints: Joints) -> Segment {
+  match self {
+    :forearm => Segment { from: joints.elbow, to: joints.tool }
+    :upper_arm => Segment { from: joints.shoulder, to: joints.elbow }
+    :gripper => Segment { from: joints.tool, to: joints.tool }
   }
+}
+
+// Whether it touches the obstacle on its way, if every path is taken to be straight.
+inline fn Part.meets(self, obstacle: Shape, start: Joints, end: Joints, radius: F64) -> Bool {
+  match self {
+    :forearm | :upper_arm => obstacle.meets_moving_bar(@bar(start), @bar(end), radius)
+    :gripper =>
+      obstacle.touches_bar_from_outside(Segment { from: start.tool, to: end.tool }, radius)
+  }
+}
+
+// Whether any part passes `test`, which is also given how thick that part is all round.
+inline fn any_part(arm: Arm, test: fn(Part, F64) -> Bool) -> Bool {
+  test(:forearm, F64(arm.forearm.width) / 2.0)
+    or test(:upper_arm, F64(arm.upper_arm.width) / 2.0)
+    or (arm.jutting_radius() is some(radius) and test(:gripper, radius))
 }
 
 // A doubt of less than this, in mm, is settled as a touch.
@@ -51,21 +72,19 @@ fn Sweep.touches_between(
   end: Instant,
 ) -> Bool {
   doubt = straying * (end.time - start.time).powi(2)
-  upper = F64(@arm.upper_arm.width) / 2.0 + padding
-  fore = F64(@arm.forearm.width) / 2.0 + padding
-  gripper = @arm.jutting_radius().map(radius => radius + padding)
-  tool_path = Segment { from: start.forearm.to, to: end.forearm.to }
-  may_touch = obstacle.meets_moving_bar(start.forearm, end.forearm, fore + doubt)
-    or obstacle.meets_moving_bar(start.upper_arm, end.upper_arm, upper + doubt)
-    or (gripper is some(radius) and obstacle.touches_bar_from_outside(tool_path, radius + doubt))
+  may_touch = any_part(@arm, (part, radius) => {
+    part.meets(obstacle, start.joints, end.joints, radius + padding + doubt)
+  })
+
   if not may_touch { return false }
+  if doubt < least_doubt { return true }
 
   middle = @at((start.time + end.time) / 2.0)
-  tool = Segment { from: middle.forearm.to, to: middle.forearm.to }
-  doubt < least_doubt
-    or obstacle.touches_bar_from_outside(middle.forearm, fore)
-    or obstacle.touches_bar_from_outside(middle.upper_arm, upper)
-    or (gripper is some(radius) and obstacle.touches_bar_from_outside(tool, radius))
+  touches_midway = any_part(@arm, (part, radius) => {
+    obstacle.touches_bar_from_outside(part.bar(middle.joints), radius + padding)
+  })
+
+  touches_midway
     or @touches_between(obstacle, padding, straying, start, middle)
     or @touches_between(obstacle, padding, straying, middle, end)
 }
@@ -77,8 +96,9 @@ pub fn Sweep.touches(self, obstacle: Shape, padding: F64 = 0.0, until: F64 = 1.0
   if not obstacle.touches_disc(@frame.origin, range) { return false }
 
   straying = @most_straying(range + obstacle.corner_radius())
-  @arm.touches(@joints(0), obstacle, padding)
-    or @touches_between(obstacle, padding, straying, @at(0), @at(until))
+  start = @at(0)
+  @arm.touches(start.joints, obstacle, padding)
+    or @touches_between(obstacle, padding, straying, start, @at(until))
 }
 
 pub data Contact { obstacle: Int, time: F64 }
