@@ -2,13 +2,12 @@
 import ./arm { Arm, Limits, Pose }
 import ./cells { Cell }
 import ./geometry { Frame }
-import ./moves { Site, Way }
+import ./moves { Move, Site, Way }
 import ./planning { Plan }
 import ./routing
 import ./shapes { Shape }
-import ./sweeps { Contact, Sweep }
 import ./tours
-import ./units { Degrees, Mm }
+import ./units { Degrees }
 
 // Rounds to a thousandth, but never across a limit. If the limits have no thousandth between them,
 // the angle is left as it is.
@@ -77,20 +76,6 @@ fn shown_poses(site: Site, poses: [Pose], repeat: Bool) -> List<Pose> {
 }
 
 pub data Stop { station: Int, pose: Pose, shown: Pose }
-
-// `from` and `to` are stations.
-pub data Move { from: Int, to: Int, way: Way, sweeps: List<Sweep> }
-
-// Where a blocked move ends.
-pub fn Move.contact(self, shapes: [Shape]) -> Contact? {
-  if @way is not :blocked { return none }
-  @sweeps[0].first_contact(shapes) else panic("a blocked move touches something if it's direct")
-}
-
-// A clear move's least gap, or none if there are no obstacles.
-pub fn Move.clearance(self, shapes: [Shape]) -> Mm? {
-  @sweeps.filter_map(sweep => sweep.clearance(shapes)).min()
-}
 
 pub data Itinerary { stops: List<Stop> = [], moves: List<Move> = [] }
 

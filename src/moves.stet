@@ -3,8 +3,8 @@ import ./arm { Arm, Pose }
 import ./cells { Tuck }
 import ./geometry { Frame }
 import ./shapes { Shape }
-import ./sweeps { Sweep }
-import ./units { Degrees }
+import ./sweeps { Contact, Sweep }
+import ./units { Degrees, Mm }
 
 pub type Way = direct | tucked(elbow: Degrees) | blocked
 
@@ -78,4 +78,18 @@ pub fn Site.way(self, from: Pose, to: Pose) -> Way {
   tuck = @tuck else return :blocked
   if @can_tuck(from, to, tuck) { return :tucked(tuck) }
   if @can_tuck(from, to, -tuck) { :tucked(-tuck) } else { :blocked }
+}
+
+// A move from one stop to the next. `from` and `to` are places in the cell's `stations`.
+pub data Move { from: Int, to: Int, way: Way, sweeps: List<Sweep> }
+
+// Where a blocked move ends.
+pub fn Move.contact(self, shapes: [Shape]) -> Contact? {
+  if @way is not :blocked { return none }
+  @sweeps[0].first_contact(shapes) else panic("a blocked move touches something if it's direct")
+}
+
+// A clear move's least gap, or none if there are no obstacles.
+pub fn Move.clearance(self, shapes: [Shape]) -> Mm? {
+  @sweeps.filter_map(sweep => sweep.clearance(shapes)).min()
 }

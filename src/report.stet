@@ -3,8 +3,9 @@ import unicode { Align }
 import ./arm { Arm, Bend, Limits, Pose }
 import ./cells { Cell, Station }
 import ./geometry { Frame }
-import ./itineraries { Itinerary, Move, Stop, shown_angle, shown_pose }
+import ./itineraries { Itinerary, Stop, shown_angle, shown_pose }
 import ./mounting { Mount }
+import ./moves { Move }
 import ./planning { Plan }
 import ./shapes { Shape }
 import ./units { Degrees, Mm }

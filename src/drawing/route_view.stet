@@ -3,7 +3,7 @@ import markup
 import ../arm { Pose }
 import ../cells { Cell }
 import ../geometry { Vec }
-import ../itineraries { Move }
+import ../moves { Move }
 import ../sweeps { Sweep }
 import ./dimensions
 import ./plan_view

@@ -2,7 +2,8 @@
 import markup
 import ../cells { Cell }
 import ../geometry { Vec, vec }
-import ../itineraries { Itinerary, Move }
+import ../itineraries { Itinerary }
+import ../moves { Move }
 import ../planning { Plan }
 import ../reach
 import ../report
