@@ -1,13 +1,14 @@
-// A plan's stops and moves, at the angles that are printed.
-import ./arm { Arm, Limits, Pose }
-import ./cells { Cell }
-import ./geometry { Frame }
+// What the arm does from a plan's mount: its pose at each station, or why it has none, and its
+// moves. The report and the sheet are both made from this, so they can't disagree.
+import ./arm { Arm, Attempt, Joints, Limits, Pose }
+import ./cells { Cell, Route }
+import ./geometry { Frame, Vec }
 import ./moves { Move, Site, Way }
 import ./planning { Plan }
-import ./routing
+import ./routing { Run }
 import ./shapes { Shape }
 import ./tours
-import ./units { Degrees }
+import ./units { Degrees, Mm, nearest_mm }
 
 // Rounds to a thousandth, but never across a limit. If the limits have no thousandth between them,
 // the angle is left as it is.
@@ -75,27 +76,107 @@ fn shown_poses(site: Site, poses: [Pose], repeat: Bool) -> List<Pose> {
   if ways(site, rounded, repeat) == ways(site, poses, repeat) { rounded } else { poses }
 }
 
-pub data Stop { station: Int, pose: Pose, shown: Pose }
+// The arm at one station, whether that's a stop on the route or not.
+pub data Visit {
+  station: Int,  // This is its place in the cell's `stations`.
+  pose: Pose,
+  joints: Joints,
+  shown: Pose,  // This is the pose once it's rounded for printing.
+}
 
-pub data Itinerary { stops: List<Stop> = [], moves: List<Move> = [] }
+fn Visit.new(arm: Arm, frame: Frame, station: Int, pose: Pose, shown: Pose) -> Visit {
+  Visit { station, pose, joints: arm.joints(frame, pose), shown }
+}
 
-// This is empty if there's no route, or no mount reaches every station.
-pub fn Itinerary.of(cell: Cell, plan: Plan) -> Itinerary {
-  (some(route), some(run)) = (cell.route, plan.run) else return Itinerary {}
+// In mm. Without it, a float's last digit could make a gap of exactly 30 mm read as 29.9 mm.
+const float_slack = 1e-9
+
+// The gap of a gripper that's on the target itself, rounded down. It's none unless one juts out.
+fn gripper_gap(arm: Arm, target: Vec, obstacle: Shape) -> Mm? {
+  radius = try arm.jutting_radius()
+  gap = obstacle.gap_to_point(target) - radius
+  Mm.from_float(gap + float_slack, :floor) else panic("a gap is finite")
+}
+
+// The least gap, or none if there are no obstacles.
+//
+// The pose's angles are rounded to a millionth, which blurs its gaps, so they're taken to the
+// nearest micrometre. That may be up, so the gripper's own gaps count too, and are never exceeded.
+pub fn Visit.clearance(self, cell: Cell, shapes: [Shape]) -> Mm? {
+  target = cell.stations[@station].at.vec()
+  arm_gaps = shapes.map(shape => nearest_mm(cell.arm.gap(@joints, shape)))
+  gripper_gaps = shapes.filter_map(shape => gripper_gap(cell.arm, target, shape))
+  (arm_gaps + gripper_gaps).min()
+}
+
+// A station that can't be reached, and what stops each elbow.
+pub data Miss { station: Int, right: Attempt, left: Attempt }
+
+fn Miss.new(cell: Cell, shapes: [Shape], frame: Frame, station: Int) -> Miss {
+  target = cell.stations[station].at.vec()
+
+  // This reason comes first, since any other would suggest that a different mount might do.
+  if cell.arm.obstacle_at(shapes, target) is some(obstacle) {
+    return Miss { station, right: :blocked(obstacle), left: :blocked(obstacle) }
+  }
+
+  Miss {
+    station,
+    right: cell.arm.attempt(frame, shapes, target, :right),
+    left: cell.arm.attempt(frame, shapes, target, :left),
+  }
+}
+
+pub data Itinerary {
+  visits: List<Visit> = [],  // The route's stops come first, in order, and then other stations.
+  misses: List<Miss> = [],
+  moves: List<Move> = [],  // These run between the printed angles.
+}
+
+// Just the route's stops, and the moves between them.
+fn Itinerary.of_route(cell: Cell, route: Route, run: Run) -> Itinerary {
   site = routing.site_of(cell, route, run.mount)
   shown = shown_poses(site, run.tour.poses, route.repeat)
-  stops = List.filled_by(shown.size, at => Stop {
-    station: cell.station_named(route.stops[at]) else panic("the stops have been checked"),
-    pose: run.tour.poses[at],
-    shown: shown[at],
+  visits = List.filled_by(shown.size, at => {
+    station = cell.station_named(route.stops[at]) else panic("the stops have been checked")
+    Visit(site.arm, site.frame, station, run.tour.poses[at], shown[at])
   })
 
   var moves = List<Move>()
   for at, way in ways(site, shown, route.repeat) {
-    (from, to) = (stops[at], stops[following(at, stops.size)])
+    (from, to) = (visits[at], visits[following(at, visits.size)])
     sweeps = site.sweeps(from.shown, to.shown, way)
     moves.push(Move { from: from.station, to: to.station, way, sweeps })
   }
 
-  Itinerary { stops, moves }
+  Itinerary { visits, moves }
+}
+
+// Gives each station that has no visit yet its usual pose, or else a miss.
+fn Itinerary.add_other_stations(edit self, cell: Cell, frame: Frame) {
+  shapes = cell.shapes()
+  visited = Set.of(@visits.map(visit => visit.station))
+  for at, station in cell.stations {
+    if visited.has(at) { continue }
+    if cell.arm.best_pose(frame, shapes, station.at.vec()) is some(pose) {
+      @visits.push(Visit(cell.arm, frame, at, pose, shown_pose(cell.arm, frame, shapes, pose)))
+    } else {
+      @misses.push(Miss(cell, shapes, frame, at))
+    }
+  }
+}
+
+pub fn Itinerary.without_route(cell: Cell, frame: Frame) -> Itinerary {
+  var itinerary = Itinerary {}
+  itinerary.add_other_stations(cell, frame)
+  itinerary
+}
+
+// This is empty if the plan has no mount to show.
+pub fn Itinerary.of(cell: Cell, plan: Plan) -> Itinerary {
+  frame = cell.base.frame(plan.outcome.shown_mount() else return Itinerary {})
+  (some(route), some(run)) = (cell.route, plan.run) else return Itinerary.without_route(cell, frame)
+  var itinerary = Itinerary.of_route(cell, route, run)
+  itinerary.add_other_stations(cell, frame)
+  itinerary
 }

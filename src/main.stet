@@ -7,6 +7,7 @@ import io
 import system
 import ./cells
 import ./drawing/sheet
+import ./itineraries { Itinerary }
 import ./planning
 import ./reach
 import ./report
@@ -34,11 +35,14 @@ fn run(options: Options) -> Bool {
     fail Failure.bad_input("the drawing would overwrite the cell")
   }
 
-  // The drawing is saved even if there's no mount, so that an earlier one isn't taken for this one.
   plan = planning.plan(cell)
-  io.save(options.out.path(), sheet.draw(cell, plan, options.detail)) catch e { fail not_saved(e) }
+  itinerary = Itinerary.of(cell, plan)
 
-  io.write_stdout(report.text(cell, plan)) catch e {
+  // The drawing is saved even if there's no mount, so that an earlier one isn't taken for this one.
+  drawing = sheet.draw(cell, plan, itinerary, options.detail)
+  io.save(options.out.path(), drawing) catch e { fail not_saved(e) }
+
+  io.write_stdout(report.text(cell, plan, itinerary)) catch e {
     fail Failure.lost_output("the report is incomplete: {e}")
   }
 

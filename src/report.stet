@@ -1,20 +1,15 @@
 // Puts a plan into words and tables, which are both printed and lettered on the drawing.
 import unicode { Align }
-import ./arm { Arm, Bend, Limits, Pose }
-import ./cells { Cell, Station }
+import ./arm { Attempt, Limits }
+import ./cells { Cell }
 import ./geometry { Frame }
-import ./itineraries { Itinerary, Stop, shown_angle, shown_pose }
+import ./itineraries { Itinerary, Miss, Visit, shown_angle }
 import ./mounting { Mount }
 import ./moves { Move }
 import ./planning { Plan }
-import ./shapes { Shape }
-import ./units { Degrees, Mm }
+import ./units { Degrees, Mm, nearest_mm }
 
 pub fn length_text(length: Mm) -> Text { length.text().without_trailing_zeros() }
-
-pub fn nearest_mm(length: F64) -> Mm {
-  Mm.from_float(length, :half_even) else panic("a length in the cell is finite")
-}
 
 fn angle_text(angle: Degrees, rounding: Round = :half_even) -> Text {
   shown = Thousandths.from_decimal(angle, rounding) else panic("an angle fits in fewer places")
@@ -92,48 +87,22 @@ fn clearance_text(clearance: Mm?) -> Text {
   if tenths == 0 { "<0.1 mm" } else { "{tenths / 10}.{tenths % 10} mm" }
 }
 
-// In mm. Without it, a float's last digit could make a gap of exactly 30 mm read as 29.9 mm.
-const float_slack = 1e-9
-
-// The pose's angles are rounded to a millionth, which blurs its gaps, so they're taken to the
-// nearest micrometre. That may be up, so the gripper's is also measured from the station itself.
-fn stop_clearance(cell: Cell, shapes: [Shape], frame: Frame, stop: Stop) -> Mm? {
-  joints = cell.arm.joints(frame, stop.pose)
-  clearance = nearest_mm(try shapes.map(shape => cell.arm.gap(joints, shape)).min())
-  radius = cell.arm.jutting_radius() else return clearance
-  station = cell.stations[stop.station].at.vec()
-  gap = (try shapes.map(shape => shape.gap_to_point(station)).min()) - radius
-  min(clearance, Mm.from_float(gap + float_slack, :floor) else panic("a gap is finite"))
-}
-
-fn stop_row(cell: Cell, shapes: [Shape], frame: Frame, stop: Stop) -> List<Text> {
-  [
-    "{stop.station + 1}",
-    cell.stations[stop.station].name,
-    stop.pose.bend.name,
-    exact_text(stop.shown.shoulder),
-    exact_text(stop.shown.elbow),
-    margin_text(cell.arm.margin(stop.pose)),
-    clearance_text(stop_clearance(cell, shapes, frame, stop)),
-  ]
-}
-
-// A heading, a row for each of the route's stops, and then a row for each other station.
-pub fn station_rows(cell: Cell, frame: Frame, stops: [Stop] = []) -> List<List<Text>> {
+// A heading, and then a row for each visit.
+pub fn station_rows(cell: Cell, visits: [Visit]) -> List<List<Text>> {
   shapes = cell.shapes()
   var rows: List<List<Text>> = [
     ["", "Station", "Elbow side", "Shoulder", "Elbow", "Margin", "Clearance"],
   ]
-  for stop in stops { rows.push(stop_row(cell, shapes, frame, stop)) }
-  for at, station in cell.stations {
-    if stops.any(stop => stop.station == at) { continue }
-    match cell.arm.best_pose(frame, shapes, station.at.vec()) {
-      some(pose) => {
-        shown = shown_pose(cell.arm, frame, shapes, pose)
-        rows.push(stop_row(cell, shapes, frame, Stop { station: at, pose, shown }))
-      }
-      none => rows.push(["{at + 1}", station.name, "unreachable"])
-    }
+  for visit in visits {
+    rows.push([
+      "{visit.station + 1}",
+      cell.stations[visit.station].name,
+      visit.pose.bend.name,
+      exact_text(visit.shown.shoulder),
+      exact_text(visit.shown.elbow),
+      margin_text(cell.arm.margin(visit.pose)),
+      clearance_text(visit.clearance(cell, shapes)),
+    ])
   }
 
   rows
@@ -167,16 +136,9 @@ pub fn blockages(cell: Cell, moves: [Move]) -> List<Text> {
   })
 }
 
-fn refusal_text(cell: Cell, shapes: [Shape], frame: Frame, station: Station, bend: Bend) -> Text? {
-  var attempt = cell.arm.attempt(frame, shapes, station.at.vec(), bend)
-
-  // This reason comes first, since any other would suggest that a different mount might do.
-  if attempt is not :reached(_) and cell.arm.obstacle_at(shapes, station.at.vec()) is some(at) {
-    attempt = :blocked(at)
-  }
-
+fn refusal_text(cell: Cell, attempt: Attempt) -> Text {
   match attempt {
-    :reached(_) => none
+    :reached(_) => panic("neither elbow reaches a station that's missed")
     :too_far => "it's too far from the shoulder"
     :too_near => "it's too near the shoulder"
     :past_shoulder_limit(needed) =>
@@ -187,13 +149,11 @@ fn refusal_text(cell: Cell, shapes: [Shape], frame: Frame, station: Station, ben
 }
 
 // Why each unreachable station is so.
-pub fn refusals(cell: Cell, frame: Frame) -> List<Text> {
-  shapes = cell.shapes()
+pub fn refusals(cell: Cell, misses: [Miss]) -> List<Text> {
   var lines = List<Text>()
-  for at, station in cell.stations {
-    right = refusal_text(cell, shapes, frame, station, :right) else continue
-    left = refusal_text(cell, shapes, frame, station, :left) else continue
-    name = numbered_name(cell, at)
+  for miss in misses {
+    (right, left) = (refusal_text(cell, miss.right), refusal_text(cell, miss.left))
+    name = numbered_name(cell, miss.station)
     if right == left {
       lines.push("{name}: {right}.")
     } else {
@@ -205,20 +165,19 @@ pub fn refusals(cell: Cell, frame: Frame) -> List<Text> {
 }
 
 // The whole report, for a terminal.
-pub fn text(cell: Cell, plan: Plan) -> Text {
+pub fn text(cell: Cell, plan: Plan, itinerary: Itinerary) -> Text {
   var parts: List<Text> = [paragraph([cell.title] + summary(cell, plan))]
-  Itinerary { stops, moves } = Itinerary.of(cell, plan)
+  Itinerary { visits, misses, moves } = itinerary
   match plan.outcome {
     :chosen(mount, _) => {
       parts.push(unicode.format_table(bolt_rows(cell, mount), bolt_alignments))
-      stations = station_rows(cell, cell.base.frame(mount), stops)
-      parts.push(unicode.format_table(stations, station_alignments))
+      parts.push(unicode.format_table(station_rows(cell, visits), station_alignments))
       if not moves.is_empty() {
         parts.push(unicode.format_table(move_rows(cell, moves), move_alignments))
       }
     }
     :blocked(_) => parts.push(paragraph(blockages(cell, moves)))
-    :falls_short(mount) => parts.push(paragraph(refusals(cell, cell.base.frame(mount))))
+    :falls_short(_) => parts.push(paragraph(refusals(cell, misses)))
     :no_room | :no_fit => {}
   }
 

@@ -1,5 +1,6 @@
 import random
-import ./cells { Route }
+import ./arm { Bend, Pose }
+import ./cells { Route, Station }
 import ./geometry { vec }
 import ./model { Stand }
 import ./samples {
@@ -11,6 +12,19 @@ const at_origin = Frame { origin: vec(0, 0), heading: 0 }
 
 fn bare_cell(x: Mm, y: Mm) -> Cell {
   Cell { ..gearbox(), obstacles: [], stations: [samples.station("Nest", x, y)] }
+}
+
+fn rows_from(cell: Cell, frame: Frame) -> List<List<Text>> {
+  station_rows(cell, Itinerary.without_route(cell, frame).visits)
+}
+
+fn refusals_from(cell: Cell, frame: Frame) -> List<Text> {
+  refusals(cell, Itinerary.without_route(cell, frame).misses)
+}
+
+fn report_of(cell: Cell) -> Text {
+  plan = planning.plan(cell)
+  text(cell, plan, Itinerary.of(cell, plan))
 }
 
 test joint_text {
@@ -26,15 +40,16 @@ test "a pose isn't printed past a limit, and a refusal isn't printed at one" {
   var cell = bare_cell(325, 275.001)
   cell.arm.shoulder = Limits { min: 0.0001, max: 10 }
   cell.arm.elbow = Limits { min: 0, max: 89.9999 }
-  expect station_rows(cell, at_origin)[1][2..5] == ["right", "0.001°", "89.999°"]
+  expect rows_from(cell, at_origin)[1][2..5] == ["right", "0.001°", "89.999°"]
 
   // Now each is a hair the other way.
   cell.stations[0].at.y = 274.999
   cell.arm.shoulder.min = 0
   cell.arm.elbow.max = 90
-  expect refusals(cell, at_origin)[0] == "1 Nest, elbow right: the elbow would need 90.001°."
+  expect refusals_from(cell, at_origin)[0] == "1 Nest, elbow right: the elbow would need 90.001°."
   cell.arm.elbow.max = 91
-  expect refusals(cell, at_origin)[0] == "1 Nest, elbow right: the shoulder would need -0.001°."
+  expect refusals_from(cell, at_origin)[0]
+    == "1 Nest, elbow right: the shoulder would need -0.001°."
 }
 
 test "each elbow's refusal names the obstacle that's in its way" {
@@ -44,7 +59,7 @@ test "each elbow's refusal names the obstacle that's in its way" {
     post("Back post", 240, 220, 20),
     post("Front post", 240, -220, 20),
   ]
-  expect refusals(cell, at_origin) == [
+  expect refusals_from(cell, at_origin) == [
     "1 Nest, elbow right: the arm would touch Front post.",
     "1 Nest, elbow left: the arm would touch Back post.",
   ]
@@ -54,17 +69,17 @@ test "a pose isn't rounded into an obstacle" {
   // The tool clears the post by 0.002 mm, but at 93.397° and -63.860° it would be inside it.
   var cell = bare_cell(290, 520)
   cell.obstacles = [post("Post", 290, 558.002, 20)]
-  expect station_rows(cell, Frame { origin: vec(750, 300), heading: 90 })[1][2..5]
+  expect rows_from(cell, Frame { origin: vec(750, 300), heading: 90 })[1][2..5]
     == ["left", "93.397464°", "-63.860419°"]
 }
 
 test "clearance is to the nearest obstacle, and is rounded down" {
   // The upper arm lies along the x axis, and is 80 mm wide.
   var cell = bare_cell(600, 0)
-  expect station_rows(cell, at_origin)[1][6] == "-"
+  expect rows_from(cell, at_origin)[1][6] == "-"
   (y, clearance) = each((Mm(62.39), "12.3 mm"), (Mm(50.09), "<0.1 mm"))
   cell.obstacles = [post("Far post", -500, 0, 20), post("Near post", 100, y, 20)]
-  expect station_rows(cell, at_origin)[1][6] == clearance
+  expect rows_from(cell, at_origin)[1][6] == clearance
 }
 
 test "a gripper's gap at a station is never rounded up, and an exact one is kept" (seed: u32) {
@@ -79,7 +94,7 @@ test "a gripper's gap at a station is never rounded up, and an exact one is kept
     (179.8, "0.1 mm"),
     (179.801, "<0.1 mm"),
   ] {
-    expect station_rows(gripping(cell, diameter), at_origin)[1][6] == clearance
+    expect rows_from(gripping(cell, diameter), at_origin)[1][6] == clearance
   }
 }
 
@@ -145,16 +160,18 @@ test "each station gets the model's pose, or a true reason against each elbow" (
 ) {
   cell = random_cell(seed)
   (frame, stand) = base_in_middle(F64(turn) * 1.5)
-  rows = station_rows(cell, frame)
-  expect rows.size == cell.stations.size + 1
+  rows = rows_from(cell, frame)
+  var next_row = 1
   for at, station in cell.stations {
-    lines = refusals(cell, frame).filter(line => line.starts_with("{at + 1} station"))
+    lines = refusals_from(cell, frame).filter(line => line.starts_with("{at + 1} station"))
     if model.best_posture(cell, stand, model.spot(station.at)) is some(posture) {
-      expect_row(rows[at + 1], posture)
+      row = rows[next_row]
+      next_row += 1
+      expect row[0] == "{at + 1}"
+      expect_row(row, posture)
       expect lines.is_empty()
-      expect_within_grippers_gap(rows[at + 1][6], cell, station)
+      expect_within_grippers_gap(row[6], cell, station)
     } else {
-      expect rows[at + 1][2..] == ["unreachable"]
       for bend in Bend.all {
         line = lines.first_where(each => lines.size == 1 or each.contains("elbow {bend.name}:"))
         reason = (line else "").cut(':').1 else panic("a reason is given")
@@ -162,6 +179,8 @@ test "each station gets the model's pose, or a true reason against each elbow" (
       }
     }
   }
+
+  expect rows.size == next_row  // So an unreachable station has no row.
 }
 
 fn printed_pose(row: [Text]) -> Pose {
@@ -175,7 +194,7 @@ fn expect_the_models_moves(cell: Cell) {
   (some(route), some(run)) = (cell.route, plan.run) else return
   stand = model.stand_on(cell, model.spot(run.mount.holes[0]), model.spot(run.mount.holes[1]))
   itinerary = Itinerary.of(cell, plan)
-  stops = station_rows(cell, cell.base.frame(run.mount), itinerary.stops)[1..]
+  stops = station_rows(cell, itinerary.visits)[1..]
   off_route = cell.stations.map(station => station.name).filter(name => not route.stops.has(name))
   expect stops.map(row => row[1]) == route.stops + off_route
   rows = move_rows(cell, itinerary.moves)[1..]
@@ -235,7 +254,7 @@ test "stops aren't rounded if a move would then touch" {
     cell.obstacles = [post("Wire", 1024.504 + Mm.units(step), 600, 0.1)]
     expect_the_models_moves(cell)
     itinerary = Itinerary.of(cell, planning.plan(cell))
-    elbows.push("{itinerary.moves[0].way} at {exact_text(itinerary.stops[0].shown.elbow)}")
+    elbows.push("{itinerary.moves[0].way} at {exact_text(itinerary.visits[0].shown.elbow)}")
   }
 
   expect elbows
@@ -246,9 +265,9 @@ test "a gripper that's no wider than the forearm changes no figure" (seed: u32) 
   var bare = random_routed_cell(seed)
   bare.arm.gripper = none
   bare.arm.forearm.width = max(bare.arm.forearm.width, 0.001)
-  expected = text(bare, planning.plan(bare))
+  expected = report_of(bare)
   for diameter in [bare.arm.forearm.width, 0.001] {
     cell = gripping(bare, diameter)
-    expect text(cell, planning.plan(cell)) == expected
+    expect report_of(cell) == expected
   }
 }

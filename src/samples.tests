@@ -6,9 +6,8 @@ import ./geometry { Frame, Vec, direction, vec }
 import ./model { Stand }
 import ./mounting { Base }
 import ./outlines { Outline }
-import ./report { nearest_mm }
 import ./tables { Pitch, Table }
-import ./units { Degrees, Length, Mm, Point, Rect }
+import ./units { Degrees, Length, Mm, Point, Rect, nearest_mm }
 
 pub const gearbox_json: Str = embed "../examples/gearbox.json"
 pub const gearbox_route_json: Str = embed "../examples/gearbox_route.json"

@@ -13,6 +13,10 @@ pub type Coordinate = Mm where -100_000 <= it <= 100_000
 pub type Length = Mm where 0 < it <= 100_000
 pub type Width = Mm where 0 <= it <= 100_000
 
+pub fn nearest_mm(length: F64) -> Mm {
+  Mm.from_float(length, :half_even) else panic("a length in the cell is finite")
+}
+
 pub data Point { x: Coordinate, y: Coordinate }
 pub Point is Json
 

@@ -3,7 +3,8 @@ import markup
 import ../cells { Cell }
 import ../geometry { Frame, Vec, direction, vec }
 import ../mounting { Mount }
-import ../report { length_text, nearest_mm }
+import ../report { length_text }
+import ../units { nearest_mm }
 import ./dimensions { Axis, Ordinate }
 import ./plan_view
 import ./svg

@@ -1,13 +1,14 @@
 // The cell from above: the table, obstacles and stations, and the arm with its working area.
 import markup
-import ../arm { Arm, Bend, Joints }
+import ../arm { Arm, Bend, Joints, Pose }
 import ../cells { Cell }
 import ../geometry { Frame, Vec, bearing, vec }
-import ../itineraries { Stop }
+import ../itineraries { Itinerary }
 import ../mounting { Mount }
 import ../reach
-import ../report { length_text, nearest_mm }
+import ../report { length_text }
 import ../shapes { Shape }
+import ../units { nearest_mm }
 import ./dimensions { Axis }
 import ./labels { Labels, Rim }
 import ./svg
@@ -86,23 +87,20 @@ pub fn draw_arm(edit out: List<Html>, view: View, arm: Arm, joints: Joints, pref
 // Where the arm that's drawn has its shoulder and its tool, and the stations that it can't reach.
 pub data Posed { axis: Vec? = none, tools: List<Vec> = [], missed: List<Vec> = [] }
 
-fn draw_poses(edit out: List<Html>, view: View, cell: Cell, frame: Frame, stops: [Stop]) -> Posed {
-  shapes = cell.shapes()
-  var posed = Posed { axis: frame.origin }
-  for at, station in cell.stations {
-    var poses = Set.of(stops.filter(stop => stop.station == at).map(stop => stop.pose))
-    if poses.is_empty() {
-      match cell.arm.best_pose(frame, shapes, station.at.vec()) {
-        some(usual) => poses.add(usual)
-        none => posed.missed.push(station.at.vec())
-      }
-    }
-
-    for pose in poses {
-      joints = cell.arm.joints(frame, pose)
-      draw_arm(edit out, view, cell.arm, joints)
-      posed.tools.push(joints.tool)
-    }
+fn draw_poses(
+  edit out: List<Html>,
+  view: View,
+  cell: Cell,
+  frame: Frame,
+  itinerary: Itinerary,
+) -> Posed {
+  missed = itinerary.misses.map(miss => cell.stations[miss.station].at.vec())
+  var posed = Posed { axis: frame.origin, missed }, drawn = Set<(Int, Pose)>()
+  for visit in itinerary.visits.sorted_by(visit => visit.station) {
+    if drawn.has((visit.station, visit.pose)) { continue }
+    drawn.add((visit.station, visit.pose))
+    draw_arm(edit out, view, cell.arm, visit.joints)
+    posed.tools.push(visit.joints.tool)
   }
 
   posed
@@ -113,7 +111,7 @@ pub fn draw(
   view: View,
   cell: Cell,
   mount: Mount?,
-  stops: [Stop],
+  itinerary: Itinerary,
   detail: reach.Detail,
 ) -> Posed {
   out.push(svg.polygon("table", view.points(table_top(cell).corners())))
@@ -125,7 +123,7 @@ pub fn draw(
   for shape in cell.shapes() { out.push(draw_shape("obstacle", view, shape)) }
   frame = cell.base.frame(mount else return Posed {})
   out.push(draw_shape("plate", view, cell.base.footprint(frame)))
-  draw_poses(edit out, view, cell, frame, stops)
+  draw_poses(edit out, view, cell, frame, itinerary)
 }
 
 // Dimensions the shoulder's axis from the table's corner.

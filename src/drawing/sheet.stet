@@ -88,14 +88,14 @@ fn draw_side_column(edit out: List<Html>, cell: Cell, plan: Plan, itinerary: Iti
     at.y = bolt_paper.high.y + 24.0
     bolts = report.bolt_rows(cell, mount)
     schedule.draw_table(edit out, edit at, bolts, report.bolt_alignments)
-    var stations = report.station_rows(cell, cell.base.frame(mount), itinerary.stops)
+    var stations = report.station_rows(cell, itinerary.visits)
     schedule.fit_columns(edit stations, [report.station_name_column])
     schedule.draw_table(edit out, edit at, stations, report.station_alignments)
   } else {
     out.push(svg.text("verdict warning", at, "Don't mount the arm from this drawing."))
     at.y += 8.0
-    if plan.outcome is :falls_short(mount) {
-      for refusal in report.refusals(cell, cell.base.frame(mount)) {
+    if plan.outcome is :falls_short(_) {
+      for refusal in report.refusals(cell, itinerary.misses) {
         schedule.draw_paragraph(edit out, edit at, refusal)
       }
     }
@@ -119,13 +119,12 @@ fn draw_side_column(edit out: List<Html>, cell: Cell, plan: Plan, itinerary: Iti
 }
 
 // The SVG file's text.
-pub fn draw(cell: Cell, plan: Plan, detail: reach.Detail) -> Text {
+pub fn draw(cell: Cell, plan: Plan, itinerary: Itinerary, detail: reach.Detail) -> Text {
   var out = List<Html>()
   mount = plan.outcome.shown_mount()
   view = plan_view.fitting_view(cell, mount, plan_paper)
   draw_heading(edit out, cell, plan)
-  itinerary = Itinerary.of(cell, plan)
-  posed = plan_view.draw(edit out, view, cell, mount, itinerary.stops, detail)
+  posed = plan_view.draw(edit out, view, cell, mount, itinerary, detail)
   stopped = route_view.draw(edit out, view, cell, itinerary.moves)
   if plan.outcome is :chosen(chosen, _) {
     plan_view.draw_bolts(edit out, view, cell, chosen)

@@ -3,7 +3,10 @@ import ../cells { Obstacle, Route, Station }
 import ../samples { gearbox, gearbox_route, gripping, random_routed_cell }
 import ../units { Point, Rect }
 
-fn sheet_of(cell: Cell) -> Text { draw(cell, planning.plan(cell), 10) }
+fn sheet_of(cell: Cell) -> Text {
+  plan = planning.plan(cell)
+  draw(cell, plan, Itinerary.of(cell, plan), 10)
+}
 
 test "the sheet lists each pose, and is A3 unless the list is too long" {
   var cell = gearbox()
@@ -56,8 +59,9 @@ test "any arm, plate and surroundings get a report and a sheet" (
   cell.table.rows = 4
   plan = planning.plan(cell)
   verdict = report.summary(cell, plan)[0]
-  sheet = draw(cell, plan, 10)
-  expect report.text(cell, plan).contains(verdict) and sheet.contains(verdict)
+  itinerary = Itinerary.of(cell, plan)
+  sheet = draw(cell, plan, itinerary, 10)
+  expect report.text(cell, plan, itinerary).contains(verdict) and sheet.contains(verdict)
 
   // A name may be "NaN", but no number in a tag may.
   expect not sheet.split('<').any(part => part.cut('>').0.contains("NaN"))
