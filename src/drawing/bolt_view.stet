@@ -6,7 +6,7 @@ import ../mounting { Mount }
 import ../report { length_text }
 import ../units { nearest_mm }
 import ./dimensions { Axis, Ordinate }
-import ./plan_view
+import ./parts
 import ./svg
 import ./view { Bounds, View }
 
@@ -18,7 +18,7 @@ fn draw_axis(edit out: List<Html>, view: View, frame: Frame) {
   out.append([
     svg.line("heading", [center, tip - ahead]),
     dimensions.arrowhead(tip, center),
-    svg.circle("joint", center, 1.3),
+    svg.circle("joint", center, parts.mark_radius),
     svg.text("middle", tip + ahead * 2.5, "0°"),
   ])
 }
@@ -60,8 +60,8 @@ pub fn draw(edit out: List<Html>, cell: Cell, mount: Mount, caption_at: Vec, pap
   view = View.fitting(shown, paper)
 
   out.push(svg.text("verdict", caption_at, "Bolt pattern ({view.scale.label()})"))
-  out.push(plan_view.draw_shape("plate", view, cell.base.footprint(frame)))
-  plan_view.draw_holes(edit out, view, cell, shown)
+  out.push(parts.draw_shape("plate", view, cell.base.footprint(frame)))
+  parts.draw_holes(edit out, view, cell, shown)
   features = bolts + [frame.origin]
   for axis in Axis.all {
     edges = view.points([shown.low, shown.high]).map(corner => axis.outward(corner))
@@ -69,7 +69,7 @@ pub fn draw(edit out: List<Html>, cell: Cell, mount: Mount, caption_at: Vec, pap
     draw_spacing(edit out, view, axis, bolts, edges[1] - 4.0)
   }
 
-  plan_view.draw_bolts(edit out, view, cell, mount)
+  parts.draw_bolts(edit out, view, cell, mount)
   draw_axis(edit out, view, frame)
   beside = vec(1, -1) * (view.length(F64(cell.table.hole_diameter)) * 0.35) + vec(0.6, -1.6)
   for at, bolt in bolts {

@@ -4,7 +4,8 @@ import ../cells { Cell }
 import ../geometry { Vec }
 import ../shapes { Shape }
 import ./labels { Rim }
-import ./plan_view { Posed, draw_shape }
+import ./parts { ArmStyle, draw_shape, mark_radius }
+import ./plan_view { Posed }
 import ./svg
 import ./view { Bounds, View }
 
@@ -22,8 +23,6 @@ fn draw_rims(edit out: List<Html>, class: Str, view: View, shapes: [Shape]) -> L
 
 // The shoulder's axis or a station, on the paper.
 data Mark { class: Text, center: Vec }
-
-const mark_radius = 1.3
 
 // Whether a line runs over the mark, other than that of a gripper which is centered on it.
 fn Mark.is_crossed(self, grippers: [Rim], outlines: [Rim]) -> Bool {
@@ -48,8 +47,8 @@ pub fn draw(edit out: List<Html>, view: View, cell: Cell, posed: Posed, stopped:
 
   // Obstacles come after grippers, since the line of one that touches a wire would cover it.
   if cell.arm.gripper is not none { out.push(gripper_style) }
-  var grippers = draw_rims(edit out, "blocked gripper", view, grippers_at(cell, stopped))
-  grippers += draw_rims(edit out, "gripper", view, grippers_at(cell, posed.tools))
+  var grippers = draw_rims(edit out, ArmStyle.blocked.gripper, view, grippers_at(cell, stopped))
+  grippers += draw_rims(edit out, ArmStyle.at_station.gripper, view, grippers_at(cell, posed.tools))
   outlines = draw_rims(edit out, "outline", view, cell.shapes())
 
   // A crossed mark is drawn again at half strength, so it shows however many lines there are.

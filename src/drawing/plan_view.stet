@@ -1,6 +1,6 @@
 // The cell from above: the table, obstacles and stations, and the arm with its working area.
 import markup
-import ../arm { Arm, Bend, Joints, Pose }
+import ../arm { Bend, Pose }
 import ../cells { Cell }
 import ../geometry { Frame, Vec, bearing, vec }
 import ../itineraries { Itinerary }
@@ -11,6 +11,7 @@ import ../shapes { Shape }
 import ../units { nearest_mm }
 import ./dimensions { Axis }
 import ./labels { Labels, Rim }
+import ./parts
 import ./svg
 import ./view { Bounds, View }
 
@@ -28,25 +29,6 @@ pub fn fitting_view(cell: Cell, mount: Mount?, paper: Bounds) -> View {
   }
 
   View.fitting(Bounds.around(points), paper)
-}
-
-pub fn draw_shape(class: Str, view: View, shape: Shape) -> Html {
-  match view.shape(shape) {
-    :disc(center, radius) => svg.circle(class, center, radius)
-    :polygon(outline) => svg.polygon(class, outline.corners)
-  }
-}
-
-// Holes that are closer than this on paper would print as a smudge, so they're left out.
-const least_hole_spacing = 1.0
-
-pub fn draw_holes(edit out: List<Html>, view: View, cell: Cell, within: Bounds) {
-  table = cell.table
-  if view.length(F64(min(table.pitch.x, table.pitch.y))) < least_hole_spacing { return }
-  radius = view.length(F64(table.hole_diameter) / 2.0)
-  for hole in table.holes() {
-    if within.has(hole.vec()) { out.push(svg.circle("hole", view.point(hole.vec()), radius)) }
-  }
 }
 
 fn draw_working_area(
@@ -67,23 +49,6 @@ fn draw_working_area(
   }
 }
 
-pub fn draw_bolts(edit out: List<Html>, view: View, cell: Cell, mount: Mount) {
-  radius = view.length(F64(cell.table.hole_diameter) / 2.0)
-  for hole in mount.holes { out.push(svg.circle("bolt", view.point(hole.vec()), radius)) }
-}
-
-// `prefix` goes before each part's class. The gripper is left to `foreground`.
-pub fn draw_arm(edit out: List<Html>, view: View, arm: Arm, joints: Joints, prefix: Str = "") {
-  (shoulder, elbow, tool) =
-    (view.point(joints.shoulder), view.point(joints.elbow), view.point(joints.tool))
-  out.append([
-    svg.capsule("{prefix}link", shoulder, elbow, view.length(F64(arm.upper_arm.width) / 2.0)),
-    svg.capsule("{prefix}link", elbow, tool, view.length(F64(arm.forearm.width) / 2.0)),
-    svg.line("{prefix}pose", [shoulder, elbow, tool]),
-    svg.circle("{prefix}joint", elbow, 0.9),
-  ])
-}
-
 // Where the arm that's drawn has its shoulder and its tool, and the stations that it can't reach.
 pub data Posed { axis: Vec? = none, tools: List<Vec> = [], missed: List<Vec> = [] }
 
@@ -99,7 +64,7 @@ fn draw_poses(
   for visit in itinerary.visits.sorted_by(visit => visit.station) {
     if drawn.has((visit.station, visit.pose)) { continue }
     drawn.add((visit.station, visit.pose))
-    draw_arm(edit out, view, cell.arm, visit.joints)
+    parts.draw_arm(edit out, view, cell.arm, visit.joints, :at_station)
     posed.tools.push(visit.joints.tool)
   }
 
@@ -119,10 +84,10 @@ pub fn draw(
     draw_working_area(edit out, view, cell, cell.base.frame(found), detail)
   }
 
-  draw_holes(edit out, view, cell, table_top(cell))
-  for shape in cell.shapes() { out.push(draw_shape("obstacle", view, shape)) }
+  parts.draw_holes(edit out, view, cell, table_top(cell))
+  for shape in cell.shapes() { out.push(parts.draw_shape("obstacle", view, shape)) }
   frame = cell.base.frame(mount else return Posed {})
-  out.push(draw_shape("plate", view, cell.base.footprint(frame)))
+  out.push(parts.draw_shape("plate", view, cell.base.footprint(frame)))
   draw_poses(edit out, view, cell, frame, itinerary)
 }
 

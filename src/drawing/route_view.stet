@@ -6,7 +6,7 @@ import ../geometry { Vec }
 import ../moves { Move }
 import ../sweeps { Sweep }
 import ./dimensions
-import ./plan_view
+import ./parts
 import ./svg
 import ./view { View }
 
@@ -49,7 +49,7 @@ pub fn draw(edit out: List<Html>, view: View, cell: Cell, moves: [Move]) -> List
     drawn.add((sweep.from, sweep.to))
     draw_path(edit out, "blocked move", view, sweep, contact.time)
     joints = sweep.joints(contact.time)
-    plan_view.draw_arm(edit arms, view, cell.arm, joints, "blocked ")
+    parts.draw_arm(edit arms, view, cell.arm, joints, :blocked)
     stopped.push(joints.tool)
   }
 

@@ -9,6 +9,7 @@ import ../reach
 import ../report
 import ./bolt_view
 import ./foreground
+import ./parts
 import ./plan_view
 import ./route_view
 import ./schedule
@@ -50,7 +51,10 @@ fn draw_legend(edit out: List<Html>, view: View, cell: Cell, moves: [Move]) {
     at.x += svg.text_width(meaning) + 11.0
   }
 
-  out.append([svg.circle("station key", at, 1.3), svg.text("", at + vec(3, 0), "Station")])
+  out.append([
+    svg.circle("station key", at, parts.mark_radius),
+    svg.text("", at + vec(3, 0), "Station"),
+  ])
   at.x += svg.text_width("Station") + 9.5
   if cell.arm.gripper is not none {
     out.append([svg.circle("gripper key", at, 1.75), svg.text("", at + vec(3, 0), "Gripper")])
@@ -127,7 +131,7 @@ pub fn draw(cell: Cell, plan: Plan, itinerary: Itinerary, detail: reach.Detail) 
   posed = plan_view.draw(edit out, view, cell, mount, itinerary, detail)
   stopped = route_view.draw(edit out, view, cell, itinerary.moves)
   if plan.outcome is :chosen(chosen, _) {
-    plan_view.draw_bolts(edit out, view, cell, chosen)
+    parts.draw_bolts(edit out, view, cell, chosen)
     plan_view.draw_position(edit out, view, cell.base.frame(chosen))
   }
 
