@@ -9,6 +9,7 @@ import ../reach
 import ../report
 import ./bolt_view
 import ./foreground
+import ./legend
 import ./parts
 import ./plan_view
 import ./route_view
@@ -20,6 +21,7 @@ const a3 = vec(420, 297)
 const border = 10.0
 const left = 15.0
 const plan_paper = Bounds { low: vec(26, 40), high: vec(281, 266) }
+const legend_start = vec(left + 3.0, 277)
 const side_column = vec(290, 40)
 const bolt_paper = Bounds { low: vec(310, 54), high: vec(396, 148) }
 
@@ -32,47 +34,7 @@ fn draw_heading(edit out: List<Html>, cell: Cell, plan: Plan) {
   out.push(svg.text("note", vec(left, 30.5), summary[2..].join(" ")))
 }
 
-fn draw_legend(edit out: List<Html>, view: View, cell: Cell, moves: [Move]) {
-  swatches: List<(Str, List<Str>)> = [
-    ("Reach, elbow right", ["area right"]),
-    ("Reach, elbow left", ["area left"]),
-    ("Reach, either way", ["area right", "area left"]),
-    ("Reach boundary", ["boundary"]),
-    ("Obstacle", ["obstacle"]),
-    ("Base", ["plate"]),
-  ]
-  var at = vec(left + 3.0, 277)
-  for (meaning, classes) in swatches {
-    for class in classes {
-      out.push(svg.polygon("{class} key", Bounds.centered(at, vec(6, 3.5)).corners()))
-    }
-
-    out.push(svg.text("", at + vec(4.5, 0), meaning))
-    at.x += svg.text_width(meaning) + 11.0
-  }
-
-  out.append([
-    svg.circle("station key", at, parts.mark_radius),
-    svg.text("", at + vec(3, 0), "Station"),
-  ])
-  at.x += svg.text_width("Station") + 9.5
-  if cell.arm.gripper is not none {
-    out.append([svg.circle("gripper key", at, 1.75), svg.text("", at + vec(3, 0), "Gripper")])
-    at.x += svg.text_width("Gripper") + 9.5
-  }
-
-  next_row = at + vec(0, 6)  // The footnote ends before this.
-  for (meaning, class, is_blocked) in [
-    ("Tool path", "move", false),
-    ("Blocked", "blocked move", true),
-  ] {
-    if not moves.any(move => (move.way is :blocked) == is_blocked) { continue }
-    if at.x + 4.5 + svg.text_width(meaning) > side_column.x { at = copy next_row }
-    out.push(svg.line("{class} key", [at - vec(3, 0), at + vec(3, 0)]))
-    out.push(svg.text("", at + vec(4.5, 0), meaning))
-    at.x += svg.text_width(meaning) + 11.0
-  }
-
+fn draw_footnote(edit out: List<Html>, view: View, moves: [Move]) {
   checked = if moves.is_empty() {
     "The moves between stations aren't checked."
   } else {
@@ -139,7 +101,8 @@ pub fn draw(cell: Cell, plan: Plan, itinerary: Itinerary, detail: reach.Detail) 
   name_area = Bounds.around([view.front_left() + vec(-7, 4), side_column - vec(3, 6)])
   plan_view.draw_names(edit out, view, cell, mount, posed.tools + stopped, name_area)
   foreground.draw(edit out, view, cell, posed, stopped)
-  draw_legend(edit out, view, cell, itinerary.moves)
+  legend.draw(edit out, cell, itinerary.moves, legend_start, right_edge: side_column.x)
+  draw_footnote(edit out, view, itinerary.moves)
   size = vec(a3.x, max(a3.y, draw_side_column(edit out, cell, plan, itinerary) + border))
   out.push(
     svg.polygon("border", Bounds.centered(size / 2, size - vec(border, border) * 2).corners())
