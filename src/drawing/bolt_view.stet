@@ -60,7 +60,7 @@ pub fn draw(edit out: List<Html>, cell: Cell, mount: Mount, caption_at: Vec, pap
   view = View.fitting(shown, paper)
 
   out.push(svg.text("verdict", caption_at, "Bolt pattern ({view.scale.label()})"))
-  out.push(parts.draw_shape("plate", view, cell.base.footprint(frame)))
+  out.push(svg.shape("plate", view.shape(cell.base.footprint(frame))))
   parts.draw_holes(edit out, view, cell, shown)
   features = bolts + [frame.origin]
   for axis in Axis.all {

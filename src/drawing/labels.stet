@@ -8,7 +8,7 @@ import ./svg
 import ./view { Bounds }
 
 // The outline of an obstacle or a gripper. A name may be inside it or outside it, but keeps off it.
-pub type Rim { shape: Shape, pub readonly bounds: Bounds }
+pub type Rim { pub readonly shape: Shape, pub readonly bounds: Bounds }
 
 pub fn Rim.of(take shape: Shape) -> Rim { Rim { bounds: Bounds.of(shape), shape } }
 

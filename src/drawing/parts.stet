@@ -3,19 +3,11 @@ import markup
 import ../arm { Arm, Joints }
 import ../cells { Cell }
 import ../mounting { Mount }
-import ../shapes { Shape }
 import ./svg
 import ./view { Bounds, View }
 
 // The size on paper of the mark for a station or the shoulder's axis.
 pub const mark_radius = 1.3
-
-pub fn draw_shape(class: Str, view: View, shape: Shape) -> Html {
-  match view.shape(shape) {
-    :disc(center, radius) => svg.circle(class, center, radius)
-    :polygon(outline) => svg.polygon(class, outline.corners)
-  }
-}
 
 // Holes that are closer than this on paper would print as a smudge, so they're left out.
 const least_hole_spacing = 1.0

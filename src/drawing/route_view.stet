@@ -1,12 +1,10 @@
 // The route, over the plan view: the path that the tool takes, and where a blocked move ends.
 import markup
-import ../arm { Pose }
-import ../cells { Cell }
-import ../geometry { Vec }
-import ../moves { Move }
+import ../arm { Arm }
 import ../sweeps { Sweep }
 import ./dimensions
 import ./parts
+import ./scene { Scene }
 import ./svg
 import ./view { View }
 
@@ -30,30 +28,18 @@ fn draw_path(edit out: List<Html>, class: Str, view: View, sweep: Sweep, until: 
   ])
 }
 
-// Returns the tool point of each pose where a blocked move ends.
-pub fn draw(edit out: List<Html>, view: View, cell: Cell, moves: [Move]) -> List<Vec> {
-  if moves.is_empty() { return [] }
+pub fn draw(edit out: List<Html>, scene: Scene, arm: Arm) {
+  if scene.clear_sweeps.is_empty() and scene.blockages.is_empty() { return }
   out.push(style)
-  shapes = cell.shapes()
-  for move in moves {
-    if move.way is :blocked { continue }
-    for sweep in move.sweeps { draw_path(edit out, "move", view, sweep, 1) }
-  }
+  for sweep in scene.clear_sweeps { draw_path(edit out, "move", scene.view, sweep, 1) }
 
   // These come last, so that no clear move hides one.
-  var stopped = List<Vec>(), arms = List<Html>(), drawn = Set<(Pose, Pose)>()
-  for move in moves {
-    sweep = move.sweeps[0]
-    if drawn.has((sweep.from, sweep.to)) { continue }
-    contact = move.contact(shapes) else continue
-    drawn.add((sweep.from, sweep.to))
-    draw_path(edit out, "blocked move", view, sweep, contact.time)
-    joints = sweep.joints(contact.time)
-    parts.draw_arm(edit arms, view, cell.arm, joints, :blocked)
-    stopped.push(joints.tool)
+  var arms = List<Html>()
+  for blockage in scene.blockages {
+    draw_path(edit out, "blocked move", scene.view, blockage.sweep, blockage.until)
+    parts.draw_arm(edit arms, scene.view, arm, blockage.joints, :blocked)
   }
 
   // However many arms cross, they stay pale enough for a red path or circle to show on them.
   if not arms.is_empty() { out.push(svg.group("translucent", arms)) }
-  stopped
 }

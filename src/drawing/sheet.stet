@@ -8,11 +8,9 @@ import ../planning { Plan }
 import ../reach
 import ../report
 import ./bolt_view
-import ./foreground
 import ./legend
-import ./parts
 import ./plan_view
-import ./route_view
+import ./scene { Scene }
 import ./schedule
 import ./svg
 import ./view { Bounds, View }
@@ -86,23 +84,16 @@ fn draw_side_column(edit out: List<Html>, cell: Cell, plan: Plan, itinerary: Iti
 
 // The SVG file's text.
 pub fn draw(cell: Cell, plan: Plan, itinerary: Itinerary, detail: reach.Detail) -> Text {
-  var out = List<Html>()
-  mount = plan.outcome.shown_mount()
-  view = plan_view.fitting_view(cell, mount, plan_paper)
-  draw_heading(edit out, cell, plan)
-  posed = plan_view.draw(edit out, view, cell, mount, itinerary, detail)
-  stopped = route_view.draw(edit out, view, cell, itinerary.moves)
-  if plan.outcome is :chosen(chosen, _) {
-    parts.draw_bolts(edit out, view, cell, chosen)
-    plan_view.draw_position(edit out, view, cell.base.frame(chosen))
-  }
+  scene = Scene(cell, plan.outcome.shown_mount(), itinerary, plan_paper)
 
   // Names keep clear of the heading, the side column and the position's dimensions.
-  name_area = Bounds.around([view.front_left() + vec(-7, 4), side_column - vec(3, 6)])
-  plan_view.draw_names(edit out, view, cell, mount, posed.tools + stopped, name_area)
-  foreground.draw(edit out, view, cell, posed, stopped)
+  name_area = Bounds.around([scene.view.front_left() + vec(-7, 4), side_column - vec(3, 6)])
+
+  var out = List<Html>()
+  draw_heading(edit out, cell, plan)
+  plan_view.draw(edit out, scene, cell, plan.outcome, detail, name_area)
   legend.draw(edit out, cell, itinerary.moves, legend_start, right_edge: side_column.x)
-  draw_footnote(edit out, view, itinerary.moves)
+  draw_footnote(edit out, scene.view, itinerary.moves)
   size = vec(a3.x, max(a3.y, draw_side_column(edit out, cell, plan, itinerary) + border))
   out.push(
     svg.polygon("border", Bounds.centered(size / 2, size - vec(border, border) * 2).corners())

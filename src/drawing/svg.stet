@@ -2,6 +2,7 @@
 import markup
 import unicode
 import ../geometry { Vec }
+import ../shapes { Shape }
 
 fn number(value: F64) -> Text { value.to_fixed(3).without_trailing_zeros() }
 
@@ -21,6 +22,13 @@ pub fn polygon(class: Str, corners: [Vec]) -> Html { region(class, [copy corners
 pub fn circle(class: Str, center: Vec, radius: F64) -> Html {
   size = number(max(radius, 0.001))  // One that's rounded to 0 wouldn't be drawn at all.
   "<circle class='{class}' cx='{number(center.x)}' cy='{number(center.y)}' r='{size}'/>\n"
+}
+
+pub fn shape(class: Str, solid: Shape) -> Html {
+  match solid {
+    :disc(center, radius) => circle(class, center, radius)
+    :polygon(outline) => polygon(class, outline.corners)
+  }
 }
 
 // A bar with round ends, which are centered on `from` and `to`.
