@@ -7,7 +7,7 @@ import ./cells { Cell, Route, Station }
 import ./geometry { Vec }
 import ./mounting { Mount }
 import ./moves { Site }
-import ./tours { Merit, Rank, Tour }
+import ./tours { Merit, Rank, Tour, blocked_of, least_margin_of }
 import ./units { Degrees }
 
 pub fn site_of(cell: Cell, route: Route, mount: Mount) -> Site {
@@ -72,8 +72,8 @@ fn tour_at(cell: Cell, route: Route, site: Site) -> Tour {
     if runs(cell, route, site, poses, margin) {
       rank = rank_of(cell, route, site, poses)
       margin <= tours.widest_margin
-        and rank.0 == 0
-        and rank.1 >= min(margin, start.least_margin).units
+        and blocked_of(rank) == 0
+        and least_margin_of(rank) >= min(margin, start.least_margin).units
     }
   } by {
     running_ranks_high(cell, route, site, start, poses, margin)

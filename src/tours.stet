@@ -7,11 +7,22 @@ import ./units { Degrees }
 
 pub data Merit { blocked: Size, least_margin: Degrees, tucked: Size, total_margin: Degrees }
 
-// A higher rank is better.
+// A merit in a form that can be compared. A higher rank is better, so the counts are negated. The
+// margins are in millionths of a degree.
 pub type Rank = (Int, Int, Int, Int)
 
 pub fn Merit.rank(self) -> Rank {
   (-@blocked, @least_margin.units, -@tucked, @total_margin.units)
+}
+
+// The proofs read a rank's parts by these names.
+pub spec fn blocked_of(rank: Rank) -> Int { -rank.0 }
+pub spec fn least_margin_of(rank: Rank) -> Int { rank.1 }
+spec fn tucked_of(rank: Rank) -> Int { -rank.2 }
+spec fn total_margin_of(rank: Rank) -> Int { rank.3 }
+
+spec fn rank_from(blocked: Int, least_margin: Int, tucked: Int, total_margin: Int) -> Rank {
+  (-blocked, least_margin, -tucked, total_margin)
 }
 
 // No joint's limits leave a margin that's wider than this.
@@ -62,12 +73,12 @@ fn wins_tie(poses: [Pose], others: [Pose]) -> Bool {
 }
 
 // The moves that have been worked out. Each is asked for many times.
-type Known = Map<(Pose, Pose), Way>
+type KnownWays = Map<(Pose, Pose), Way>
 
-fn look_up(edit known: Known, site: Site, from: Pose, to: Pose) -> Way {
-  proved require is_true(known, site)
+fn look_up(edit known: KnownWays, site: Site, from: Pose, to: Pose) -> Way {
+  proved require agrees_with_site(known, site)
 
-  claim is_true(known, site)
+  claim agrees_with_site(known, site)
   claim result == site.way(from, to)
 
   if known.get((from, to)) is some(way) { return way }
@@ -78,10 +89,10 @@ fn look_up(edit known: Known, site: Site, from: Pose, to: Pose) -> Way {
 
 // The merit of starting in this pose and going on as `rest`. After its last stop, the arm moves to
 // `end`, if there's one.
-fn merit_from(edit known: Known, site: Site, pose: Pose, rest: Tour, end: Pose?) -> Merit {
-  proved require is_true(known, site)
+fn merit_from(edit known: KnownWays, site: Site, pose: Pose, rest: Tour, end: Pose?) -> Merit {
+  proved require agrees_with_site(known, site)
 
-  claim is_true(known, site)
+  claim agrees_with_site(known, site)
   claim result.rank() == rank_before(site, pose, rest, end)
 
   var way = Way.direct
@@ -90,10 +101,10 @@ fn merit_from(edit known: Known, site: Site, pose: Pose, rest: Tour, end: Pose?)
 }
 
 // The best tour that starts in this pose and goes on as one of `rests`.
-fn best_from(edit known: Known, site: Site, pose: Pose, rests: [Tour], end: Pose?) -> Tour {
-  proved require is_true(known, site)
+fn best_from(edit known: KnownWays, site: Site, pose: Pose, rests: [Tour], end: Pose?) -> Tour {
+  proved require agrees_with_site(known, site)
 
-  claim is_true(known, site)
+  claim agrees_with_site(known, site)
   claim is_best_from(site, result, pose, rests, end)
 
   var leader = 0, best = merit_from(edit known, site, pose, rests[0], end)
@@ -118,7 +129,7 @@ fn best_from(edit known: Known, site: Site, pose: Pose, rests: [Tour], end: Pose
 
 // The best tour from each pose of the first of these stops, given those from the second.
 fn step_back(
-  edit known: Known,
+  edit known: KnownWays,
   site: Site,
   choices: [List<Pose>],
   rests: [Tour],
@@ -126,29 +137,29 @@ fn step_back(
   start: Merit,
 ) -> List<Tour> {
   require choices.size > 0
-  proved require is_true(known, site)
+  proved require agrees_with_site(known, site)
   proved require every rest in rests { is_ranked(site, choices[1..], rest, end, start.rank()) }
   proved require every other: [Pose] {
-    if is_tour(choices[1..], other) { is_matched(site, rests, other, end, start.rank()) }
+    if is_tour(choices[1..], other) { has_one_as_good(site, rests, other, end, start.rank()) }
   }
 
-  claim is_true(known, site)
+  claim agrees_with_site(known, site)
   claim every tour in result { is_ranked(site, choices, tour, end, start.rank()) }
   claim every other: [Pose] {
-    if is_tour(choices, other) { is_matched(site, result, other, end, start.rank()) }
+    if is_tour(choices, other) { has_one_as_good(site, result, other, end, start.rank()) }
   }
 
   var found = List<Tour>()
   for at, pose in choices[0] {
-    invariant is_true(known, site) and found.size == at
+    invariant agrees_with_site(known, site) and found.size == at
 
     found.push(best_from(edit known, site, pose, rests, end))
   }
 
   prove every other: [Pose] {
-    if is_tour(choices, other) { is_matched(site, found, other, end, start.rank()) }
+    if is_tour(choices, other) { has_one_as_good(site, found, other, end, start.rank()) }
   } by {
-    step_matches(site, choices, found, other, rests, end, start.rank())
+    step_keeps_one_as_good(site, choices, found, other, rests, end, start.rank())
   }
 
   // With the best first, `best_from` can skip the most.
@@ -158,19 +169,19 @@ fn step_back(
 
 // Works back from the last stop. After that stop, the arm moves to `end`, if there's one.
 fn search_to(
-  edit known: Known,
+  edit known: KnownWays,
   site: Site,
   choices: [List<Pose>],
   end: Pose?,
   start: Merit,
 ) -> Tour {
-  proved require is_true(known, site)
+  proved require agrees_with_site(known, site)
 
-  claim is_true(known, site)
+  claim agrees_with_site(known, site)
   claim is_ranked(site, choices, result, end, start.rank())
   claim every other: [Pose] {
     if is_tour(choices, other) {
-      matches(result.merit.rank(), rank_of(site, other, end, start.rank()), start.rank())
+      does_as_well(result.merit.rank(), rank_of(site, other, end, start.rank()), start.rank())
     }
   }
 
@@ -178,7 +189,7 @@ fn search_to(
   for at in reverse 0..choices.size {
     // However these stops could be toured, one of `rests` starts in the same pose and does as well.
     invariant every other: [Pose] {
-      if is_tour(choices[at..], other) { is_matched(site, rests, other, end, start.rank()) }
+      if is_tour(choices[at..], other) { has_one_as_good(site, rests, other, end, start.rank()) }
     }
 
     rests = step_back(edit known, site, choices[at..], rests, end, start)
@@ -204,20 +215,20 @@ fn best_of(found: [Tour]) -> Tour {
 }
 
 fn search(
-  edit known: Known,
+  edit known: KnownWays,
   site: Site,
   choices: [List<Pose>],
   repeat: Bool,
   start: Merit,
 ) -> Tour {
   require choices.size > 0
-  proved require is_true(known, site)
+  proved require agrees_with_site(known, site)
 
-  claim is_true(known, site)
+  claim agrees_with_site(known, site)
   claim is_ranked(site, choices, result, end_of(result.poses, repeat), start.rank())
   claim every other: [Pose] {
     if is_tour(choices, other) {
-      matches(
+      does_as_well(
         result.merit.rank(),
         rank_of(site, other, end_of(other, repeat), start.rank()),
         start.rank(),
@@ -230,7 +241,7 @@ fn search(
   // A route that repeats has to end in the pose that it starts in, so each is tried by itself.
   var found = List<Tour>()
   for at, first in choices[0] {
-    invariant is_true(known, site) and found.size == at
+    invariant agrees_with_site(known, site) and found.size == at
     invariant every tour in found {
       is_ranked(site, choices, tour, tour.poses.first(), start.rank())
     }
@@ -238,7 +249,7 @@ fn search(
     invariant every done in 0..at {
       every other: [Pose] {
         if is_tour(choices, other) and other[0] == choices[0][done] {
-          matches(
+          does_as_well(
             found[done].merit.rank(),
             rank_of(site, other, other.first(), start.rank()),
             start.rank(),
@@ -271,13 +282,13 @@ pub fn best_tour(site: Site, choices: [List<Pose>], repeat: Bool, start: Merit) 
 
   // The first search may take on tucks to keep a margin that an earlier stop then loses anyway. So
   // it only settles the margin, and the second gives no credit for a wider one.
-  var known = Known()
+  var known = KnownWays()
   widest = search(edit known, site, choices, repeat, start)
   narrow = Merit { ..start, least_margin: widest.merit.least_margin }
   prove every other: [Pose] {
     rank = rank_of(site, other, end_of(other, repeat), start.rank())
     rank_of(site, other, end_of(other, repeat), narrow.rank())
-      == (rank.0, min(rank.1, narrow.rank().1), rank.2, rank.3)
+      == narrowed(rank, narrow.least_margin.units)
   } by {
     narrowing(site, other, end_of(other, repeat), start.rank(), narrow.rank())
   }

@@ -107,7 +107,7 @@ proof fn running_ranks_high(
 
   spec rank = tours.rank_of(site, poses, tours.end_of(poses, route.repeat), start.rank())
   claim margin <= tours.widest_margin
-  claim rank.0 == 0 and rank.1 >= min(margin, start.least_margin).units
+  claim blocked_of(rank) == 0 and least_margin_of(rank) >= min(margin, start.least_margin).units
 
   prove site.arm.keeps(poses[0], margin)
   tours.rank_meaning(

@@ -8,18 +8,19 @@ spec fn way_on(site: Site, pose: Pose, rest: [Pose], end: Pose?) -> Way {
 spec fn rank_with(arm: Arm, rank: Rank, pose: Pose, way: Way) -> Rank {
   shoulder = min(pose.shoulder - arm.shoulder.min, arm.shoulder.max - pose.shoulder).units
   elbow = min(pose.elbow - arm.elbow.min, arm.elbow.max - pose.elbow).units
-  (
-    rank.0 - Int(way is :blocked),
-    min(rank.1, min(shoulder, elbow)),
-    rank.2 - Int(way is :tucked(_)),
-    rank.3 + shoulder + elbow,
+  rank_from(
+    blocked: blocked_of(rank) + Int(way is :blocked),
+    least_margin: min(least_margin_of(rank), min(shoulder, elbow)),
+    tucked: tucked_of(rank) + Int(way is :tucked(_)),
+    total_margin: total_margin_of(rank) + shoulder + elbow,
   )
 }
 
-// The ticket's order: the fewest blocked moves, the widest margin, the fewest tucked moves, and
+// Tours are ranked by the fewest blocked moves, the widest margin, the fewest tucked moves, and
 // then the largest sum of margins.
 pub spec fn rank_of(site: Site, poses: [Pose], end: Pose?, start: Rank) -> Rank {
-  claim result.0 <= start.0 and result.1 <= start.1
+  claim blocked_of(result) >= blocked_of(start)
+    and least_margin_of(result) <= least_margin_of(start)
 
   pose = poses.first() else return start
   rank_with(
@@ -41,11 +42,13 @@ pub spec fn is_tour(choices: [List<Pose>], poses: [Pose]) -> Bool {
 
 // What one search promises: it's as good in blocked moves and margin, and as good in every way if
 // the other keeps the margin that the search starts with.
-spec fn matches(rank: Rank, other: Rank, start: Rank) -> Bool {
-  (rank.0, rank.1) >= (other.0, other.1) and (other.1 < start.1 or rank >= other)
+spec fn does_as_well(rank: Rank, other: Rank, start: Rank) -> Bool {
+  (-blocked_of(rank), least_margin_of(rank)) >= (-blocked_of(other), least_margin_of(other))
+    and (least_margin_of(other) < least_margin_of(start) or rank >= other)
 }
 
-spec fn is_true(known: Known, site: Site) -> Bool {
+// Each way that's remembered is the one that the site would work out afresh.
+spec fn agrees_with_site(known: KnownWays, site: Site) -> Bool {
   every ends, way in known { way == site.way(ends.0, ends.1) }
 }
 
@@ -53,11 +56,11 @@ spec fn is_ranked(site: Site, choices: [List<Pose>], tour: Tour, end: Pose?, sta
   is_tour(choices, tour.poses) and tour.merit.rank() == rank_of(site, tour.poses, end, start)
 }
 
-// One of `tours` starts as `other` does, and matches it.
-spec fn is_matched(site: Site, tours: [Tour], other: [Pose], end: Pose?, start: Rank) -> Bool {
+// One of `tours` starts as `other` does, and does as well.
+spec fn has_one_as_good(site: Site, tours: [Tour], other: [Pose], end: Pose?, start: Rank) -> Bool {
   any tour in tours {
     tour.poses.first() == other.first()
-      and matches(tour.merit.rank(), rank_of(site, other, end, start), start)
+      and does_as_well(tour.merit.rank(), rank_of(site, other, end, start), start)
   }
 }
 
@@ -73,7 +76,7 @@ spec fn is_best_from(site: Site, tour: Tour, pose: Pose, rests: [Tour], end: Pos
     }
 }
 
-proof fn step_matches(
+proof fn step_keeps_one_as_good(
   site: Site,
   choices: [List<Pose>],
   found: [Tour],
@@ -84,18 +87,31 @@ proof fn step_matches(
 ) {
   require choices.size > 0, is_tour(choices, other), found.size == choices[0].size
   require every at in 0..found.size { is_best_from(site, found[at], choices[0][at], rests, end) }
-  require if is_tour(choices[1..], other[1..]) { is_matched(site, rests, other[1..], end, start) }
-  require every rest in rests { rest.merit.rank().1 <= start.1 }
+  require if is_tour(choices[1..], other[1..]) {
+    has_one_as_good(site, rests, other[1..], end, start)
+  }
 
-  claim is_matched(site, found, other, end, start)
+  require every rest in rests { least_margin_of(rest.merit.rank()) <= least_margin_of(start) }
+
+  claim has_one_as_good(site, found, other, end, start)
+}
+
+// The same rank, with no credit for a margin that's wider than this one.
+spec fn narrowed(rank: Rank, margin: Int) -> Rank {
+  rank_from(
+    blocked_of(rank),
+    min(least_margin_of(rank), margin),
+    tucked_of(rank),
+    total_margin_of(rank),
+  )
 }
 
 // Starting with a narrower margin changes nothing else.
 proof fn narrowing(site: Site, poses: [Pose], end: Pose?, start: Rank, narrow: Rank) {
-  require narrow.1 <= start.1, narrow == (start.0, narrow.1, start.2, start.3)
+  require narrow == narrowed(start, least_margin_of(narrow))
 
   spec rank = rank_of(site, poses, end, start)
-  claim rank_of(site, poses, end, narrow) == (rank.0, min(rank.1, narrow.1), rank.2, rank.3)
+  claim rank_of(site, poses, end, narrow) == narrowed(rank, least_margin_of(narrow))
 
   if poses.size > 0 { narrowing(site, poses[1..], end, start, narrow) }
 }
@@ -109,12 +125,13 @@ pub spec fn is_unblocked(site: Site, poses: [Pose], end: Pose?) -> Bool {
     }
 }
 
-// What the first two parts of a rank say, without the recursion.
+// What a rank's blocked moves and least margin say, without the recursion.
 pub proof fn rank_meaning(site: Site, poses: [Pose], end: Pose?, start: Rank, margin: Degrees) {
   spec rank = rank_of(site, poses, end, start)
-  claim (rank.0 == start.0) == is_unblocked(site, poses, end)
-  claim (rank.1 >= margin.units)
-    == (start.1 >= margin.units and every pose in poses { site.arm.keeps(pose, margin) })
+  claim (blocked_of(rank) == blocked_of(start)) == is_unblocked(site, poses, end)
+  claim (least_margin_of(rank) >= margin.units)
+    == (least_margin_of(start) >= margin.units
+      and every pose in poses { site.arm.keeps(pose, margin) })
 
   if poses.size > 0 { rank_meaning(site, poses[1..], end, start, margin) }
 }
