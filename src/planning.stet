@@ -224,6 +224,20 @@ pub fn Outcome.shown_mount(self) -> Mount? {
   }
 }
 
+fn outcome_of_run(run: Run) -> Outcome {
+  merit = run.tour.merit
+  if merit.blocked == 0 { :chosen(run.mount, merit.least_margin) } else { :blocked(run.mount) }
+}
+
+// The outcome by the stations alone. `trials` has one for each of `mounts` that has room.
+fn outcome_of_trials(mounts: [Mount], trials: [Trial]) -> Outcome {
+  match trials.max_by(trial => trial.score.rank()) {
+    some(best) if best.score.missed == 0 => :chosen(best.mount, best.score.least_margin)
+    some(best) => :falls_short(best.mount)
+    none => if mounts.is_empty() { :no_fit } else { :no_room }
+  }
+}
+
 pub data Plan {
   outcome: Outcome,
   fitting_count: Size,
@@ -308,26 +322,15 @@ pub fn plan(cell: Cell) -> Plan {
   shapes = cell.shapes()
   mounts = cell.base.mounts(cell.table)
   trials = mounts.filter_map(mount => try_mount(cell, shapes, mount))
-  var outcome: Outcome = match trials.max_by(trial => trial.score.rank()) {
-    some(best) if best.score.missed == 0 => :chosen(best.mount, best.score.least_margin)
-    some(best) => :falls_short(best.mount)
-    none => if mounts.is_empty() { :no_fit } else { :no_room }
-  }
-
   workable = workable_mounts(trials)
   prove every mount: Mount {
     if works(cell, mount, 0) { workable.has(mount) }
   }
 
-  var run: Run? = none
-  if cell.route is some(route) { run = run_route(cell, route, workable) }
-  if run is some(best) {
-    merit = best.tour.merit
-    outcome = if merit.blocked == 0 {
-      :chosen(best.mount, merit.least_margin)
-    } else {
-      :blocked(best.mount)
-    }
+  run = if cell.route is some(route) { run_route(cell, route, workable) } else { none }
+  outcome = match run {
+    some(best) => outcome_of_run(best)
+    none => outcome_of_trials(mounts, trials)
   }
 
   Plan {

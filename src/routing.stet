@@ -1,4 +1,14 @@
 // Chooses the mount that runs the route best, among those that reach every station.
+//
+// The words for a route, from the cell's file to the report:
+// - A Route (cells.stet) is what the user asks for. Its stops are stations' names, in order.
+// - A Site (moves.stet) is the arm on one mount, among the obstacles.
+// - A Tour (tours.stet) is a pose for each stop, on one site. Its Merit says how good it is.
+// - A Run (below) is the mount with the best tour of all, along with that tour.
+// - An Itinerary (itineraries.stet) is what's printed and drawn: a Visit for each stop and for each
+//   other station that's reached, and the moves. A cell with no route has one too.
+// - A Move (moves.stet) goes from one stop to the next. Its Way is direct, tucked or blocked.
+// - A Sweep (sweeps.stet) is one steady turn of the joints. A tucked move has three.
 part proofs/routing
 
 import parallel
