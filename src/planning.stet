@@ -327,17 +327,12 @@ pub fn plan(cell: Cell) -> Plan {
     if works(cell, mount, 0) { workable.has(mount) }
   }
 
-  run = if cell.route is some(route) { run_route(cell, route, workable) } else { none }
-  outcome = match run {
-    some(best) => outcome_of_run(best)
-    none => outcome_of_trials(mounts, trials)
+  (fitting_count, with_room_count, workable_count) = (mounts.size, trials.size, workable.size)
+  if cell.route is some(route) and run_route(cell, route, workable) is some(run) {
+    outcome = outcome_of_run(run)
+    return Plan { outcome, fitting_count, with_room_count, workable_count, run }
   }
 
-  Plan {
-    outcome,
-    fitting_count: mounts.size,
-    with_room_count: trials.size,
-    workable_count: workable.size,
-    run,
-  }
+  outcome = outcome_of_trials(mounts, trials)
+  Plan { outcome, fitting_count, with_room_count, workable_count, run: none }
 }
