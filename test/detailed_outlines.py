@@ -6,7 +6,7 @@ import os
 import random
 import time
 
-from measuring import Run
+from running import Run
 from sample_cells import arc, blocked_route, gearbox, gearbox_route, gripping, polygon
 
 

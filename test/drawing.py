@@ -2,7 +2,8 @@
 # Compares the built program's drawings with their cells and the printed report.
 import re
 
-from measuring import Run, corners, gap, is_inside, point, turn
+from plane import corners, gap, is_inside, point, turn
+from running import Run
 from sample_cells import CELLS
 
 TOLERANCE_MM = 0.02  # Angles are printed to 0.001 degree, and the paper is marked to 0.001 mm.
@@ -86,7 +87,7 @@ def check_grippers(run):
     if gripper:
         circles = plan.elements("gripper")
         expect_near(list(map(plan.diameter, circles)), [gripper["diameter"]] * len(circles))
-        assert run.class_in_legend("Gripper") == "gripper" and not run.hides_a_gripper()
+        assert run.plan.class_in_legend("Gripper") == "gripper" and not run.hides_a_gripper()
 
 
 def along(axis, spot):
@@ -164,7 +165,7 @@ def check_names(run):
         assert gap(obstacle, spot, spot + 1e-6) < TOLERANCE_MM, label.text
 
     for meaning, name in [("Obstacle", "obstacle"), ("Base", "plate"), ("Station", "station")]:
-        assert run.class_in_legend(meaning) == name
+        assert run.plan.class_in_legend(meaning) == name
 
 
 def check_plan_is_whole(run):

@@ -5,7 +5,7 @@ import random
 import re
 import string
 
-from measuring import Run
+from running import Run
 from sample_cells import blocked, blocked_route, gearbox, gearbox_route, gripping
 
 SIDE_COLUMN_X = 290

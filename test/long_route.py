@@ -2,7 +2,7 @@
 # A route of 30 stops on the example's table has to take under five seconds.
 import time
 
-from measuring import Run
+from running import Run
 from sample_cells import at, gearbox_route
 
 

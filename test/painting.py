@@ -3,7 +3,7 @@
 import collections
 import re
 
-from measuring import distance, is_inside, turn
+from plane import distance, is_inside, turn
 
 
 def style_of(element, rules):

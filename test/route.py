@@ -5,7 +5,8 @@ import itertools
 import math
 import re
 
-from measuring import Run, distance, gap, turn
+from plane import distance, gap, turn
+from running import Run
 from sample_cells import blocked_route, gearbox_route, gripping, wide_route
 
 TOLERANCE_MM = 0.02
@@ -56,7 +57,7 @@ def check_clear_route(run):
 
     cells = [each.text or "" for each in run.root.iter() if "cell" in each.get("class", "")]
     assert " ".join(cells).endswith(" ".join(stations.split() + moves.split()))
-    assert run.class_in_legend("Tool path") == "move" and not run.plan.lines("blocked move")
+    assert run.plan.class_in_legend("Tool path") == "move" and not run.plan.lines("blocked move")
 
 
 def angles_of(run, pose):
@@ -80,7 +81,7 @@ def check_blocked_route(run):
     forearms = [joints(run, between(start, stopped, at / 100))[1:] for at in range(101)]
     *before, last = [gap(press, *forearm) - radius for forearm in forearms]
     assert abs(last) < TOLERANCE_MM < min(before)
-    assert run.class_in_legend("Blocked") == "blocked move"
+    assert run.plan.class_in_legend("Blocked") == "blocked move"
 
 
 def check_grippers(run):

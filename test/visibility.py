@@ -4,8 +4,9 @@ import itertools
 import random
 import statistics
 
-from measuring import Run, is_inside, turn
 from painting import is_between, painted_plan
+from plane import is_inside, turn
+from running import Run
 from sample_cells import (
     backstop, cluttered, crossed_gripper, crowded, gearbox, gripping, hemmed_in, many_blocks,
     repeated_block,

@@ -5,7 +5,8 @@ import cmath
 import math
 import re
 
-from measuring import Run, gap, is_inside, turn
+from plane import gap, is_inside, turn
+from running import Run
 from sample_cells import CELLS, blocked
 
 TOLERANCE_MM = 0.02
@@ -49,7 +50,7 @@ def check_area(run, meaning, sides, detail=300):
     def is_reachable(spot):
         return any(reaches(run, spot, side) for side in sides)
 
-    loops = run.plan.lines(run.class_in_legend(meaning))
+    loops = run.plan.lines(run.plan.class_in_legend(meaning))
     reach = run.cell["arm"]["upper_arm"]["length"] + run.cell["arm"]["forearm"]["length"]
 
     # Each corner of the outline is on the true edge.
