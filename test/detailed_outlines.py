@@ -4,18 +4,9 @@ import itertools
 import math
 import os
 import random
-import time
 
-from running import Run
+from running import Run, run_within
 from sample_cells import arc, blocked_route, gearbox, gearbox_route, gripping, polygon
-
-
-def run_within(seconds, cell, *options):
-    started = time.monotonic()
-    run = Run(cell, *options)
-    taken = time.monotonic() - started
-    assert taken < seconds, f"it took {taken:.1f} s"
-    return run
 
 
 def wavy(x, y, radius, degrees):

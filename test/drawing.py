@@ -2,19 +2,10 @@
 # Compares the built program's drawings with their cells and the printed report.
 import re
 
-from plane import corners, gap, is_inside, point, turn
+from grippers import check_grippers
+from plane import TOLERANCE_MM, corners, expect_near, gap, is_inside, is_near, point
 from running import Run
 from sample_cells import CELLS
-
-TOLERANCE_MM = 0.02  # Angles are printed to 0.001 degree, and the paper is marked to 0.001 mm.
-
-
-def is_near(a, b):
-    return abs(a - b) < TOLERANCE_MM
-
-
-def expect_near(found, expected):
-    assert len(found) == len(expected) and all(map(is_near, found, expected)), (found, expected)
 
 
 def grid_hole(table, column, row):
@@ -72,22 +63,10 @@ def check_poses(run):
         check_link(plan, fore, pose[1], pose[2], arm["forearm"])
         assert is_inside(plan.lines("boundary"), target)
 
-    angles = re.findall(r"(?:right|left) +(\S+)° +(\S+)°", run.report)
-    for (shoulder, bend), target, pose in zip(angles, targets, poses, strict=run.is_chosen):
-        upper_heading = run.heading + float(shoulder)
-        elbow = run.axis + arm["upper_arm"]["length"] * turn(upper_heading)
-        tool = elbow + arm["forearm"]["length"] * turn(upper_heading + float(bend))
-        expect_near([tool], [target])
-        expect_near(pose, [run.axis, elbow, tool])
-
-
-def check_grippers(run):
-    plan, gripper = run.plan, run.cell["arm"].get("gripper")
-    expect_near(plan.centers("gripper"), [pose[2] for pose in plan.lines("pose") if gripper])
-    if gripper:
-        circles = plan.elements("gripper")
-        expect_near(list(map(plan.diameter, circles)), [gripper["diameter"]] * len(circles))
-        assert run.plan.class_in_legend("Gripper") == "gripper" and not run.hides_a_gripper()
+    for angles, target, pose in zip(run.printed_angles(), targets, poses, strict=run.is_chosen):
+        joints = run.joints(angles)
+        expect_near(joints[2:], [target])
+        expect_near(pose, joints)
 
 
 def along(axis, spot):

@@ -2,6 +2,20 @@
 import cmath
 import math
 
+TOLERANCE_MM = 0.02  # Angles are printed to 0.001 degree, and the paper is marked to 0.001 mm.
+
+
+def is_near(a, b):
+    return abs(a - b) < TOLERANCE_MM
+
+
+def are_near(found, expected):
+    return len(found) == len(expected) and all(map(is_near, found, expected))
+
+
+def expect_near(found, expected):
+    assert are_near(found, expected), (found, expected)
+
 
 def point(fields):
     return complex(fields["x"], fields["y"])

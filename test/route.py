@@ -5,32 +5,21 @@ import itertools
 import math
 import re
 
-from plane import distance, gap, turn
+from grippers import check_grippers
+from plane import TOLERANCE_MM, are_near, distance, gap, turn
 from running import Run
 from sample_cells import blocked_route, gearbox_route, gripping, wide_route
-
-TOLERANCE_MM = 0.02
-
-
-def joints(run, angles):
-    arm, (shoulder, bend) = run.cell["arm"], angles
-    elbow = run.place(arm["upper_arm"]["length"] * turn(shoulder))
-    return [run.axis, elbow, elbow + arm["forearm"]["length"] * turn(run.heading + shoulder + bend)]
 
 
 def between(start, end, time):
     return [a + (b - a) * time for a, b in zip(start, end)]
 
 
-def are_near(found, expected):
-    return all(abs(a - b) < TOLERANCE_MM for a, b in zip(found, expected, strict=True))
-
-
 def check_path(run, path, arrow, start, end):
     """The path follows the tool, even between its points, and its arrow points along it."""
     steps = len(path) - 1
     for at, (a, b) in enumerate(itertools.pairwise(path)):
-        true = [joints(run, between(start, end, (at + part) / steps))[2] for part in (0, 0.5, 1)]
+        true = [run.joints(between(start, end, (at + part) / steps))[2] for part in (0, 0.5, 1)]
         assert are_near([a, b], true[::2]) and distance(true[1], a, b) < TOLERANCE_MM, (a, b, true)
 
     tip, *back = arrow
@@ -40,11 +29,10 @@ def check_path(run, path, arrow, start, end):
 
 def check_clear_route(run):
     *_, stations, moves = run.report.split("\n\n")
-    rows = re.findall(r"(?:right|left) +(\S+)° +(\S+)°", stations)
-    poses = [(float(shoulder), float(elbow)) for shoulder, elbow in rows]
+    poses = run.printed_angles()
     drawn = run.plan.lines("pose")
     assert len(drawn) == len(set(poses))
-    assert all(any(are_near(each, joints(run, pose)) for each in drawn) for pose in poses)
+    assert all(any(are_near(each, run.joints(pose)) for each in drawn) for pose in poses)
 
     parts = []
     for at, tuck in enumerate(re.findall(r"(\S+) +\S+ mm$", moves, re.M)):
@@ -74,24 +62,14 @@ def check_blocked_route(run):
     start, end = (angles_of(run, pose) for pose in run.plan.lines("pose")[1:3])
     stopped = angles_of(run, touching)
     time = (stopped[0] - start[0]) / (end[0] - start[0])
-    assert 0 < time < 1 and are_near(touching, joints(run, between(start, end, time)))
+    assert 0 < time < 1 and are_near(touching, run.joints(between(start, end, time)))
     check_path(run, path, arrow, start, stopped)
 
     press, radius = run.cell["obstacles"][1], run.cell["arm"]["forearm"]["width"] / 2
-    forearms = [joints(run, between(start, stopped, at / 100))[1:] for at in range(101)]
+    forearms = [run.joints(between(start, stopped, at / 100))[1:] for at in range(101)]
     *before, last = [gap(press, *forearm) - radius for forearm in forearms]
     assert abs(last) < TOLERANCE_MM < min(before)
     assert run.plan.class_in_legend("Blocked") == "blocked move"
-
-
-def check_grippers(run):
-    """Each pose has a gripper on its tool point, including one where a blocked move ends."""
-    for prefix in ("", "blocked "):
-        tools = [pose[2] for pose in run.plan.lines(prefix + "pose")]
-        assert are_near(run.plan.centers(prefix + "gripper"), tools)
-        sizes = map(run.plan.diameter, run.plan.elements(prefix + "gripper"))
-        assert are_near(sizes, [run.cell["arm"]["gripper"]["diameter"]] * len(tools))
-    assert not run.hides_a_gripper()
 
 
 check_clear_route(Run(gearbox_route()))

@@ -5,11 +5,10 @@ import cmath
 import math
 import re
 
-from plane import gap, is_inside, turn
+from plane import TOLERANCE_MM, gap, is_inside, turn
 from running import Run
 from sample_cells import CELLS, blocked
 
-TOLERANCE_MM = 0.02
 PROBES_ACROSS = 90
 SIDES = {"right": -1, "left": 1}  # These are seen from the shoulder, looking toward the tool.
 
