@@ -5,8 +5,9 @@ import math
 import os
 import random
 
+from builders import arc, gripping, polygon
 from running import Run, run_within
-from sample_cells import arc, blocked_route, gearbox, gearbox_route, gripping, polygon
+from sample_cells import blocked_route, gearbox, gearbox_route
 
 
 def wavy(x, y, radius, degrees):

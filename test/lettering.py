@@ -5,8 +5,9 @@ import random
 import re
 import string
 
+from builders import gripping
 from running import Run
-from sample_cells import blocked, blocked_route, gearbox, gearbox_route, gripping
+from sample_cells import blocked, blocked_route, gearbox, gearbox_route
 
 SIDE_COLUMN_X = 290
 

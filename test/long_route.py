@@ -1,7 +1,8 @@
 #!/usr/bin/env python3
 # A route of 30 stops on the example's table has to take under five seconds.
+from builders import station
 from running import Run, run_within
-from sample_cells import at, gearbox_route
+from sample_cells import gearbox_route
 
 
 def expect_30_moves(run):
@@ -13,8 +14,8 @@ cell["route"]["stops"] = (cell["route"]["stops"] * 8)[:30]
 expect_30_moves(run_within(5, cell))
 
 # Hundreds of mounts reach a tray in the middle, and no move is made twice.
-pockets = [at(x, y) for x in range(640, 760, 20) for y in range(430, 530, 20)]
-cell["stations"] = [{"name": f"Pocket {n}", "at": pocket} for n, pocket in enumerate(pockets)]
+pockets = [(x, y) for x in range(640, 760, 20) for y in range(430, 530, 20)]
+cell["stations"] = [station(f"Pocket {n}", *pocket) for n, pocket in enumerate(pockets)]
 cell["route"]["stops"] = [station["name"] for station in cell["stations"]]
 expect_30_moves(run_within(5, cell))
 

@@ -5,10 +5,11 @@ import itertools
 import math
 import re
 
+from builders import gripping
 from grippers import check_grippers
 from plane import TOLERANCE_MM, are_near, distance, gap, turn
 from running import Run
-from sample_cells import blocked_route, gearbox_route, gripping, wide_route
+from sample_cells import blocked_route, gearbox_route, wide_route
 
 
 def between(start, end, time):

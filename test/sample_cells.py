@@ -1,13 +1,10 @@
-# Cells for the scripts that measure drawings, each with the heading that it should get.
+# The cells that the scripts run.
 import json
-import math
 import pathlib
 
+from builders import box, circle, gripping, polygon, station, xy
+
 EXAMPLE = pathlib.Path(__file__).parent.parent / "examples/gearbox.json"
-
-
-def at(x, y):
-    return {"x": x, "y": y}
 
 
 def gearbox():
@@ -17,11 +14,11 @@ def gearbox():
 # On a finer grid, a square base does best at the slant of a 3-4-5 triangle.
 def tray():
     cell = gearbox()
-    cell["table"].update(pitch=at(20, 20), columns=66, rows=46)
-    cell["base"]["bolts"] = [at(x, y) for x in (-70, 30) for y in (-50, 50)]
+    cell["table"].update(pitch=xy(20, 20), columns=66, rows=46)
+    cell["base"]["bolts"] = [xy(x, y) for x in (-70, 30) for y in (-50, 50)]
     cell["arm"]["shoulder"] = {"min": -80, "max": 80}
-    pockets = [at(x, y) for x in (300, 340, 380) for y in (500, 540, 580)]
-    cell["stations"][:1] = [{"name": "トレイ <A&B>", "at": pocket} for pocket in pockets]
+    pockets = [(x, y) for x in (300, 340, 380) for y in (500, 540, 580)]
+    cell["stations"][:1] = [station("トレイ <A&B>", *pocket) for pocket in pockets]
     del cell["stations"][10:]
     return cell
 
@@ -36,10 +33,10 @@ def lopsided():
         "elbow": {"min": -60, "max": 170},
     }
     cell["base"] = {
-        "plate": {"from": at(90, -40), "to": at(-30, 85)},
-        "bolts": [at(-10, -20), at(66.2, -20), at(-10, 56.2)],
+        "plate": {"from": xy(90, -40), "to": xy(-30, 85)},
+        "bolts": [xy(-10, -20), xy(66.2, -20), xy(-10, 56.2)],
     }
-    cell["table"].update(first_hole=at(12.7, 20), pitch=at(25.4, 38.1), columns=54, rows=25)
+    cell["table"].update(first_hole=xy(12.7, 20), pitch=xy(25.4, 38.1), columns=54, rows=25)
     return cell
 
 
@@ -52,35 +49,28 @@ def miniature():
             "shoulder": {"min": -270, "max": 270},
             "elbow": {"min": -180, "max": 180},
         },
-        "base": {"plate": {"from": at(-4, -7), "to": at(16, 7)}, "bolts": [at(12, -4), at(12, 4)]},
+        "base": {"plate": {"from": xy(-4, -7), "to": xy(16, 7)}, "bolts": [xy(12, -4), xy(12, 4)]},
         "table": {
             "width": 60,
             "depth": 40,
-            "first_hole": at(4, 4),
-            "pitch": at(4, 4),
+            "first_hole": xy(4, 4),
+            "pitch": xy(4, 4),
             "columns": 2,
             "rows": 8,
             "hole_diameter": 2,
         },
         "obstacles": [
-            {"name": "Pin", "shape": "circle", "center": at(20, 45), "diameter": 5},
-            {"name": "Star", "shape": "polygon", "corners": [
-                at(-30, 10), at(-36, -8), at(-20, 3), at(-40, 3), at(-24, -8),
-            ]},
+            circle("Pin", 20, 45, 5),
+            polygon("Star", [(-30, 10), (-36, -8), (-20, 3), (-40, 3), (-24, -8)]),
         ],
-        "stations": [{"name": "Far", "at": at(-66, 30)}, {"name": "Near", "at": at(-20, 35)}],
+        "stations": [station("Far", -66, 30), station("Near", -20, 35)],
     }
 
 
 # No mount reaches the second station, which is inside the press.
 def blocked():
     cell = gearbox()
-    cell["stations"][1]["at"] = at(1100, 800)
-    return cell
-
-
-def gripping(cell, diameter):
-    cell["arm"]["gripper"] = {"diameter": diameter}
+    cell["stations"][1]["at"] = xy(1100, 800)
     return cell
 
 
@@ -91,7 +81,7 @@ def gripper():
 # The gripper stands out far beyond the table and the working area.
 def huge_gripper():
     cell = gripping(miniature(), 150)
-    cell["obstacles"] = [{"name": "Pin", "shape": "circle", "center": at(60, 20), "diameter": 5}]
+    cell["obstacles"] = [circle("Pin", 60, 20, 5)]
     return cell
 
 
@@ -114,19 +104,11 @@ def wide_route():
     return cell
 
 
-def box(name, x1, y1, x2, y2):
-    return {"name": name, "shape": "box", "from": at(x1, y1), "to": at(x2, y2)}
-
-
 # The backstop is just where the second station's name would go.
 def backstop():
     cell = gearbox()
     cell["obstacles"].append(box("Backstop", 725, 895, 805, 905))
     return cell
-
-
-def station(name, x, y):
-    return {"name": name, "at": at(x, y)}
 
 
 # All the tray's arms pass over the fifth station.
@@ -145,24 +127,10 @@ def repeated_block():
     return cell
 
 
-def circle(name, x, y, diameter):
-    return {"name": name, "shape": "circle", "center": at(x, y), "diameter": diameter}
-
-
-def polygon(name, points):
-    corners = [at(round(x, 3), round(y, 3)) for x, y in points]
-    return {"name": name, "shape": "polygon", "corners": corners}
-
-
-def arc(x, y, radius, degrees):
-    angles = map(math.radians, degrees)
-    return [(x + radius * math.cos(angle), y + radius * math.sin(angle)) for angle in angles]
-
-
 # Slats leave the second station's name no place off an outline, and pins leave the third's none.
 def hemmed_in():
     cell = gearbox()
-    cell["stations"][1]["at"], cell["stations"][2]["at"] = at(0, 1700), at(1300, 1700)
+    cell["stations"][1]["at"], cell["stations"][2]["at"] = xy(0, 1700), xy(1300, 1700)
     rows = range(900, 2501, 50)
     cell["obstacles"] = [box("Slat", -900, y, 650, y + 20) for y in rows]
     cell["obstacles"] += [circle("Pin", x, y, 10) for x in range(700, 2201, 250) for y in rows]
@@ -199,7 +167,7 @@ def crowded(rng, diameter):
 # The only mount is in front of the post, which blocks many moves between the two trays.
 def many_blocks(rng, diameter):
     cell = gripping(gearbox(), diameter)
-    cell["table"].update(first_hole=at(650, 200), columns=3, rows=4)
+    cell["table"].update(first_hole=xy(650, 200), columns=3, rows=4)
     cell["arm"]["shoulder"] = {"min": -100, "max": 100}
     cell["obstacles"] = [circle("Post", 700, rng.choice([550, 720]), rng.choice([0.1, 40]))]
     spots = [(700 + side * rng.randint(110, 250), rng.randint(650, 800)) for side in [-1, 1] * 12]
@@ -208,6 +176,7 @@ def many_blocks(rng, diameter):
     return cell
 
 
+# The cells whose drawings are measured in full, each with the heading that it should get.
 CELLS = [
     (gearbox, 90),
     (tray, 126.87),

@@ -4,12 +4,12 @@ import itertools
 import random
 import statistics
 
+from builders import gripping
 from painting import is_between, painted_plan
 from plane import is_inside, turn
 from running import Run
 from sample_cells import (
-    backstop, cluttered, crossed_gripper, crowded, gearbox, gripping, hemmed_in, many_blocks,
-    repeated_block,
+    backstop, cluttered, crossed_gripper, crowded, gearbox, hemmed_in, many_blocks, repeated_block,
 )
 
 LINES = ["obstacle", "outline", "gripper", "blocked gripper"]
