@@ -74,6 +74,7 @@ def check_tags(plan):
 
 
 def check(cell):
+    """Runs the cell, and makes the checks that every sheet has to pass."""
     run = Run(cell, "--detail", "10")
     plan = painted_plan(run)
     check_lines(plan)
@@ -83,52 +84,80 @@ def check(cell):
     return run, plan
 
 
-for seed in range(40):
-    print("cluttered, seed", seed)
-    check(cluttered(random.Random(seed)))
+def test_cluttered_cells():
+    for seed in range(40):
+        print("cluttered, seed", seed)
+        check(cluttered(random.Random(seed)))
 
-for seed in range(12):
-    print("crowded, seed", seed)
-    rng = random.Random(seed)
-    check(crowded(rng, rng.randint(30, 170)))
 
-for seed in range(6):
-    print("blocked, seed", seed)
-    rng = random.Random(seed)
-    run, plan = check(many_blocks(rng, rng.randint(30, 170)))
-    blockages = {line for line in run.report.splitlines() if "would touch" in line}
-    assert len(plan.named("blocked pose")) >= len(blockages) >= 8
+def test_crowded_cells():
+    for seed in range(12):
+        print("crowded, seed", seed)
+        rng = random.Random(seed)
+        check(crowded(rng, rng.randint(30, 170)))
 
-# These run from a speck to a little more than the mark.
-for seed, diameter in enumerate([0.001, 2, 5, 9, 12, 15, 18, 21, 24]):
-    print("small gripper, seed", seed)
-    check(gripping(gearbox(), diameter))
-    check(crowded(random.Random(seed), diameter))
-    check(many_blocks(random.Random(seed), diameter))
 
-# With no place off an outline, a name is still kept.
-run, plan = check(hemmed_in())
-assert len(plan.named("bold middle")) == 4
-assert all(tag in tags_on_lines(plan) for tag in plan.named("tag")[1:3])
+def test_every_blocked_move_is_drawn():
+    for seed in range(6):
+        print("blocked, seed", seed)
+        rng = random.Random(seed)
+        run, plan = check(many_blocks(rng, rng.randint(30, 170)))
+        blockages = {line for line in run.report.splitlines() if "would touch" in line}
+        assert len(plan.named("blocked pose")) >= len(blockages) >= 8
 
-run, plan = check(backstop())
-assert "62.991°    17.0 mm" in run.report
-assert "2 Inspection" in [label.text for label in run.plan.elements("bold middle")]
-for corner in run.plan.points(run.plan.elements("obstacle")[3].get("d")):
-    assert not any(is_inside([tag], corner) for tag in run.plan.lines("tag")), corner
 
-run, plan = check(crossed_gripper())
-assert "x 800, y 300 mm" in run.report
-rim = plan.named("gripper")[4].outline()
-assert all(plan.share(["gripper"], spot) == 1 for spot in rim)
+def test_small_grippers():
+    """They run from a speck to a little more than the mark."""
+    for seed, diameter in enumerate([0.001, 2, 5, 9, 12, 15, 18, 21, 24]):
+        print("small gripper, seed", seed)
+        check(gripping(gearbox(), diameter))
+        check(crowded(random.Random(seed), diameter))
+        check(many_blocks(random.Random(seed), diameter))
 
-run, plan = check(repeated_block())
-assert run.report.count("the arm would touch Camera post.") == 14
-assert [element.text for element in run.root].count("blocked") == 14
-for name in ("blocked move", "blocked pose", "blocked gripper"):
-    assert len(plan.named(name)) == 2, (name, len(plan.named(name)))
 
-run, plan = check(gripping(gearbox(), 15))
-for cup, mark in zip(plan.named("gripper"), plan.named("station"), strict=True):
-    assert cup.radius == 1.25 and plan.share(["station"], mark.center) == 1
-    assert all(plan.share(["gripper"], spot) == 1 for spot in cup.outline())
+def test_hemmed_in_names_are_kept():
+    """With no place off an outline, a name is still kept."""
+    run, plan = check(hemmed_in())
+    assert len(plan.named("bold middle")) == 4
+    assert all(tag in tags_on_lines(plan) for tag in plan.named("tag")[1:3])
+
+
+def test_tag_keeps_off_the_backstop():
+    run, plan = check(backstop())
+    assert "62.991°    17.0 mm" in run.report
+    assert "2 Inspection" in [label.text for label in run.plan.elements("bold middle")]
+    for corner in run.plan.points(run.plan.elements("obstacle")[3].get("d")):
+        assert not any(is_inside([tag], corner) for tag in run.plan.lines("tag")), corner
+
+
+def test_gripper_shows_over_other_arms():
+    run, plan = check(crossed_gripper())
+    assert "x 800, y 300 mm" in run.report
+    rim = plan.named("gripper")[4].outline()
+    assert all(plan.share(["gripper"], spot) == 1 for spot in rim)
+
+
+def test_repeated_block_is_drawn_once():
+    run, plan = check(repeated_block())
+    assert run.report.count("the arm would touch Camera post.") == 14
+    assert [element.text for element in run.root].count("blocked") == 14
+    for name in ("blocked move", "blocked pose", "blocked gripper"):
+        assert len(plan.named(name)) == 2, (name, len(plan.named(name)))
+
+
+def test_suction_cup_shows_on_its_mark():
+    run, plan = check(gripping(gearbox(), 15))
+    for cup, mark in zip(plan.named("gripper"), plan.named("station"), strict=True):
+        assert cup.radius == 1.25 and plan.share(["station"], mark.center) == 1
+        assert all(plan.share(["gripper"], spot) == 1 for spot in cup.outline())
+
+
+test_cluttered_cells()
+test_crowded_cells()
+test_every_blocked_move_is_drawn()
+test_small_grippers()
+test_hemmed_in_names_are_kept()
+test_tag_keeps_off_the_backstop()
+test_gripper_shows_over_other_arms()
+test_repeated_block_is_drawn_once()
+test_suction_cup_shows_on_its_mark()
