@@ -1,5 +1,4 @@
 import random
-import ./cells { Cell }
 import ./geometry { vec }
 import ./model
 import ./samples { base_in_middle, gearbox, random_cell }

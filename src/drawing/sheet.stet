@@ -1,7 +1,7 @@
 // Lays the drawing out on an A3 sheet, which grows longer if its tables need the room.
 import markup
 import ../cells { Cell }
-import ../geometry { Vec, vec }
+import ../geometry { vec }
 import ../itineraries { Itinerary }
 import ../moves { Move }
 import ../planning { Plan }
